@@ -1,4 +1,4 @@
-// stumble --listen HOST:PORT [--data DIR]
+// stumble --telemetry HOST:PORT --listen HOST:PORT [--data DIR]
 //
 // Records the seconds around a walking robot's falls. README.md describes the protocols.
 import cli
@@ -7,15 +7,19 @@ import system
 import tasks
 import server/listener
 import server/saved_state
+import ./collector { Live }
 import ./state { database }
 import ./talk
 
 data Options is cli.Cli {
-  listen: net.Address,  // where the builder connects, over TCP
-  data: cli.File?,      // the folder for what's saved (data by default)
+  telemetry: net.Address,  // where the robot sends, over UDP
+  listen: net.Address,     // where the builder connects, over TCP
+  data: cli.File?,         // the folder for what's saved (data by default)
 }
 
-fn serve(address: net.Address) {
+fn serve(options: Options) {
+  socket = net.listen_udp(options.telemetry.host, options.telemetry.port)
+  address = options.listen
   has_listened = listener.serve(
     address.host,
     address.port,
@@ -23,6 +27,7 @@ fn serve(address: net.Address) {
     port => Console.line("listening on {address.line_with_port(port)}"),
     connection => talk.handle_connection(edit connection),
     talk.send_goodbye,
+    background: () => collector.run(socket),
   )
   if not has_listened { tasks.quit(1) }
 }
@@ -31,7 +36,8 @@ fn main() {
   system.private_file_modes()  // so that this machine's other users can't read what it saves
   options = cli.read<Options>("stumble")
   folder: Path = options.data?.path() else "data"
-  with saved_state.Store = database.open_in(folder, saved_state.Options {}) {
-    database.upkeep().run(() => serve(options.listen))
+  with saved_state.Store = database.open_in(folder, saved_state.Options {}),
+      Live = collector.Status {} {
+    database.upkeep().run(() => serve(options))
   }
 }

@@ -1,10 +1,22 @@
 // These tests run the real main on a simulated network, disk and clock.
-import server/scenarios { checkpoint, send_sigterm, write_bytes }
+import server/scenarios { checkpoint, send_sigterm, udp_connect_to, write_bytes }
 
 with scenarios
 
 fn with_server(scenario: fn()) {
-  scenarios.run(main, settings: ["--listen", "127.0.0.1:8090"], scenario)
+  scenarios.run(
+    main,
+    settings: ["--telemetry", "127.0.0.1:8091", "--listen", "127.0.0.1:8090"],
+    () => {
+      udp_connect_to("robot", 8091)
+      scenario()
+    },
+  )
+}
+
+// Sends one datagram. The server never replies to those.
+fn transmit(datagram: [u8]) {
+  expect write_bytes("robot", datagram, 10ms).bytes().is_empty()
 }
 
 // Sends a command on a new connection, and returns the reply.
@@ -37,5 +49,13 @@ test "a shutdown doesn't wait for an idle client" {
     since = checkpoint()
     send_sigterm()
     expect since.exit_codes() == [0] and checkpoint().at - since.at < 1000
+  })
+}
+
+test "a bad line is counted, and doesn't spoil the rest of its datagram" {
+  with_server(() => {
+    transmit("1 tilt 0\nnonsense\n\n2 joint knee 5\r\n")
+    transmit([0xff, 0, 0xfe])
+    expect ask("status").contains("samples 2\nmalformed 2\n")
   })
 }

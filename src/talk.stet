@@ -1,16 +1,19 @@
 // Handles one of the builder's connections. Every command only reads.
 import net
 import server/listener
+import ./collector { Live }
 import ./state { database }
+import ./telemetry { Refusal }
 
 const max_line_size = 256
 
 pub const options: listener.Options = listener.Options { idle_timeout: 10m, shutdown_timeout: 4s }
 
-type Command = list | quit
+type Command = status | list | quit
 
 fn parse_command(line: [u8]) -> Command? {
   match (try line.utf8()).words().list() {
+    ["status"] => :status
     ["list"] => :list
     ["quit"] => :quit
     else => none
@@ -25,12 +28,23 @@ pub fn handle_connection(edit connection: listener.Connection) {
     // A bad line closes the connection, since the client may be speaking some other protocol.
     command = parse_command(line) else return connection.send("error unknown command\n")
     match command {
+      :status => connection.send(status_lines())
       :list => send_list(edit connection)
       :quit => return
     }
 
     connection.send("end\n")
   }
+}
+
+fn status_lines() -> Text {
+  status = Live.snapshot()
+  var text = "captures {database.state().reports.size()}\nsamples {status.samples}\n"
+  for reason in Refusal.all {
+    text.add("{reason.name} {status.refused.get(reason) else 0}\n")
+  }
+
+  text
 }
 
 fn send_list(edit connection: listener.Connection) {

@@ -1,0 +1,52 @@
+// What the robot sends. A datagram is text, with a sample on each line.
+must not panic
+
+const max_name_size = 32
+const max_angle = 100_000_000  // A million degrees leaves room for a joint that keeps turning.
+
+// Milliseconds by the robot's clock, which may start anywhere.
+pub type Time = Int where 0 <= it < 1 << 48
+
+// Hundredths of a degree.
+pub type Angle = Int where -max_angle <= it <= max_angle
+
+pub type Channel = joint(Text) | tilt | foot(Text)
+
+// A foot's samples have one of these in place of an angle.
+pub const foot_up = 0
+pub const foot_down = 1
+
+pub data Point { at: Time, value: Angle }
+pub data Sample { channel: Channel, point: Point }
+
+// Why a line wasn't recorded.
+pub type Refusal = malformed
+
+pub fn parse_sample(line: [u8]) -> Sample? {
+  match (try line.utf8()).words().list() {
+    [at, "joint", name, angle] => sample(at, :joint(try parse_name(name)), try parse_angle(angle))
+    [at, "tilt", angle] => sample(at, :tilt, try parse_angle(angle))
+    [at, "foot", name, "up"] => sample(at, :foot(try parse_name(name)), foot_up)
+    [at, "foot", name, "down"] => sample(at, :foot(try parse_name(name)), foot_down)
+    else => none
+  }
+}
+
+fn sample(at: Str, channel: Channel, value: Angle) -> Sample? {
+  Sample { channel, point: Point { at: try Time.of(try at.to_int()), value } }
+}
+
+const name_bytes = ascii_set_where(c => c is 'a'..='z' | 'A'..='Z' | '0'..='9' | '_' | '-' | '.')
+
+pub fn is_name(word: Str) -> Bool {
+  1 <= word.size <= max_name_size and word.bytes.all(byte => name_bytes.has(byte))
+}
+
+fn parse_name(word: Str) -> Text? {
+  if is_name(word) { word } else { none }
+}
+
+fn parse_angle(word: Str) -> Angle? {
+  degrees = try word.to_float()
+  Angle.of(try (degrees * 100.0).round().to_int())
+}
