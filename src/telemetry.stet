@@ -12,6 +12,14 @@ pub type Angle = Int where -max_angle <= it <= max_angle
 
 pub type Channel = joint(Text) | tilt | foot(Text)
 
+pub fn Channel.label(self) -> Text {
+  match self {
+    :joint(name) => "joint {name}"
+    :tilt => "tilt"
+    :foot(name) => "foot {name}"
+  }
+}
+
 // A foot's samples have one of these in place of an angle.
 pub const foot_up = 0
 pub const foot_down = 1
@@ -20,7 +28,7 @@ pub data Point { at: Time, value: Angle }
 pub data Sample { channel: Channel, point: Point }
 
 // Why a line wasn't recorded.
-pub type Refusal = malformed
+pub type Refusal = malformed | repeated | off_clock | too_many_channels
 
 pub fn parse_sample(line: [u8]) -> Sample? {
   match (try line.utf8()).words().list() {

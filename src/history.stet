@@ -1,0 +1,68 @@
+// The rolling history. It puts each channel's samples in order, however the network delivered them.
+import ./telemetry { Channel, Point, Refusal, Sample, Time }
+
+pub const max_channels = 128
+
+// How far a sample may be behind the newest one, and how far ahead.
+pub const max_lag_ms = 1_000
+const max_leap_ms = 10_000
+
+pub data Trace { channel: Channel, points: List<Point> }
+
+// A channel has one sample for each millisecond at most, which bounds the memory that it takes.
+pub type History { channels: Map<Channel, List<Point>>, pub readonly newest: Time }
+
+// Tilt has its place from the start, so that other channels can't crowd out the trigger.
+pub fn History.new(start: Time) -> History {
+  History { channels: Map.of_pairs([(Channel.tilt, List<Point>())]), newest: start }
+}
+
+// The history before this time is final, since a sample that old is refused.
+pub fn History.settled_before(self) -> Int { @newest - max_lag_ms }
+
+pub fn History.fits_clock(self, at: Time) -> Bool {
+  @settled_before() <= at <= @newest + max_leap_ms
+}
+
+pub fn History.add(edit self, sample: Sample) fails Refusal {
+  // What's settled stays settled.
+  claim @settled_before() >= old @settled_before()
+  claim if sample.point.at < old @settled_before() { fails and identical(self, old self) }
+
+  Sample { channel, point } = sample
+  if not @fits_clock(point.at) { fail :off_clock }
+  if @channels.size >= max_channels and not @channels.has(channel) { fail :too_many_channels }
+
+  edit points = @channels.get_or_insert(channel, [])
+  index = count_before(points, point.at)
+  if points.get(index)?.at == point.at { fail :repeated }
+  points.insert(index, point)
+  @newest = max(@newest, point.at)
+}
+
+// Returns a channel's samples from `start`, and before `end`.
+pub fn History.points(self, channel: Channel, start: Int, end: Int) -> List<Point> {
+  require start <= end
+
+  points = @channels.get(channel) else return []
+  copy points[count_before(points, start)..count_before(points, end)]
+}
+
+// The same for every channel that has any. The order doesn't depend on which was heard first.
+pub fn History.traces(self, start: Int, end: Int) -> List<Trace> {
+  var traces =
+    @channels.map((channel, _) => Trace { channel, points: @points(channel, start, end) })
+  traces.retain(trace => not trace.points.is_empty())
+  traces.sort_by(trace => trace.channel.label())
+  traces
+}
+
+// A channel that's left with no samples gives up its place.
+pub fn History.forget_before(edit self, time: Int) {
+  for _, edit points in @channels { points.remove_range(0, count_before(points, time)) }
+  @channels.retain((channel, points) => channel is :tilt or not points.is_empty())
+}
+
+fn count_before(points: [Point], time: Int) -> Int {
+  points.partition_point(point => point.at < time)
+}

@@ -1,0 +1,54 @@
+fn joint(name: Str, at: Time, value: telemetry.Angle = 0) -> Sample {
+  Sample { channel: :joint(name), point: Point { at, value } }
+}
+
+fn History.times(self, name: Str, start: Int = 0, end: Int = 1 << 48) -> List<Int> {
+  @points(:joint(name), start, end).map(point => Int(point.at))
+}
+
+test "samples come out in order and once each, however they arrived" (times: List<u8>) {
+  var history = History(0)
+  for at in times {
+    history.add(joint("knee", Time(at))) catch :repeated {}
+  }
+
+  var expected = times.map(at => Int(at)).sorted()
+  expected.dedup()
+  expect history.times("knee") == expected
+}
+
+test "the first sample of a millisecond is the one that's kept" {
+  var history = History(0)
+  history.add(joint("knee", 5, 100))
+  expect history.add(joint("knee", 5, 200)) fails :repeated
+  expect history.points(:joint("knee"), 5, 6) == [Point { at: 5, value: 100 }]
+  expect history.times("knee", 0, 5).is_empty()
+}
+
+test "a sample may be a second behind the newest, or ten ahead" {
+  var history = History(5_000)
+  expect history.add(joint("knee", 3_999)) fails :off_clock
+  expect history.add(joint("knee", 15_001)) fails :off_clock
+  history.add(joint("knee", 4_000))
+  history.add(joint("knee", 15_000))
+  expect history.times("knee") == [4_000, 15_000]
+}
+
+test "a full history still takes tilt, and has room again once a channel is forgotten" {
+  var history = History(0)
+  for i in 1..max_channels { history.add(joint("joint{i}", Time(i))) }
+
+  expect history.add(joint("extra", 200)) fails :too_many_channels
+  history.add(Sample { channel: :tilt, point: Point { at: 200, value: 0 } })
+
+  history.forget_before(2)
+  history.add(joint("extra", 200))
+  expect history.times("joint1").is_empty() and history.times("joint2") == [2]
+}
+
+test "traces are in the order of their names, and leave out silent channels" {
+  var history = History(0)
+  for sample in [joint("knee", 1), joint("hip", 2), joint("ankle", 9)] { history.add(sample) }
+
+  expect history.traces(0, 9).map(trace => trace.channel.label()) == ["joint hip", "joint knee"]
+}
