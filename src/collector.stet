@@ -1,36 +1,46 @@
-// Receives the robot's datagrams, and keeps the counts that the builder sees in `status`.
+// Receives the robot's datagrams, and passes them to the recorder.
 import net
-import ./telemetry { Refusal }
+import tasks
+import ./recorder { Counts, Recorder }
+import ./run { Finding, Settings }
 
 const max_datagram_size = 65_536
+const silence_check_interval = 500ms
 
-pub data Status { samples: Int = 0, refused: Map<Refusal, Int> = Map() }
+// What the builder sees in `status`.
+pub data Status { counts: Counts = Counts {} }
 
 pub shared port Live = Status { snapshot, publish }
 
-fn Status.snapshot(self) -> Status { self }
+fn Status.snapshot(self) -> Counts { @counts }
 
-fn Status.publish(edit self, take latest: Status) { self = latest }
+fn Status.publish(edit self, take latest: Counts) { @counts = latest }
 
-// Runs until it's canceled, or the socket fails.
-pub fn run(socket: net.Socket) {
-  var status = Status {}, datagram = List<u8>()
-  loop {
+// Runs until it's canceled.
+pub fn collect(socket: net.Socket, settings: Settings) {
+  var recording = Recorder(settings), datagram = List<u8>()
+  while not tasks.is_canceled() {
     datagram.clear()
-    match Udp.receive(socket, edit datagram, max_datagram_size) {
-      :ok(_, _) | :refused | :timed_out => {}
-      :closed | :canceled | :malformed => return
+    match tasks.limit_waits(
+      silence_check_interval,
+      () => Udp.receive(socket, edit datagram, max_datagram_size),
+    ) {
+      :ok(_, _) => recording.receive(datagram, Clock.monotonic())
+      :refused | :timed_out | :canceled => recording.notice_silence(Clock.monotonic())
+      :closed | :malformed => panic("the telemetry socket broke")
     }
 
-    for line in datagram.split('\n') {
-      if line.trim().is_empty() { continue }
-      if telemetry.parse_sample(line) is none {
-        status.refused.increment(:malformed)
-      } else {
-        status.samples += 1
-      }
-    }
+    pass_on(edit recording)
+  }
 
-    Live.publish(status)
+  recording.end_run()
+  pass_on(edit recording)
+}
+
+fn pass_on(edit recording: Recorder) {
+  Live.publish(recording.counts)
+  for finding in recording.take_findings() {
+    :fall(fall) = finding
+    Log.line("the robot fell at {fall.at}")
   }
 }

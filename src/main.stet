@@ -1,4 +1,4 @@
-// stumble --telemetry HOST:PORT --listen HOST:PORT [--data DIR]
+// stumble --telemetry HOST:PORT --listen HOST:PORT [--data DIR] [OPTIONS]
 //
 // Records the seconds around a walking robot's falls. README.md describes the protocols.
 import cli
@@ -7,19 +7,23 @@ import system
 import tasks
 import server/listener
 import server/saved_state
+import ./balance { TiltLimit }
 import ./collector { Live }
+import ./run { Settings }
 import ./state { database }
 import ./talk
 
 data Options is cli.Cli {
-  telemetry: net.Address,  // where the robot sends, over UDP
-  listen: net.Address,     // where the builder connects, over TCP
-  data: cli.File?,         // the folder for what's saved (data by default)
+  telemetry: net.Address,      // where the robot sends, over UDP
+  listen: net.Address,         // where the builder connects, over TCP
+  data: cli.File?,             // the folder for what's saved (data by default)
+  tilt_limit: TiltLimit = 45,  // the tilt that counts as a fall, in degrees
 }
 
 fn serve(options: Options) {
   socket = net.listen_udp(options.telemetry.host, options.telemetry.port)
   address = options.listen
+  settings = Settings { tilt_limit: options.tilt_limit }
   has_listened = listener.serve(
     address.host,
     address.port,
@@ -27,7 +31,7 @@ fn serve(options: Options) {
     port => Console.line("listening on {address.line_with_port(port)}"),
     connection => talk.handle_connection(edit connection),
     talk.send_goodbye,
-    background: () => collector.run(socket),
+    background: () => collector.collect(socket, settings),
   )
   if not has_listened { tasks.quit(1) }
 }

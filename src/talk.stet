@@ -38,10 +38,10 @@ pub fn handle_connection(edit connection: listener.Connection) {
 }
 
 fn status_lines() -> Text {
-  status = Live.snapshot()
-  var text = "captures {database.state().reports.size()}\nsamples {status.samples}\n"
+  counts = Live.snapshot()
+  var text = "captures {database.state().reports.size()}\nsamples {counts.samples}\n"
   for reason in Refusal.all {
-    text.add("{reason.name} {status.refused.get(reason) else 0}\n")
+    text.add("{reason.name} {counts.refused.get(reason) else 0}\n")
   }
 
   text

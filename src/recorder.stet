@@ -1,0 +1,58 @@
+// Turns datagrams into findings. It decides by the server's clock when a run of the robot is over.
+import ./run { Finding, Run, Settings }
+import ./telemetry { Refusal }
+
+// A run is over after this long without a sample.
+const max_silence = 5s
+
+// After this long without a sample, one that doesn't fit the clock means that the robot restarted.
+// Any sooner, it's taken for a stray.
+const restart_pause = 1s
+
+pub data Counts { samples: Int = 0, refused: Map<Refusal, Int> = Map() }
+
+pub type Recorder {
+  settings: Settings,
+  run: Run? = none,
+  last_heard: MonotonicTime? = none,
+  findings: List<Finding> = [],
+  pub readonly counts: Counts = Counts {},
+}
+
+pub fn Recorder.new(settings: Settings) -> Recorder { Recorder { settings } }
+
+pub fn Recorder.receive(edit self, datagram: [u8], now: MonotonicTime) {
+  @notice_silence(now)
+  for line in datagram.split('\n') {
+    if line.trim().is_empty() { continue }
+    @record(line, now) catch reason { @counts.refused.increment(reason) }
+  }
+}
+
+fn Recorder.record(edit self, line: [u8], now: MonotonicTime) fails Refusal {
+  sample = telemetry.parse_sample(line) else fail :malformed
+  at = sample.point.at
+  if @run?.fits_clock(at) == false and @was_silent(restart_pause, now) { @end_run() }
+  if @run is none { @run = Run(@settings, at) }
+
+  edit current = @run else panic("a run has just been started")
+  current.add(sample, edit @findings)
+  @last_heard = now
+  @counts.samples += 1
+}
+
+// Call this regularly, since a robot that breaks as it lands sends nothing more.
+pub fn Recorder.notice_silence(edit self, now: MonotonicTime) {
+  if @was_silent(max_silence, now) { @end_run() }
+}
+
+fn Recorder.was_silent(self, duration: Duration, now: MonotonicTime) -> Bool {
+  @last_heard is some(heard) and now - heard >= duration
+}
+
+pub fn Recorder.end_run(edit self) {
+  if @run.take() is some(ended) { ended.finish(edit @findings) }
+}
+
+// Returns what has been found since the last call, oldest first.
+pub fn Recorder.take_findings(edit self) -> List<Finding> { replace(edit @findings, []) }
