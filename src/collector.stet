@@ -2,7 +2,8 @@
 import net
 import tasks
 import ./recorder { Counts, Recorder }
-import ./run { Finding, Settings }
+import ./run { Settings }
+import ./saver
 
 const max_datagram_size = 65_536
 const silence_check_interval = 500ms
@@ -39,8 +40,5 @@ pub fn collect(socket: net.Socket, settings: Settings) {
 
 fn pass_on(edit recording: Recorder) {
   Live.publish(recording.counts)
-  for finding in recording.take_findings() {
-    :fall(fall) = finding
-    Log.line("the robot fell at {fall.at}")
-  }
+  for finding in recording.take_findings() { saver.submit(finding) }
 }

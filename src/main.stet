@@ -7,11 +7,16 @@ import system
 import tasks
 import server/listener
 import server/saved_state
+import server/saved_state_disk
+import ./backlog { Backlog, Unsaved }
 import ./balance { TiltLimit }
 import ./collector { Live }
 import ./run { Settings }
+import ./saver
 import ./state { database }
 import ./talk
+
+const last_save_timeout = 3s
 
 data Options is cli.Cli {
   telemetry: net.Address,      // where the robot sends, over UDP
@@ -31,17 +36,27 @@ fn serve(options: Options) {
     port => Console.line("listening on {address.line_with_port(port)}"),
     connection => talk.handle_connection(edit connection),
     talk.send_goodbye,
-    background: () => collector.collect(socket, settings),
+    background: () => {
+      _ = tasks.all(() => collector.collect(socket, settings), saver.keep_saving)
+    },
   )
   if not has_listened { tasks.quit(1) }
+
+  // The collector has just handed over any fall that was still open.
+  tasks.uncanceled(last_save_timeout, saver.save_backlog)
+  if Unsaved.waiting_falls() > 0 {
+    Log.line("stopping with unsaved falls: {Unsaved.waiting_falls()}")
+    tasks.quit(1)
+  }
 }
 
 fn main() {
   system.private_file_modes()  // so that this machine's other users can't read what it saves
   options = cli.read<Options>("stumble")
   folder: Path = options.data?.path() else "data"
-  with saved_state.Store = database.open_in(folder, saved_state.Options {}),
-      Live = collector.Status {} {
+  with saved_state.Store = saved_state_disk.open_in(database, folder),
+      Live = collector.Status {},
+      Unsaved = Backlog() {
     database.upkeep().run(() => serve(options))
   }
 }

@@ -1,5 +1,7 @@
 // These tests run the real main on a simulated network, disk and clock.
-import server/scenarios { checkpoint, send_sigterm, udp_connect_to, write_bytes }
+import server/scenarios {
+  checkpoint, power_loss, send_sigterm, set_disk_fault, start, udp_connect_to, wait, write_bytes,
+}
 
 with scenarios
 
@@ -57,5 +59,72 @@ test "a bad line is counted, and doesn't spoil the rest of its datagram" {
     transmit("1 tilt 0\nnonsense\n\n2 joint knee 5\r\n")
     transmit([0xff, 0, 0xfe])
     expect ask("status").contains("samples 2\nmalformed 2\n")
+  })
+}
+
+const short_fall = "900 tilt 2\n950 joint knee -0.5\n960 foot left up\n1000 tilt 60"
+
+const short_fall_samples =
+  "-40 foot left up\n-50 joint knee -0.50\n-100 tilt 2.00\n0 tilt 60.00\nend\n"
+
+test "a fall is saved when the robot goes dead, and survives a power failure" {
+  with_server(() => {
+    transmit(short_fall)
+    wait(6s)
+    expect ask("list").contains("clock=1000")
+
+    power_loss()
+    start([])
+    expect ask("samples 1") == short_fall_samples
+    expect ask("samples 2\nsamples 0") == "error no such capture\n".repeat(2)
+  })
+}
+
+test "a shutdown saves a fall that's still open" {
+  with_server(() => {
+    transmit(short_fall)
+    since = checkpoint()
+    send_sigterm()
+    expect since.exit_codes() == [0]
+    start([])
+    expect ask("samples 1") == short_fall_samples
+  })
+}
+
+test "falls wait for a full disk, and any that can't are counted" {
+  with_server(() => {
+    set_disk_fault(:full)
+    for i in 0..33 { transmit("{i * 2_000} tilt 0\n{i * 2_000 + 1} tilt 90") }
+
+    wait(6s)
+    expect ask("status").contains("captures 0\nunsaved_falls 32\nlost_falls 1\n")
+    set_disk_fault(:ok)
+    wait(30s)
+    expect ask("status").contains("captures 32\nunsaved_falls 0\nlost_falls 1\n")
+  })
+}
+
+test "a shutdown that can't save a fall says so" {
+  with_server(() => {
+    set_disk_fault(:full)
+    transmit(short_fall)
+    since = checkpoint()
+    send_sigterm()
+    expect since.exit_codes() == [1] and since.was_logged("unsaved falls: 1")
+  })
+}
+
+test "whatever fails, a capture is saved whole or not at all, and earlier ones are untouched" {
+  with_server(() => {
+    transmit(short_fall)
+    wait(6s)
+    transmit(short_fall)
+    wait(4s)
+    simulate(() => wait(5s))
+
+    expect ask("samples 1") == short_fall_samples
+    second = ask("samples 2")
+    expect second == short_fall_samples or second == "error no such capture\n"
+    expect ask("samples 3") == "error no such capture\n"
   })
 }

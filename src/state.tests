@@ -1,4 +1,10 @@
-fn fall_at(fell_at: Int) -> Report { Report { recorded: Moment.epoch(), fell_at } }
+import ./run { Fall }
+import ./telemetry { Point, Time }
+
+fn fall_at(fell_at: Time) -> Capture {
+  tilt = Trace { channel: :tilt, points: [Point { at: fell_at, value: 9_000 }] }
+  Capture(Fall { at: fell_at, traces: [tilt] }, Moment.epoch())
+}
 
 // Returns whether the rules allow this edit of a State that has one capture.
 fn is_allowed(make_edit: fn(edit State)) -> Bool {
@@ -13,6 +19,15 @@ fn is_allowed(make_edit: fn(edit State)) -> Bool {
 
 test "a capture can be added, but not replaced or removed" {
   expect is_allowed(state => { _ = state.add_capture(fall_at(200)) })
-  expect not is_allowed(state => state.reports.put(1, fall_at(200)))
+  expect not is_allowed(state => state.reports.put(1, fall_at(200).report))
   expect not is_allowed(state => state.reports.remove(1))
+  expect not is_allowed(state => state.tracks.put((1, 0), fall_at(200).tracks[0]))
+  expect not is_allowed(state => state.tracks.remove((1, 0)))
+}
+
+test "a save that's tried again adds nothing" {
+  var state = State {}
+  expect state.add_capture(fall_at(100)) == 1
+  expect state.add_capture(fall_at(100)) == 1
+  expect state.add_capture(fall_at(200)) == 2
 }

@@ -1,7 +1,12 @@
 // Handles one of the builder's connections. Every command only reads.
+import error
 import net
 import server/listener
+import server/store
+import ./backlog { Unsaved }
+import ./capture { Report }
 import ./collector { Live }
+import ./replies
 import ./state { database }
 import ./telemetry { Refusal }
 
@@ -9,12 +14,14 @@ const max_line_size = 256
 
 pub const options: listener.Options = listener.Options { idle_timeout: 10m, shutdown_timeout: 4s }
 
-type Command = status | list | quit
+type Command = status | list | samples(Int) | quit
+type NoSuchCapture {}
 
 fn parse_command(line: [u8]) -> Command? {
   match (try line.utf8()).words().list() {
     ["status"] => :status
     ["list"] => :list
+    ["samples", number] => :samples(try number.to_int())
     ["quit"] => :quit
     else => none
   }
@@ -27,19 +34,44 @@ pub fn handle_connection(edit connection: listener.Connection) {
 
     // A bad line closes the connection, since the client may be speaking some other protocol.
     command = parse_command(line) else return connection.send("error unknown command\n")
-    match command {
-      :status => connection.send(status_lines())
-      :list => send_list(edit connection)
-      :quit => return
+    if command is :quit { return }
+    reply(edit connection, command) catch e {
+      match e {
+        NoSuchCapture(_) => connection.send("error no such capture\n")
+        error.Error(failure) => {
+          Log.line("couldn't read a capture: {failure}")
+          connection.send("error can't read the capture\n")
+        }
+        listener.EndReason(reason) => fail reason
+      }
     }
-
-    connection.send("end\n")
   }
+}
+
+fn reply(edit connection: listener.Connection, command: Command) {
+  match command {
+    :status => connection.send(status_lines())
+    :list => {
+      for number in 1..=database.state().reports.size() {
+        connection.send(replies.heading(number, find_report(number)))
+      }
+    }
+    :samples(number) => send_samples(edit connection, number)
+    :quit => {}
+  }
+
+  connection.send("end\n")
+}
+
+fn find_report(number: Int) -> Report {
+  database.state().reports.get(number) else fail NoSuchCapture {}
 }
 
 fn status_lines() -> Text {
   counts = Live.snapshot()
-  var text = "captures {database.state().reports.size()}\nsamples {counts.samples}\n"
+  var text = "captures {database.state().reports.size()}\n"
+  text.add("unsaved_falls {Unsaved.waiting_falls()}\nlost_falls {Unsaved.lost_falls()}\n")
+  text.add("samples {counts.samples}\n")
   for reason in Refusal.all {
     text.add("{reason.name} {counts.refused.get(reason) else 0}\n")
   }
@@ -47,10 +79,14 @@ fn status_lines() -> Text {
   text
 }
 
-fn send_list(edit connection: listener.Connection) {
-  for number in 1..=database.state().reports.size() {
-    report = database.state().reports.get(number) else panic("captures are numbered without gaps")
-    connection.send("capture {number} recorded={report.recorded} clock={report.fell_at}\n")
+// A capture can be large, so a connection holds just one of its tracks at a time.
+fn send_samples(edit connection: listener.Connection, number: Int) {
+  report = find_report(number)
+  var index = 0
+  while store.read_state(database.state(), state => state.tracks.get((number, index)))
+      is some(track) {
+    connection.send(replies.sample_lines(report, track))
+    index += 1
   }
 }
 
