@@ -1,11 +1,11 @@
 // One run of the robot, during which its clock only goes forward. A run reviews its history as that
 // settles, so it sees the samples in order, and cuts out what's worth saving.
 import ./balance { Balance, TiltLimit }
+import ./gait { lead_ms }
 import ./history { History, Trace }
 import ./telemetry { Refusal, Sample, Time }
 
-// How much a capture shows on each side of the trigger.
-const lead_ms = 5_000
+// A capture shows `lead_ms` before its trigger, and this much after.
 const aftermath_ms = 2_000
 
 const history_ms = lead_ms + aftermath_ms

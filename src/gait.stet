@@ -1,0 +1,69 @@
+// Divides the walk into strides, each from one touchdown of a foot to its next, and picks the good
+// ones.
+import ./balance { Balance }
+import ./telemetry { Point, Time }
+
+// A stride that ends this soon before a fall leads into it.
+pub const lead_ms = 5_000
+
+// If the foot takes longer than this to land again, the robot isn't walking.
+pub const max_stride_ms = 10_000
+
+// A foot that's up for less than this has only bounced.
+const min_swing_ms = 50
+
+pub data Span { start: Time, end: Time } where start < end
+
+pub fn Span.length(self) -> Int { @end - @start }
+
+pub type Gait {
+  lifted_at: Time? = none,
+  pub readonly touchdowns: List<Time> = [],
+  on_trial: List<Span> = [],  // These are steady, but may yet lead into a fall.
+}
+
+pub fn Gait.new() -> Gait { Gait {} }
+
+// Takes the foot's next sample.
+pub fn Gait.observe(edit self, contact: Point) {
+  if contact.value == telemetry.foot_up {
+    if @lifted_at is none { @lifted_at = contact.at }
+    return
+  }
+
+  lifted_at = @lifted_at.take() else return
+  if contact.at - lifted_at < min_swing_ms { return }
+
+  if @touchdowns.last_items(2) is [earlier, start] {
+    stride = Span { start, end: contact.at }
+    if is_steady(stride.length(), start - earlier) { @on_trial.push(stride) }
+  }
+
+  @touchdowns.push(contact.at)
+}
+
+// A pause, a scuff or a lost touchdown makes a stride much longer or shorter than the one before.
+fn is_steady(length: Int, previous_length: Int) -> Bool {
+  length <= max_stride_ms and (length - previous_length).abs() * 4 <= previous_length
+}
+
+// Ends the trial of each stride that's old enough to judge, and returns the good ones.
+pub fn Gait.take_good_strides(edit self, balance: Balance) -> List<Span> {
+  // The robot didn't tip over during any of them, or in the five seconds that followed.
+  claim every stride in result { balance.is_clear(stride.start, stride.end + 5_000) }
+
+  // No stride that deserves to teach is passed over.
+  claim every stride in old @on_trial {
+    if balance.stayed_upright(stride.start, stride.end + 5_000) { result.has(stride) }
+  }
+
+  latest = balance.latest else return []
+  good = @on_trial.filter(stride => balance.stayed_upright(stride.start, stride.end + lead_ms))
+  @on_trial.retain(stride => stride.end + lead_ms > latest)
+  good
+}
+
+pub fn Gait.forget_before(edit self, time: Int) {
+  @touchdowns.retain(at => at >= time)
+  @on_trial.retain(stride => stride.start >= time)
+}

@@ -1,0 +1,41 @@
+fn Gait.step(edit self, lifted: Int, landed: Int) {
+  @observe(Point { at: Time(lifted), value: telemetry.foot_up })
+  @observe(Point { at: Time(landed), value: telemetry.foot_down })
+}
+
+// Returns where the good strides begin, if the robot is upright until it falls at `fell_at`.
+fn good_starts(touchdowns: [Int], fell_at: Int) -> List<Int> {
+  var gait = Gait(), balance = Balance(45), starts = List<Int>()
+  for at in touchdowns { gait.step(at - 100, at) }
+
+  for at in 0..fell_at + 10_000 by 100 {
+    _ = balance.observe(Point { at: Time(at), value: if at == fell_at { 9_000 } else { 0 } })
+    for stride in gait.take_good_strides(balance) { starts.push(stride.start) }
+  }
+
+  starts
+}
+
+test "a switch that chatters makes one touchdown" {
+  var gait = Gait()
+  gait.step(0, 400)
+  gait.step(402, 405)
+  gait.step(410, 459)
+  gait.step(1_000, 1_050)
+  expect gait.touchdowns == [400, 1_050]
+}
+
+test "a stride is good only once five seconds have passed without a fall" {
+  touchdowns = [1_000, 2_000, 3_000, 4_000, 5_000]
+  expect good_starts(touchdowns, fell_at: 9_000) == [2_000]
+  expect good_starts(touchdowns, fell_at: 9_100) == [2_000, 3_000]
+}
+
+test "the strides after a recovery are good, but not the one with the fall" {
+  expect good_starts([1_000, 2_000, 3_000, 4_000, 5_000], fell_at: 3_500) == [4_000]
+}
+
+test "a pause isn't a good stride, and nor is the one that gets going again" {
+  expect good_starts([1_000, 2_000, 3_000, 5_000, 6_000, 7_250], fell_at: 20_000) == [2_000, 6_000]
+  expect good_starts([1_000, 11_001, 21_002], fell_at: 40_000).is_empty()
+}
