@@ -1,0 +1,52 @@
+// Works out each joint's normal range at each step of a stride, from the good strides.
+import ./stride { Shape, steps, Stride }
+
+// A joint that has fewer good strides than this has no normal range yet.
+const min_strides = 5
+
+// How many degrees a joint may stray beyond what its good strides did.
+pub type Margin = Decimal(2) where 0 <= it <= 180
+
+// In hundredths of a degree.
+pub data Band { low: Int, high: Int }
+
+pub fn Band.has(self, angle: Int) -> Bool { @low <= angle <= @high }
+
+pub data Normal {
+  bands: Map<Text, List<Band>>,  // for each joint, one for each step
+  lengths_ms: List<Int>,         // how long the good strides took
+}
+
+pub fn Normal.new(strides: [Stride], margin: Margin) -> Normal {
+  var shapes = Map<Text, List<Shape>>()
+  for good in strides {
+    for joint, shape in good.shapes { shapes.get_or_insert(joint, []).push(shape) }
+  }
+
+  var bands = Map<Text, List<Band>>()
+  for joint, examples in shapes {
+    if examples.size >= min_strides { bands[joint] = learn_bands(examples, margin) }
+  }
+
+  Normal { bands, lengths_ms: strides.map(good => good.length_ms) }
+}
+
+// A joint moves during a step, so the step's band covers both of its ends.
+fn learn_bands(shapes: [Shape], margin: Margin) -> List<Band> {
+  ends = List.filled_by(steps + 1, step => usual_range(shapes.map(shape => Int(shape[step]))))
+  List.filled_by(steps, step => Band {
+    low: min(ends[step].low, ends[step + 1].low) - margin.units,
+    high: max(ends[step].high, ends[step + 1].high) + margin.units,
+  })
+}
+
+// Drops the highest and lowest tenth, so that a stumble which the robot survived doesn't become
+// normal. Then it doubles the width of the rest, so that a joint which varies more gets more room.
+fn usual_range(angles: [Int]) -> Band {
+  sorted = angles.sorted()
+  outliers = sorted.size / 10
+  low = sorted[outliers]
+  high = sorted[sorted.size - 1 - outliers]
+  slack = (high - low) / 2
+  Band { low: low - slack, high: high + slack }
+}

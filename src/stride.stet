@@ -1,0 +1,53 @@
+// Stretches a stride to a common length, so that quick and slow ones can be compared.
+import ./gait { Span }
+import ./history { Trace }
+import ./telemetry { Angle, Point }
+
+pub const steps = 100
+
+// A joint's angle at each hundredth of a stride, including both ends.
+pub type Shape = List<Angle> where it.size == steps + 1
+
+pub data Stride {
+  foot: Text,  // whose touchdowns it runs between
+  length_ms: Int,
+  shapes: Map<Text, Shape>,
+}
+
+// Across a longer gap between samples, a joint's shape would be a guess.
+pub fn max_gap_ms(span: Span) -> Int { span.length() / 4 }
+
+// The traces have to reach `max_gap_ms` past each end of the span. A joint is left out if its
+// samples don't cover the stride.
+pub fn Stride.new(foot: Str, span: Span, traces: [Trace]) -> Stride {
+  var shapes = Map<Text, Shape>()
+  for trace in traces {
+    :joint(name) = trace.channel else continue
+    shapes[name] = stretch(trace.points, span) else continue
+  }
+
+  Stride { foot, length_ms: span.length(), shapes }
+}
+
+fn stretch(points: [Point], span: Span) -> Shape? {
+  var angles = List<Angle>()
+  for step in 0..=steps {
+    scaled_time = span.start * steps + span.length() * step
+    angles.push(try interpolate(points, scaled_time, max_gap_ms(span)))
+  }
+
+  angles
+}
+
+// The time is multiplied by `steps`, since a step needn't fall on a whole millisecond.
+fn interpolate(points: [Point], scaled_time: Int, max_gap: Int) -> Angle? {
+  index = points.partition_point(point => point.at * steps < scaled_time)
+  after = try points.get(index)
+  if after.at * steps == scaled_time { return after.value }
+
+  before = try points.get(index - 1)
+  gap = after.at - before.at
+  if gap > max_gap { return none }
+  rise = (after.value - before.value) * (scaled_time - before.at * steps) / (gap * steps)
+  Angle(before.value + rise)
+}
