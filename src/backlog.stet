@@ -1,7 +1,9 @@
 // The findings that are waiting to be saved, so that a slow disk doesn't hold up the telemetry.
 import ./run { Finding }
 
+// Each kind has its own room, so that strides can't crowd out a fall.
 const max_waiting_falls = 32
+const max_waiting_strides = 100
 
 pub data Entry { finding: Finding, recorded: Moment }
 
@@ -11,11 +13,16 @@ pub shared port Unsaved = Backlog { add, oldest, remove_oldest, waiting_falls, l
 
 pub fn Backlog.new() -> Backlog { Backlog {} }
 
-// Returns false if there's no room for it.
+// Returns false if a fall was lost. A stride that doesn't fit is no loss, as there will be others.
 fn Backlog.add(edit self, take entry: Entry) -> Bool {
-  if @waiting_falls() >= max_waiting_falls {
-    @lost += 1
-    return false
+  falls = @waiting_falls()
+  match entry.finding {
+    :fall(_) if falls >= max_waiting_falls => {
+      @lost += 1
+      return false
+    }
+    :good_stride(_) if @waiting.size - falls >= max_waiting_strides => return true
+    :fall(_) | :good_stride(_) => {}
   }
 
   @waiting.push_back(Frozen.of(entry))
@@ -27,6 +34,6 @@ fn Backlog.oldest(self) -> Frozen<Entry>? { @waiting.first() }
 
 fn Backlog.remove_oldest(edit self) { @waiting.pop_front() }
 
-fn Backlog.waiting_falls(self) -> Int { @waiting.size }
+fn Backlog.waiting_falls(self) -> Int { @waiting.count(entry => entry.finding is :fall(_)) }
 
 fn Backlog.lost_falls(self) -> Int { @lost }

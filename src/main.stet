@@ -15,6 +15,7 @@ import ./run { Settings }
 import ./saver
 import ./state { database }
 import ./talk
+import ./telemetry { Name }
 
 const last_save_timeout = 3s
 
@@ -23,18 +24,19 @@ data Options is cli.Cli {
   listen: net.Address,         // where the builder connects, over TCP
   data: cli.File?,             // the folder for what's saved (data by default)
   tilt_limit: TiltLimit = 45,  // the tilt that counts as a fall, in degrees
+  foot: Name = "left",         // the foot whose touchdown begins each stride
 }
 
 fn serve(options: Options) {
   socket = net.listen_udp(options.telemetry.host, options.telemetry.port)
   address = options.listen
-  settings = Settings { tilt_limit: options.tilt_limit }
+  settings = Settings { tilt_limit: options.tilt_limit, foot: options.foot }
   has_listened = listener.serve(
     address.host,
     address.port,
     talk.options,
     port => Console.line("listening on {address.line_with_port(port)}"),
-    connection => talk.handle_connection(edit connection),
+    connection => talk.handle_connection(edit connection, settings.foot),
     talk.send_goodbye,
     background: () => {
       _ = tasks.all(() => collector.collect(socket, settings), saver.keep_saving)

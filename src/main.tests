@@ -2,6 +2,7 @@
 import server/scenarios {
   checkpoint, power_loss, send_sigterm, set_disk_fault, start, udp_connect_to, wait, write_bytes,
 }
+import ./robot { Joint, Robot }
 
 with scenarios
 
@@ -126,5 +127,19 @@ test "whatever fails, a capture is saved whole or not at all, and earlier ones a
     second = ask("samples 2")
     expect second == short_fall_samples or second == "error no such capture\n"
     expect ask("samples 3") == "error no such capture\n"
+  })
+}
+
+fn walk(walker: Robot, start_ms: Int, end_ms: Int) {
+  for at in start_ms..end_ms by 1_000 { transmit(walker.lines(at, at + 1_000).join("\n")) }
+}
+
+test "good strides are remembered after a restart" {
+  with_server(() => {
+    walk(Robot { joints: [Joint { name: "knee", interval: 20 }] }, 0, 15_000)
+    wait(6s)
+    power_loss()
+    start([])
+    expect ask("status").contains("good_strides 7\n")
   })
 }

@@ -1,6 +1,9 @@
+import random
+import ./robot { Joint, Robot }
 import ./run { Fall }
+import ./stride { Stride }
 
-fn new_recorder() -> Recorder { Recorder(Settings { tilt_limit: 45 }) }
+fn new_recorder() -> Recorder { Recorder(Settings { tilt_limit: 45, foot: "left" }) }
 
 // Sends the same tilt every 100 ms, from `start` and before `end`, with the knee beside it.
 fn Recorder.hold(edit self, start: Int, end: Int, tilt: Int, now: MonotonicTime) {
@@ -66,4 +69,53 @@ test "a stray time doesn't disturb the run" {
   recorder.hold(6_000, 10_000, 90, now + 1s)
   expect recorder.take_falls().map(extent) == [(1_000, 6_000, 8_000)]
   expect recorder.counts.refused.get(:off_clock) == 2
+}
+
+fn findings_from(lines: [Text]) -> List<Finding> {
+  var recorder = new_recorder()
+  recorder.receive(lines.join("\n"), Clock.monotonic())
+  recorder.end_run()
+  recorder.take_findings()
+}
+
+fn strides_from(lines: [Text]) -> List<Stride> {
+  findings_from(lines)
+    .filter_map(finding => if finding is :good_stride(good) { good } else { none })
+}
+
+const walker = Robot { joints: [Joint { name: "knee", interval: 50 }] }
+
+test "a knee that goes wrong five seconds before a fall leaves no mark on the good strides" {
+  falls_at = each(10_000, 10_050, 10_500, 10_950)
+  knee = Joint { name: "knee", interval: 20, breaks_at: falls_at - 5_000 }
+  strides = strides_from(Robot { joints: [knee], falls_at }.lines(0, 20_000))
+  expect strides.size == if falls_at == 10_000 { 2 } else { 3 }
+  expect strides.all(good => good.shapes.get("knee")?.max() == 2_495)
+}
+
+test "strides don't teach if the tilt after them wasn't heard" {
+  lines = walker.lines(0, 12_010)
+  expect strides_from(lines).size == 5
+  expect strides_from(lines.filter(line => not line.contains("tilt"))).is_empty()
+
+  blind = walker.lines(8_010, 9_100).filter(line => not line.contains("tilt"))
+  expect strides_from(walker.lines(0, 8_010) + blind + walker.lines(9_100, 12_010)).size == 1
+}
+
+test "the history is long enough for the slowest stride" {
+  slow = Robot { joints: [Joint { name: "knee", interval: 2_490 }], stride_lengths: [10_000] }
+  strides = strides_from(slow.lines(0, 70_000))
+  expect strides.size == 4 and strides.all(good => good.shapes.has("knee"))
+}
+
+test "samples that are repeated, or up to a second late, change nothing" {
+  lines = Robot { ..walker, falls_at: 10_000 }.lines(0, 14_000)
+  var rng = random.new(each(1, 2, 3, 4, 5)), arrivals = List<(Int, Text)>()
+  for line in lines {
+    sample = telemetry.parse_sample(line) else panic("the robot sends valid lines")
+    for _ in 0..=rng.below(3) { arrivals.push((sample.point.at + rng.below(1_001), line)) }
+  }
+
+  arrivals.sort_by(arrival => arrival.0)
+  expect findings_from(arrivals.map(arrival => arrival.1)) == findings_from(lines)
 }

@@ -1,25 +1,30 @@
 // One run of the robot, during which its clock only goes forward. A run reviews its history as that
 // settles, so it sees the samples in order, and cuts out what's worth saving.
 import ./balance { Balance, TiltLimit }
-import ./gait { lead_ms }
+import ./gait { Gait, lead_ms, max_stride_ms, Span }
 import ./history { History, Trace }
+import ./stride { Stride }
 import ./telemetry { Refusal, Sample, Time }
 
 // A capture shows `lead_ms` before its trigger, and this much after.
 const aftermath_ms = 2_000
 
-const history_ms = lead_ms + aftermath_ms
+// This is enough to still hold the longest stride when its trial ends, and the samples just before
+// it. Those may be a quarter of a stride earlier, and the verdict may come a second late.
+const history_ms = max_stride_ms + lead_ms + 5_000
 
-pub data Settings { tilt_limit: TiltLimit }
+pub data Settings { tilt_limit: TiltLimit, foot: Text }
 
 // A fall has its own copy of the samples, so the history can roll on.
 pub data Fall { at: Time, traces: List<Trace> }
 
-pub type Finding = fall(Fall)
+pub type Finding = fall(Fall) | good_stride(Stride)
 
 pub type Run {
+  foot: Text,
   history: History,
   balance: Balance,
+  gait: Gait = Gait(),
   reviewed_before: Int,
   open_falls: List<Time> = [],  // These are waiting for their aftermath.
 }
@@ -27,6 +32,7 @@ pub type Run {
 pub fn Run.new(settings: Settings, start: Time) -> Run {
   empty = History(start)
   Run {
+    foot: settings.foot,
     reviewed_before: empty.settled_before(),
     history: empty,
     balance: Balance(settings.tilt_limit),
@@ -43,7 +49,10 @@ pub fn Run.add(edit self, sample: Sample, edit findings: List<Finding>) fails Re
   // Forgetting moves every sample that's kept, so it's only done once a second.
   is_new_second = settled / 1_000 != @reviewed_before / 1_000
   @review(settled, edit findings)
-  if is_new_second { @history.forget_before(settled - history_ms) }
+  if is_new_second {
+    @history.forget_before(settled - history_ms)
+    @gait.forget_before(settled - history_ms)
+  }
 }
 
 // No more samples will come, so a fall makes do with as much of its aftermath as there is.
@@ -53,8 +62,11 @@ pub fn Run.finish(take self, edit findings: List<Finding>) {
 
 fn Run.review(edit self, end: Int, edit findings: List<Finding>) {
   start = replace(edit @reviewed_before, end)
+  for contact in @history.points(:foot(@foot), start, end) { @gait.observe(contact) }
+
   for tilt in @history.points(:tilt, start, end) {
     if @balance.observe(tilt) { @open_falls.push(tilt.at) }
+    for span in @gait.take_good_strides(@balance) { findings.push(:good_stride(@cut_stride(span))) }
   }
 
   while @open_falls.first() is some(at) and at + aftermath_ms < end {
@@ -65,4 +77,12 @@ fn Run.review(edit self, end: Int, edit findings: List<Finding>) {
 
 fn Run.cut_fall(self, at: Time) -> Fall {
   Fall { at, traces: @history.traces(at - lead_ms, at + aftermath_ms + 1) }
+}
+
+fn Run.cut_stride(self, span: Span) -> Stride {
+  // Strides that lead into a fall never teach the normal range.
+  proved require @balance.is_clear(span.start, span.end + 5_000)
+
+  reach = stride.max_gap_ms(span)
+  Stride(@foot, span, @history.traces(span.start - reach, span.end + reach + 1))
 }

@@ -40,6 +40,7 @@ pub fn save_backlog() {
 
 fn save(entry: Entry) {
   match entry.finding {
+    :good_stride(good) => database.change(rules.no_caller(), (state, _) => state.add_stride(good))
     :fall(fall) => {
       added = Capture(fall, entry.recorded)
       number = database.change(rules.no_caller(), (state, _) => state.add_capture(added))

@@ -3,11 +3,19 @@ import server/saved_state
 import server/store
 import ./capture { Capture, Report }
 import ./history { Trace }
+import ./stride { Stride }
+
+// Only the latest strides teach, so the normal range follows the builder's changes to the gait.
+const max_strides = 50
 
 // Captures are numbered from 1, in the order they were saved, and each one's tracks from 0.
 pub type State {
   pub readonly reports: store.Table<Int, Report> = store.Table(),
   pub readonly tracks: store.Table<(Int, Int), Trace, store.OnDisk> = store.Table(),
+
+  // These are kept apart by foot, since a stride of one foot is out of phase with the other's.
+  strides: store.Table<(Text, Int), Stride> = store.Table(),
+  strides_learned: Int = 0,
 }
 
 pub State is store.Tables
@@ -38,3 +46,14 @@ pub fn State.add_capture(edit self, added: Capture) -> Int {
 
   number
 }
+
+pub fn State.add_stride(edit self, good: Stride) {
+  @strides_learned += 1
+  @strides.insert((good.foot, @strides_learned), good)
+  keys = @strides.all().under(good.foot).keys()
+  if keys.size > max_strides { @strides.remove(keys[0]) }
+}
+
+pub fn State.good_strides(self, foot: Str) -> List<Stride> { @strides.all().under(foot).values() }
+
+pub fn State.good_stride_count(self, foot: Str) -> Int { @strides.count_under(foot) }

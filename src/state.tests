@@ -31,3 +31,14 @@ test "a save that's tried again adds nothing" {
   expect state.add_capture(fall_at(100)) == 1
   expect state.add_capture(fall_at(200)) == 2
 }
+
+test "each foot keeps its latest fifty strides" {
+  var state = State {}
+  state.add_stride(Stride { foot: "right", length_ms: 500, shapes: Map() })
+  for length_ms in 1..=60 {
+    state.add_stride(Stride { foot: "left", length_ms, shapes: Map() })
+  }
+
+  expect state.good_strides("left").map(good => good.length_ms) == List.filled_by(50, i => i + 11)
+  expect state.good_stride_count("right") == 1
+}

@@ -27,7 +27,7 @@ fn parse_command(line: [u8]) -> Command? {
   }
 }
 
-pub fn handle_connection(edit connection: listener.Connection) {
+pub fn handle_connection(edit connection: listener.Connection, foot: Str) {
   loop {
     connection.mark_idle()  // A shutdown doesn't wait for a connection that is between requests.
     line = connection.read_line(max_line_size)
@@ -35,7 +35,7 @@ pub fn handle_connection(edit connection: listener.Connection) {
     // A bad line closes the connection, since the client may be speaking some other protocol.
     command = parse_command(line) else return connection.send("error unknown command\n")
     if command is :quit { return }
-    reply(edit connection, command) catch e {
+    reply(edit connection, command, foot) catch e {
       match e {
         NoSuchCapture(_) => connection.send("error no such capture\n")
         error.Error(failure) => {
@@ -48,9 +48,9 @@ pub fn handle_connection(edit connection: listener.Connection) {
   }
 }
 
-fn reply(edit connection: listener.Connection, command: Command) {
+fn reply(edit connection: listener.Connection, command: Command, foot: Str) {
   match command {
-    :status => connection.send(status_lines())
+    :status => connection.send(status_lines(foot))
     :list => {
       for number in 1..=database.state().reports.size() {
         connection.send(replies.heading(number, find_report(number)))
@@ -67,10 +67,11 @@ fn find_report(number: Int) -> Report {
   database.state().reports.get(number) else fail NoSuchCapture {}
 }
 
-fn status_lines() -> Text {
+fn status_lines(foot: Str) -> Text {
   counts = Live.snapshot()
   var text = "captures {database.state().reports.size()}\n"
   text.add("unsaved_falls {Unsaved.waiting_falls()}\nlost_falls {Unsaved.lost_falls()}\n")
+  text.add("good_strides {database.state().good_stride_count(foot)}\n")
   text.add("samples {counts.samples}\n")
   for reason in Refusal.all {
     text.add("{reason.name} {counts.refused.get(reason) else 0}\n")

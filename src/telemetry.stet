@@ -10,6 +10,9 @@ pub type Time = Int where 0 <= it < 1 << 48
 // Hundredths of a degree.
 pub type Angle = Int where -max_angle <= it <= max_angle
 
+pub type Name = Text
+  where is_name(it), "must be 1 to 32 letters, digits, dots, dashes or underscores"
+
 pub type Channel = joint(Text) | tilt | foot(Text)
 
 pub fn Channel.label(self) -> Text {
@@ -46,7 +49,7 @@ fn sample(at: Str, channel: Channel, value: Angle) -> Sample? {
 
 const name_bytes = ascii_set_where(c => c is 'a'..='z' | 'A'..='Z' | '0'..='9' | '_' | '-' | '.')
 
-pub fn is_name(word: Str) -> Bool {
+fn is_name(word: Str) -> Bool {
   1 <= word.size <= max_name_size and word.bytes.all(byte => name_bytes.has(byte))
 }
 

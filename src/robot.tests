@@ -1,0 +1,48 @@
+// A simulated robot, for the other tests. Its joints swing 25 degrees each way in every stride.
+import math { tau }
+
+pub data Joint {
+  name: Text,
+  interval: Int,
+  breaks_at: Int? = none,  // From this time, it's 20 degrees off.
+}
+
+pub data Robot {
+  joints: List<Joint>,
+  falls_at: Int? = none,
+  stride_lengths: List<Int> = [1_000],  // These repeat.
+}
+
+// How far through its stride the robot is, from 0 to 1.
+fn Robot.phase(self, at: Int) -> F64 {
+  var left = at % @stride_lengths.sum()
+  for length in @stride_lengths {
+    if left < length { return F64(left) / F64(length) }
+    left -= length
+  }
+
+  panic("the time left is less than the sum")
+}
+
+// What it sends from `start`, and before `end`.
+pub fn Robot.lines(self, start: Int, end: Int) -> List<Text> {
+  var lines = List<Text>()
+  for at in start..end by 10 {
+    phase = @phase(at)
+    lines.push("{at} foot left {if phase < 0.6 { "down" } else { "up" }}")
+    if at % 50 == 0 {
+      lines.push("{at} tilt {if has_come(@falls_at, at) { 80 } else { 2 }}")
+    }
+
+    for index, joint in @joints {
+      if at % joint.interval != 0 { continue }
+      fault = if has_come(joint.breaks_at, at) { 20.0 } else { 0.0 }
+      angle = 25.0 * (tau * phase + F64(index)).sin() + fault
+      lines.push("{at} joint {joint.name} {angle.to_fixed(2)}")
+    }
+  }
+
+  lines
+}
+
+fn has_come(event: Int?, now: Int) -> Bool { event is some(at) and at <= now }
