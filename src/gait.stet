@@ -43,7 +43,7 @@ pub fn Gait.observe(edit self, contact: Point) {
 }
 
 // A pause, a scuff or a lost touchdown makes a stride much longer or shorter than the one before.
-fn is_steady(length: Int, previous_length: Int) -> Bool {
+pub fn is_steady(length: Int, previous_length: Int) -> Bool {
   length <= max_stride_ms and (length - previous_length).abs() * 4 <= previous_length
 }
 

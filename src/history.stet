@@ -42,10 +42,8 @@ pub fn History.add(edit self, sample: Sample) fails Refusal {
 
 // Returns a channel's samples from `start`, and before `end`.
 pub fn History.points(self, channel: Channel, start: Int, end: Int) -> List<Point> {
-  require start <= end
-
   points = @channels.get(channel) else return []
-  copy points[count_before(points, start)..count_before(points, end)]
+  copy between(points, start, end)
 }
 
 // The same for every channel that has any. The order doesn't depend on which was heard first.
@@ -61,6 +59,13 @@ pub fn History.traces(self, start: Int, end: Int) -> List<Trace> {
 pub fn History.forget_before(edit self, time: Int) {
   for _, edit points in @channels { points.remove_range(0, count_before(points, time)) }
   @channels.retain((channel, points) => channel is :tilt or not points.is_empty())
+}
+
+// The points have to be in order.
+pub fn between(points: [Point], start: Int, end: Int) -> [Point] {
+  require start <= end
+
+  points[count_before(points, start)..count_before(points, end)]
 }
 
 fn count_before(points: [Point], time: Int) -> Int {

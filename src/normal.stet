@@ -1,5 +1,6 @@
 // Works out each joint's normal range at each step of a stride, from the good strides.
 import ./stride { Shape, steps, Stride }
+import ./telemetry { Channel }
 
 // A joint that has fewer good strides than this has no normal range yet.
 const min_strides = 5
@@ -29,6 +30,11 @@ pub fn Normal.new(strides: [Stride], margin: Margin) -> Normal {
   }
 
   Normal { bands, lengths_ms: strides.map(good => good.length_ms) }
+}
+
+pub fn Normal.bands_for(self, channel: Channel) -> read List<Band>? {
+  :joint(name) = channel else return none
+  @bands.get(name)
 }
 
 // A joint moves during a step, so the step's band covers both of its ends.

@@ -1,5 +1,9 @@
 // A simulated robot, for the other tests. Its joints swing 25 degrees each way in every stride.
 import math { tau }
+import ./normal { Normal }
+import ./recorder { Recorder }
+import ./run { Fall, Settings }
+import ./stride { Stride }
 
 pub data Joint {
   name: Text,
@@ -46,3 +50,18 @@ pub fn Robot.lines(self, start: Int, end: Int) -> List<Text> {
 }
 
 fn has_come(event: Int?, now: Int) -> Bool { event is some(at) and at <= now }
+
+// Records these lines, and returns the first fall with what had been learned by then.
+pub fn replay(lines: [Text]) -> (Fall, Normal) {
+  var recording = Recorder(Settings { tilt_limit: 45, foot: "left" }), strides = List<Stride>()
+  recording.receive(lines.join("\n"), Clock.monotonic())
+  recording.end_run()
+  for finding in recording.take_findings() {
+    match finding {
+      :good_stride(good) => strides.push(good)
+      :fall(fall) => return (fall, Normal(strides, 3))
+    }
+  }
+
+  panic("the robot didn't fall")
+}

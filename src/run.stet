@@ -16,7 +16,7 @@ const history_ms = max_stride_ms + lead_ms + 5_000
 pub data Settings { tilt_limit: TiltLimit, foot: Text }
 
 // A fall has its own copy of the samples, so the history can roll on.
-pub data Fall { at: Time, traces: List<Trace> }
+pub data Fall { at: Time, traces: List<Trace>, touchdowns: List<Time> }
 
 pub type Finding = fall(Fall) | good_stride(Stride)
 
@@ -76,7 +76,12 @@ fn Run.review(edit self, end: Int, edit findings: List<Finding>) {
 }
 
 fn Run.cut_fall(self, at: Time) -> Fall {
-  Fall { at, traces: @history.traces(at - lead_ms, at + aftermath_ms + 1) }
+  start = at - lead_ms
+  end = at + aftermath_ms + 1
+
+  // The first samples belong to a stride that began before them.
+  touchdowns = @gait.touchdowns.filter(touchdown => start - max_stride_ms <= touchdown < end)
+  Fall { at, traces: @history.traces(start, end), touchdowns }
 }
 
 fn Run.cut_stride(self, span: Span) -> Stride {

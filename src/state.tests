@@ -3,7 +3,7 @@ import ./telemetry { Point, Time }
 
 fn fall_at(fell_at: Time) -> Capture {
   tilt = Trace { channel: :tilt, points: [Point { at: fell_at, value: 9_000 }] }
-  Capture(Fall { at: fell_at, traces: [tilt] }, Moment.epoch())
+  Capture(Fall { at: fell_at, traces: [tilt], touchdowns: [] }, Moment.epoch())
 }
 
 // Returns whether the rules allow this edit of a State that has one capture.

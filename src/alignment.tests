@@ -1,0 +1,58 @@
+import ./robot { Joint, Robot }
+
+const healthy: List<Joint> = [
+  Joint { name: "ankle", interval: 10 },
+  Joint { name: "hip", interval: 50 },
+]
+
+// For each joint that left its range, the first time that it was outside.
+fn first_outside(lines: [Text]) -> List<(Text, Int)> {
+  (fall, learned) = robot.replay(lines)
+  align(fall, learned).filter_map(track => {
+    outside = try track.readings.first_where(each => each.normal?.has(each.value) == false)
+    (track.channel.label(), Int(outside.at))
+  })
+}
+
+fn without_feet(lines: [Text]) -> List<Text> { lines.filter(line => not line.contains("foot")) }
+
+test "only the broken joint is outside its range, whatever the pace of the unfinished stride" {
+  falls_at = 20_000 + 250 * each(0..12)
+  knee = Joint { name: "knee", interval: 10, breaks_at: falls_at - 200 }
+  walker = Robot {
+    joints: [healthy[0], healthy[1], knee],
+    falls_at,
+    stride_lengths: [900, 1_000, 1_100],
+  }
+
+  expect first_outside(walker.lines(0, falls_at + 10)) == [("joint knee", falls_at - 200)]
+}
+
+test "a foot that lands early doesn't put healthy joints outside their range" {
+  walker = Robot { joints: healthy, falls_at: 21_000 }
+  lines =
+    walker.lines(0, 20_800) + ["20800 foot left down"] + without_feet(walker.lines(20_800, 22_000))
+  expect first_outside(lines).is_empty()
+}
+
+test "joints are still compared when the foot never lands again" {
+  knee = Joint { name: "knee", interval: 10, breaks_at: 21_300 }
+  walker = Robot { joints: [healthy[0], knee], falls_at: 21_500 }
+  lines = walker.lines(0, 20_800) + without_feet(walker.lines(20_800, 22_000))
+  expect first_outside(lines) == [("joint knee", 21_300)]
+}
+
+test "standing still counts against a joint only if the robot didn't walk on" {
+  walker = Robot { joints: [healthy[0]], falls_at: 25_500 }
+  standing = List.filled_by(300, i => "{20_000 + i * 10} joint ankle 0")
+  expect first_outside(walker.lines(0, 20_010) + standing + walker.lines(23_000, 26_000)).is_empty()
+  expect first_outside(walker.lines(0, 20_010) + standing + ["23000 tilt 80"])
+    == [("joint ankle", 20_020)]
+}
+
+test "with no good strides, the samples are kept and none has a range" {
+  (fall, learned) = robot.replay(Robot { joints: healthy, falls_at: 3_000 }.lines(0, 4_000))
+  tracks = align(fall, learned)
+  expect tracks.map(track => track.readings.size) == [400, 400, 80, 80]
+  expect tracks.all(track => track.readings.all(reading => reading.normal is none))
+}
