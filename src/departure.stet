@@ -1,0 +1,84 @@
+// When each joint went wrong, and which of them the samples can't tell apart.
+import ./alignment { Reading }
+import ./normal { Band }
+import ./telemetry { Angle, Time }
+
+// A joint that's out of range for less than this is only noisy.
+const min_excursion_ms = 30
+
+pub data Departure {
+  joint: Text,
+  at: Time,           // its first sample out of range
+  interval_ms: Size,  // its sampling interval, or the gap before that sample if that's longer
+  angle: Angle,
+  normal: Band,
+}
+
+// Finds the first time that a joint stayed out of its range. The readings have to be in order.
+pub fn find(joint: Str, readings: [Reading]) -> Departure? {
+  var start = 0
+  for index, reading in readings {
+    if not is_outside(reading) {
+      start = index + 1
+      continue
+    }
+
+    first = readings[start]
+    if reading.at - first.at < min_excursion_ms { continue }
+    gap = if readings.get(start - 1) is some(previous) { first.at - previous.at } else { 0 }
+    return Departure {
+      joint,
+      at: first.at,
+      interval_ms: max(gap, median_interval(readings)),
+      angle: first.value,
+      normal: first.normal else panic("a reading that's outside its range has one"),
+    }
+  }
+
+  none
+}
+
+fn is_outside(reading: Reading) -> Bool {
+  reading.normal is some(band) and not band.has(reading.value)
+}
+
+fn median_interval(readings: [Reading]) -> Int {
+  require readings.size >= 2
+
+  gaps = List.filled_by(readings.size - 1, i => readings[i + 1].at - readings[i].at).sorted()
+  gaps[gaps.size / 2]
+}
+
+pub fn in_order(departures: [Departure]) -> List<Departure> {
+  claim is_permutation(result, departures)
+  claim every i in 1..result.size { result[i - 1].at <= result[i].at }
+
+  departures.sorted_by(departure => departure.at)
+}
+
+fn are_tied(a: Departure, b: Departure) -> Bool {
+  (a.at - b.at).abs() < max(a.interval_ms, b.interval_ms)
+}
+
+// Returns the other joints that this one is tied with.
+pub fn Departure.ties(self, departures: [Departure]) -> List<Departure> {
+  // Joints are tied exactly when they're closer together than either one's sampling interval.
+  claim every other in departures {
+    distance = (other.at - @at).abs()
+    result.has(other)
+      == (other.joint != @joint and (distance < @interval_ms or distance < other.interval_ms))
+  }
+
+  claim every other in result { departures.has(other) }
+
+  departures.filter(other => other.joint != @joint and are_tied(self, other))
+}
+
+// The wrong joint is never blamed for being sampled sooner. A joint may really have left its range
+// at any time in the interval before its sample. Whichever times those were, an order that's
+// reported with no tie is the real one.
+pub proof fn untied_order_is_real(a: Departure, b: Departure, a_left: Time, b_left: Time) {
+  require a.at - a.interval_ms < a_left <= a.at
+  require b.at - b.interval_ms < b_left <= b.at
+  claim if a.at <= b.at and not are_tied(a, b) { a_left < b_left }
+}

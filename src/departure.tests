@@ -1,0 +1,53 @@
+const band = Band { low: -100, high: 100 }
+
+fn reading(at: Int, value: Int) -> Reading {
+  Reading { at: Time(at), value: Angle(value), normal: band }
+}
+
+fn departs_at(values: [Int]) -> Int? {
+  find("knee", List.filled_by(values.size, i => reading(i * 10, values[i])))?.at
+}
+
+test "a joint departs when it first stays out of range for 30 ms" {
+  expect departs_at([100, 100, 100, 100, -100, -100, -100, -100]) is none
+  expect departs_at([0, 101, 101, 101, 0]) is none
+  expect departs_at([0, 900, 0, -101, -101, -101, -101, 0, 900, 900, 900, 900]) == 30
+}
+
+test "it matches a plain search for four bad samples in a row" (is_bad: List<Bool>) {
+  var expected: Int? = none
+  for i in reverse 0..is_bad.size - 3 {
+    if is_bad[i..i + 4].all(bad => bad) { expected = i * 10 }
+  }
+
+  expect departs_at(is_bad.map(bad => if bad { 500 } else { 0 })) == expected
+}
+
+fn interval_with(times: [Int], breaks_at: Int) -> Int? {
+  find("knee", times.map(at => reading(at, if at >= breaks_at { 500 } else { 0 })))?.interval_ms
+}
+
+test "lost samples widen the interval, and an early one doesn't narrow it" {
+  expect interval_with([0, 20, 40, 100, 120, 140], breaks_at: 100) == 60
+  expect interval_with([0, 20, 40, 45, 65, 85], breaks_at: 45) == 20
+  expect interval_with([0, 20, 40], breaks_at: 0) == 20
+}
+
+fn departed(joint: Str, at: Time, interval_ms: Size) -> Departure {
+  Departure { joint, at, interval_ms, angle: 500, normal: band }
+}
+
+fn tied_names(departures: [Departure]) -> List<Text> {
+  departures.map(one => one.ties(departures).map(other => other.joint).join(","))
+}
+
+test "the slower joint's interval decides a tie, and a whole interval apart isn't one" {
+  expect tied_names([departed("a", 100, 5), departed("b", 149, 50)]) == ["b", "a"]
+  expect tied_names([departed("a", 100, 50), departed("b", 149, 5)]) == ["b", "a"]
+  expect tied_names([departed("a", 100, 5), departed("b", 150, 50)]) == ["", ""]
+}
+
+test "a tie isn't passed along" {
+  departures = [departed("a", 100, 20), departed("b", 115, 20), departed("c", 130, 20)]
+  expect tied_names(departures) == ["b", "a,c", "b"]
+}
