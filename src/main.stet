@@ -11,6 +11,7 @@ import server/saved_state_disk
 import ./backlog { Backlog, Unsaved }
 import ./balance { TiltLimit }
 import ./collector { Live }
+import ./normal { Margin }
 import ./run { Settings }
 import ./saver
 import ./state { database }
@@ -25,12 +26,13 @@ data Options is cli.Cli {
   data: cli.File?,             // the folder for what's saved (data by default)
   tilt_limit: TiltLimit = 45,  // the tilt that counts as a fall, in degrees
   foot: Name = "left",         // the foot whose touchdown begins each stride
+  margin: Margin = 3,          // the degrees added to each side of the normal range
 }
 
 fn serve(options: Options) {
   socket = net.listen_udp(options.telemetry.host, options.telemetry.port)
   address = options.listen
-  settings = Settings { tilt_limit: options.tilt_limit, foot: options.foot }
+  settings = Settings { tilt_limit: options.tilt_limit, foot: options.foot, margin: options.margin }
   has_listened = listener.serve(
     address.host,
     address.port,
@@ -39,13 +41,13 @@ fn serve(options: Options) {
     connection => talk.handle_connection(edit connection, settings.foot),
     talk.send_goodbye,
     background: () => {
-      _ = tasks.all(() => collector.collect(socket, settings), saver.keep_saving)
+      _ = tasks.all(() => collector.collect(socket, settings), () => saver.keep_saving(settings))
     },
   )
   if not has_listened { tasks.quit(1) }
 
   // The collector has just handed over any fall that was still open.
-  tasks.uncanceled(last_save_timeout, saver.save_backlog)
+  tasks.uncanceled(last_save_timeout, () => saver.save_backlog(settings))
   if Unsaved.waiting_falls() > 0 {
     Log.line("stopping with unsaved falls: {Unsaved.waiting_falls()}")
     tasks.quit(1)

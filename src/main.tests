@@ -1,4 +1,5 @@
 // These tests run the real main on a simulated network, disk and clock.
+import tasks
 import server/scenarios {
   checkpoint, power_loss, send_sigterm, set_disk_fault, start, udp_connect_to, wait, write_bytes,
 }
@@ -141,5 +142,66 @@ test "good strides are remembered after a restart" {
     power_loss()
     start([])
     expect ask("status").contains("good_strides 7\n")
+  })
+}
+
+// The hip breaks just before the knee, but it's sampled less often, so it's seen later.
+const stumbler = Robot {
+  joints: [
+    Joint { name: "ankle", interval: 20, breaks_at: 15_700 },
+    Joint { name: "hip", interval: 50, breaks_at: 15_205 },
+    Joint { name: "knee", interval: 10, breaks_at: 15_220 },
+    Joint { name: "neck", interval: 50 },
+  ],
+  falls_at: 16_000,
+}
+
+const stumbler_joints = """
+  departed knee at=-780 interval=10 angle=14.04 range=-10.47..-2.96 tied=hip
+  departed hip at=-750 interval=50 angle=33.51 range=9.08..16.51 tied=knee
+  departed ankle at=-300 interval=20 angle=-3.78 range=-27.17..-20.78
+  normal neck through=950
+  unknown tail
+  end
+  """
+
+test "a capture lists the joints in the order they went wrong, with their ties" {
+  with_server(() => {
+    walk(stumbler, 0, 17_000)
+    transmit("17000 joint tail 0")
+    wait(6s)
+    (heading, joints) = ask("show 1").cut('\n')
+    expect heading.ends_with("clock=16000 good_strides=8 first=knee,hip")
+    expect joints == stumbler_joints + "\n"
+    expect ask("list") == "{heading}\nend\n"
+    expect ask("show 2") == "error no such capture\n"
+  })
+}
+
+test "a capture stays the same while the history rolls on, and the robot learns and falls again" {
+  with_server(() => {
+    walk(stumbler, 0, 20_000)
+    wait(1s)
+    saved = ask("show 1\nsamples 1")
+    expect saved.contains("-780 joint knee")
+    walk(Robot { ..stumbler, falls_at: 45_000 }, 20_000, 49_000)
+    wait(1s)
+    expect ask("status").contains("captures 2\n")
+    expect ask("show 1\nsamples 1") == saved
+  })
+}
+
+test "builders who fetch while a capture is being saved get all of it or none" {
+  with_server(() => {
+    transmit(short_fall)
+    set_disk_fault(:slow(100ms))
+    (_, fetched) = tasks.all(
+      () => transmit("5000 tilt 90"),  // This ends the fall's aftermath, so the save begins.
+      () => tasks.map_index(40, i => {
+        wait(50ms * i)
+        ask("samples 1", "builder-{i}")
+      }),
+    )
+    expect Set.of(fetched) == Set<Text>.of(["error no such capture\n", short_fall_samples])
   })
 }

@@ -3,7 +3,9 @@ import ./robot { Joint, Robot }
 import ./run { Fall }
 import ./stride { Stride }
 
-fn new_recorder() -> Recorder { Recorder(Settings { tilt_limit: 45, foot: "left" }) }
+fn new_recorder() -> Recorder {
+  Recorder(Settings { tilt_limit: 45, foot: "left", margin: 3 })
+}
 
 // Sends the same tilt every 100 ms, from `start` and before `end`, with the knee beside it.
 fn Recorder.hold(edit self, start: Int, end: Int, tilt: Int, now: MonotonicTime) {

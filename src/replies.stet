@@ -1,24 +1,57 @@
 // The lines that the builder is sent about a capture. Times in them count from its trigger.
 import decimal
+import ./alignment { Track }
 import ./capture { Report }
-import ./history { Trace }
+import ./departure { Departure }
 import ./telemetry
 
 pub fn heading(number: Int, report: Report) -> Text {
-  "capture {number} recorded={report.recorded} clock={report.fell_at}\n"
+  var line = "capture {number} recorded={report.recorded} clock={report.fell_at}"
+  line.add(" good_strides={report.good_strides}")
+  if report.departures.first() is some(first) {
+    line.add(" first={first.joint}")
+    for other in first.ties(report.departures) { line.add(",{other.joint}") }
+  }
+
+  line + "\n"
 }
 
-// These are written as the robot sent them.
-pub fn sample_lines(report: Report, track: Trace) -> Text {
+pub fn joint_lines(report: Report) -> Text {
+  var text = ""
+  for departed in report.departures { text.add(departure_line(departed, report)) }
+
+  for other in report.other_joints {
+    text.add(match other.last_compared {
+      some(at) => "normal {other.joint} through={at - report.fell_at}\n"
+      none => "unknown {other.joint}\n"
+    })
+  }
+
+  text
+}
+
+fn departure_line(departed: Departure, report: Report) -> Text {
+  Departure { joint, at, interval_ms, angle, normal } = departed
+  var line = "departed {joint} at={at - report.fell_at} interval={interval_ms}"
+  line.add(" angle={degrees(angle)} range={degrees(normal.low)}..{degrees(normal.high)}")
+  ties = departed.ties(report.departures)
+  if not ties.is_empty() { line.add(" tied={ties.map(other => other.joint).join(",")}") }
+  line + "\n"
+}
+
+// These are written as the robot sent them, followed by the normal range if there is one.
+pub fn sample_lines(report: Report, track: Track) -> Text {
   label = track.channel.label()
   var text = ""
-  for point in track.points {
+  for reading in track.readings {
     value: Text = match track.channel {
-      :joint(_) | :tilt => degrees(point.value)
-      :foot(_) => if point.value == telemetry.foot_down { "down" } else { "up" }
+      :joint(_) | :tilt => degrees(reading.value)
+      :foot(_) => if reading.value == telemetry.foot_down { "down" } else { "up" }
     }
 
-    text.add("{point.at - report.fell_at} {label} {value}\n")
+    text.add("{reading.at - report.fell_at} {label} {value}")
+    if reading.normal is some(band) { text.add(" {degrees(band.low)} {degrees(band.high)}") }
+    text.push('\n')
   }
 
   text

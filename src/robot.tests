@@ -53,7 +53,8 @@ fn has_come(event: Int?, now: Int) -> Bool { event is some(at) and at <= now }
 
 // Records these lines, and returns the first fall with what had been learned by then.
 pub fn replay(lines: [Text]) -> (Fall, Normal) {
-  var recording = Recorder(Settings { tilt_limit: 45, foot: "left" }), strides = List<Stride>()
+  var recording = Recorder(Settings { tilt_limit: 45, foot: "left", margin: 3 })
+  var strides = List<Stride>()
   recording.receive(lines.join("\n"), Clock.monotonic())
   recording.end_run()
   for finding in recording.take_findings() {

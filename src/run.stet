@@ -3,6 +3,7 @@
 import ./balance { Balance, TiltLimit }
 import ./gait { Gait, lead_ms, max_stride_ms, Span }
 import ./history { History, Trace }
+import ./normal { Margin }
 import ./stride { Stride }
 import ./telemetry { Refusal, Sample, Time }
 
@@ -13,7 +14,7 @@ const aftermath_ms = 2_000
 // it. Those may be a quarter of a stride earlier, and the verdict may come a second late.
 const history_ms = max_stride_ms + lead_ms + 5_000
 
-pub data Settings { tilt_limit: TiltLimit, foot: Text }
+pub data Settings { tilt_limit: TiltLimit, foot: Text, margin: Margin }
 
 // A fall has its own copy of the samples, so the history can roll on.
 pub data Fall { at: Time, traces: List<Trace>, touchdowns: List<Time> }

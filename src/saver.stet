@@ -1,13 +1,17 @@
 // Moves findings from the backlog to the store. This is the store's only writer.
+import cores
 import tasks
 import server/rules
 import ./backlog { Entry, Unsaved }
 import ./capture { Capture }
-import ./run { Finding }
+import ./normal { Normal }
+import ./run { Finding, Settings }
 import ./state { database }
 
 const retry_delay = 2s
 const entry_added = tasks.Notify.new()
+
+data Interrupted {}
 
 pub fn submit(take finding: Finding) {
   if not Unsaved.add(Entry { finding, recorded: Clock.now() }) {
@@ -18,17 +22,17 @@ pub fn submit(take finding: Finding) {
 }
 
 // Runs until it's canceled.
-pub fn keep_saving() {
+pub fn keep_saving(settings: Settings) {
   while not tasks.is_canceled()
       and entry_added.wait_until(forever, () => Unsaved.oldest() is not none) {
-    save_backlog()
+    save_backlog(settings)
   }
 }
 
 // Returns once the backlog is empty, or the task is canceled or out of time.
-pub fn save_backlog() {
+pub fn save_backlog(settings: Settings) {
   while Unsaved.oldest() is some(entry) {
-    save(entry) catch e {
+    save(entry, settings) catch e {
       Log.line("couldn't save yet: {e}")
       if tasks.sleep(retry_delay) is not :woke { return }
       continue
@@ -38,11 +42,15 @@ pub fn save_backlog() {
   }
 }
 
-fn save(entry: Entry) {
+fn save(entry: Entry, settings: Settings) {
   match entry.finding {
     :good_stride(good) => database.change(rules.no_caller(), (state, _) => state.add_stride(good))
     :fall(fall) => {
-      added = Capture(fall, entry.recorded)
+      strides = database.state().good_strides(settings.foot)
+
+      // Comparing a large capture takes long enough for the socket to overflow, if it's done here.
+      added = cores.compute(() => Capture(fall, Normal(strides, settings.margin), entry.recorded))
+        else fail Interrupted {}
       number = database.change(rules.no_caller(), (state, _) => state.add_capture(added))
       Log.line("saved capture {number}")
     }

@@ -1,8 +1,8 @@
 // The saved data, and the rules that every change to it has to follow.
 import server/saved_state
 import server/store
+import ./alignment { Track }
 import ./capture { Capture, Report }
-import ./history { Trace }
 import ./stride { Stride }
 
 // Only the latest strides teach, so the normal range follows the builder's changes to the gait.
@@ -11,7 +11,7 @@ const max_strides = 50
 // Captures are numbered from 1, in the order they were saved, and each one's tracks from 0.
 pub type State {
   pub readonly reports: store.Table<Int, Report> = store.Table(),
-  pub readonly tracks: store.Table<(Int, Int), Trace, store.OnDisk> = store.Table(),
+  pub readonly tracks: store.Table<(Int, Int), Track, store.OnDisk> = store.Table(),
 
   // These are kept apart by foot, since a stride of one foot is out of phase with the other's.
   strides: store.Table<(Text, Int), Stride> = store.Table(),

@@ -1,9 +1,11 @@
+import ./history { Trace }
+import ./normal { Normal }
 import ./run { Fall }
 import ./telemetry { Point, Time }
 
 fn fall_at(fell_at: Time) -> Capture {
   tilt = Trace { channel: :tilt, points: [Point { at: fell_at, value: 9_000 }] }
-  Capture(Fall { at: fell_at, traces: [tilt], touchdowns: [] }, Moment.epoch())
+  Capture(Fall { at: fell_at, traces: [tilt], touchdowns: [] }, Normal([], 3), Moment.epoch())
 }
 
 // Returns whether the rules allow this edit of a State that has one capture.

@@ -14,13 +14,14 @@ const max_line_size = 256
 
 pub const options: listener.Options = listener.Options { idle_timeout: 10m, shutdown_timeout: 4s }
 
-type Command = status | list | samples(Int) | quit
+type Command = status | list | show(Int) | samples(Int) | quit
 type NoSuchCapture {}
 
 fn parse_command(line: [u8]) -> Command? {
   match (try line.utf8()).words().list() {
     ["status"] => :status
     ["list"] => :list
+    ["show", number] => :show(try number.to_int())
     ["samples", number] => :samples(try number.to_int())
     ["quit"] => :quit
     else => none
@@ -55,6 +56,10 @@ fn reply(edit connection: listener.Connection, command: Command, foot: Str) {
       for number in 1..=database.state().reports.size() {
         connection.send(replies.heading(number, find_report(number)))
       }
+    }
+    :show(number) => {
+      report = find_report(number)
+      connection.send(replies.heading(number, report) + replies.joint_lines(report))
     }
     :samples(number) => send_samples(edit connection, number)
     :quit => {}
