@@ -1,8 +1,79 @@
-// Checks the built server on real sockets.
+// Runs the largest robot through the built server, on real sockets: 128 channels at 1,000 samples a
+// second each.
 import exec
 import net
 import settings
 import unix
+import server/listener { Connection }
+
+const joints = 126
+const channels = joints + 2
+const falls_at = 14_000
+const ends_at = falls_at + 3_010
+
+// The last joint goes wrong first, and the others follow 10 ms apart.
+fn breaks_at(joint: Int) -> Int { falls_at - 10 * joint }
+
+fn joint_name(joint: Int) -> Text { "joint_{joint.zero_pad(26)}" }
+
+fn datagram(at: Int) -> Text {
+  phase = at % 1_000
+  var text = "{at} tilt {if at < falls_at { 1 } else { 90 }}\n"
+  text.add("{at} foot left {if phase < 600 { "down" } else { "up" }}\n")
+  for joint in 0..joints {
+    angle = (phase - 500).abs() / 10 + if at < breaks_at(joint) { 0 } else { 20 }
+    text.add("{at} joint {joint_name(joint)} {angle}\n")
+  }
+
+  text
+}
+
+// Calls `on_line` with each line of the reply.
+fn ask(edit builder: Connection, command: Str, on_line: fn(Str)) {
+  builder.send("{command}\n")
+  loop {
+    line = builder.read_line(8_192).utf8_lossy()
+    if line == "end" { return }
+    if line.starts_with("error") { panic("the server refused a command") }
+    on_line(line)
+  }
+}
+
+fn wait_for_status(edit builder: Connection, expected: Str) {
+  deadline = Clock.monotonic() + 30s
+  var is_found = false
+  while not is_found {
+    if Clock.monotonic() > deadline { panic("the status never showed what was expected") }
+    ask(edit builder, "status", line => {
+      if line == expected { is_found = true }
+    })
+  }
+}
+
+// Waiting for each batch to be counted means that none is dropped, however slow the machine is.
+fn stream(robot: net.Socket, edit builder: Connection) {
+  for start in 0..ends_at by 10 {
+    for at in start..start + 10 {
+      if Udp.write(robot, datagram(at)) is not :sent { panic("a datagram wasn't sent") }
+    }
+
+    wait_for_status(edit builder, "samples {(start + 10) * channels}")
+  }
+}
+
+fn check_capture(edit builder: Connection) {
+  var lines = List<Text>(), samples = 0
+  ask(edit builder, "show 1", line => lines.push(line))
+  if lines.size != 1 + joints { panic("the capture doesn't list every joint") }
+  for joint in 0..joints {
+    line = lines[joints - joint]
+    expected = "departed {joint_name(joint)} at={breaks_at(joint) - falls_at} interval=1 "
+    if not line.starts_with(expected) or line.contains("tied") { panic("a departure is wrong") }
+  }
+
+  ask(edit builder, "samples 1", _ => { samples += 1 })
+  if samples != 7_001 * channels { panic("the capture doesn't have every sample") }
+}
 
 fn main() {
   program = Env.get("PROGRAM") else panic("PROGRAM isn't set")
@@ -13,9 +84,12 @@ fn main() {
     else panic("the server didn't start")
   if Exec.stream(server, :output)?.next() is none { panic("the server didn't start") }
 
-  client = net.connect("127.0.0.1", port)
-  client.add("list\n".bytes)
-  if (client.next() else []) != "end\n" { panic("a new server has captures") }
+  :ok(robot) = Udp.connect("127.0.0.1", port) else panic("there's no socket for the robot")
+  socket = net.connect("127.0.0.1", port)
+  var builder = listener.wrap_outgoing(socket.id(), 30s)
+  stream(robot, edit builder)
+  wait_for_status(edit builder, "captures 1")
+  check_capture(edit builder)
 
   // On Windows, :term is a kill.
   stopped = exec.stop(server, :term, 10s)
