@@ -7,15 +7,12 @@ import ./robot { Joint, Robot }
 
 with scenarios
 
-fn with_server(scenario: fn()) {
-  scenarios.run(
-    main,
-    settings: ["--telemetry", "127.0.0.1:8091", "--listen", "127.0.0.1:8090"],
-    () => {
-      udp_connect_to("robot", 8091)
-      scenario()
-    },
-  )
+fn with_server(scenario: fn(), options: [Str] = []) {
+  addresses: List<Str> = ["--telemetry", "127.0.0.1:8091", "--listen", "127.0.0.1:8090"]
+  scenarios.run(main, settings: addresses + options, () => {
+    udp_connect_to("robot", 8091)
+    scenario()
+  })
 }
 
 // Sends one datagram. The server never replies to those.
@@ -204,4 +201,30 @@ test "builders who fetch while a capture is being saved get all of it or none" {
     )
     expect Set.of(fetched) == Set<Text>.of(["error no such capture\n", short_fall_samples])
   })
+}
+
+test "strides that wait for a full disk don't crowd out a fall" {
+  with_server(() => {
+    set_disk_fault(:full)
+    walk(Robot { joints: [], falls_at: 20_000, stride_lengths: [130] }, 0, 24_000)
+    set_disk_fault(:ok)
+    wait(30s)
+    expect ask("status").contains("captures 1\nunsaved_falls 0\nlost_falls 0\ngood_strides 50\n")
+  })
+}
+
+test "each option changes what's captured" {
+  (option, value, expected) = each(
+    ("--tilt-limit", "81", "error no such capture\n"),
+    ("--foot", "right", "good_strides=0\nunknown ankle\n"),
+    ("--margin", "25.5", "good_strides=8\nnormal ankle"),
+  )
+  with_server(
+    () => {
+      walk(stumbler, 0, 17_000)
+      wait(6s)
+      expect ask("show 1").contains(expected)
+    },
+    options: [option, value],
+  )
 }

@@ -1,0 +1,75 @@
+import random
+import ./recorder { Recorder }
+import ./robot { Joint, Robot }
+import ./run { Settings }
+
+test "the joint that broke first is listed first, despite noise, loss and an uneven pace" {
+  var rng = random.new(u64(each(0..12)))
+  falls_at = 20_000 + 50 * rng.below(60)
+  var joints: List<Joint> = [
+    Joint { name: "ankle", interval: 10 },
+    Joint { name: "hip", interval: 50 },
+    Joint { name: "knee", interval: 20 },
+  ]
+  rng.shuffle(edit joints)
+  for index, edit joint in joints { joint.breaks_at = falls_at - 900 + 300 * index }
+
+  var heard = List<Text>()
+  for line in Robot { joints, falls_at, stride_lengths: [950, 1_040, 1_000, 1_070] }.lines(
+    0,
+    falls_at + 500,
+  ) {
+    if rng.below(100) < 3 { continue }
+    heard.push(match line.words().list() {
+      [at, "joint", name, angle] => {
+        exact = angle.to_float() else panic("the robot sends valid angles")
+        "{at} joint {name} {exact + 3.0 * (rng.float() - 0.5)}"
+      }
+      else => line
+    })
+  }
+
+  (fall, learned) = robot.replay(heard)
+  departures = Capture(fall, learned, Moment.epoch()).report.departures
+  expect departures.map(departed => departed.joint) == joints.map(joint => joint.name)
+}
+
+type Event =
+  | upright
+  | tipped
+  | foot_up
+  | foot_down
+  | knee(i16)
+  | tick(u8)
+  | jump(i16)
+  | silence(u16)
+
+test "however a robot behaves, each capture has its trigger and only the seconds around it" (
+  events: List<Event>,
+) {
+  var recording = Recorder(Settings { tilt_limit: 45, foot: "left", margin: 3 })
+  var at = 0, now = Clock.monotonic()
+  for event in events {
+    at += 60
+    match event {
+      :upright => recording.receive("{at} tilt 0", now)
+      :tipped => recording.receive("{at} tilt -90", now)
+      :foot_up => recording.receive("{at} foot left up", now)
+      :foot_down => recording.receive("{at} foot left down", now)
+      :knee(angle) => recording.receive("{at} joint knee {angle}", now)
+      :tick(ms) => at += ms
+      :jump(ms) => at += ms
+      :silence(ms) => now = now + Duration.from_ms(ms)
+    }
+  }
+
+  recording.end_run()
+  bands = List.filled(100, normal.Band { low: -300, high: 300 })
+  learned = Normal { bands: Map.of_pairs([("knee", bands)]), lengths_ms: [120, 1_000] }
+  for finding in recording.take_findings() {
+    :fall(fall) = finding else continue
+    readings = Capture(fall, learned, Moment.epoch()).tracks.flat_map(track => track.readings)
+    expect readings.any(reading => reading.at == fall.at and reading.value == -9_000)
+    expect readings.all(reading => fall.at - 5_000 <= reading.at <= fall.at + 2_000)
+  }
+}
