@@ -14,3 +14,17 @@
 4. A capture lists the joints in the order they went wrong.
 5. A fall is saved once, with the seconds around it, even if the robot goes dead as it lands.
 6. Datagrams that come twice, or a little out of order, don't change what's recorded.
+
+## Other rules
+- Tipping again within a second is the same fall. A robot that's already down when it's first heard makes no capture.
+- A capture is saved once the robot's clock is 3 seconds past the trigger, or its run ends, or the server is told to stop. A crash before then loses it.
+- A run ends after 5 seconds of silence, or after 1 if the next sample is over 1 second behind the clock or 10 ahead. Its history, and the strides that hadn't yet proved good, are discarded.
+- While the disk is full or failing, 32 falls can wait in memory. Later ones are lost, logged and counted. Stopping with any still unsaved exits with 1.
+- Of two samples from one sensor in the same millisecond, the first to arrive is kept. Angles are rounded to 0.01°, and may be up to a million degrees either way.
+- A touchdown counts only if the foot was up for 50 ms.
+- A good stride takes 10 seconds at most, and is within a quarter of the one before. A gap of over a second in the tilt, during it or its 5 seconds, disqualifies it.
+- The normal range comes from the latest 50 good strides of the chosen foot. At each hundredth of a stride, the highest and lowest tenth are dropped, the width of the rest is doubled, and the margin is added.
+- In a capture, each stride is compared at the pace that fits best: its own, the previous one's or a good stride's. Nothing is compared before the first touchdown, or over 10 seconds after the latest.
+- A pause isn't compared if the robot made a usual stride between it and the fall. Otherwise, standing still counts as departing.
+- A joint departs at the start of its first 30 ms out of range in the capture, even if it comes back, or that's after the trigger.
+- A joint's sampling interval is its median one in the capture, or the gap just before it departed if that's longer.
