@@ -71,7 +71,7 @@ A command is a line, over TCP. Its reply finishes with the line `end`, or with o
 Times in a capture are milliseconds from the trigger, and `clock` is the robot's own time for it. In `show`, the joints that `departed` come first, earliest at the top. A `normal` joint didn't depart, `through` the last of its samples that could be compared. An `unknown` one had nothing to be compared with.
 
 ## What's proved
-- No change to the store alters or removes a saved capture's report or samples. This trusts the store itself.
+- No change to the store overwrites or removes a saved capture's report or samples. This trusts the store itself.
 - A stride is only cut out to teach once tilt has been recorded for 5 seconds past its end, and no recorded tilt from its start until then reached the limit. That the tilt samples are judged in order is checked at run time. That each one gets there, and that the right joint samples are cut out, is only tested.
 - A capture's departures are in order of time, and sorting them loses none.
 - Two joints are tied exactly when their departures are closer together than the longer of their sampling intervals. So if each left its range within an interval before it was seen to, an order with no tie is the real one. Finding the departures, measuring the intervals and printing the ties are only tested.

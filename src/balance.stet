@@ -30,6 +30,7 @@ pub fn Balance.new(limit: TiltLimit) -> Balance { Balance { limit } }
 pub fn Balance.observe(edit self, tilt: Point) -> Bool {
   require if @latest is some(latest) { tilt.at > latest }
   claim @seen == old @seen + [tilt]
+  claim @latest == tilt.at and @limit == old @limit
 
   @seen = proof_only(@seen + [tilt])
   previous = replace(edit @latest, tilt.at)

@@ -27,7 +27,8 @@ pub fn History.fits_clock(self, at: Time) -> Bool {
 pub fn History.add(edit self, sample: Sample) fails Refusal {
   // What's settled stays settled.
   claim @settled_before() >= old @settled_before()
-  claim if sample.point.at < old @settled_before() { fails and identical(self, old self) }
+  claim if sample.point.at < old @newest - 1_000 { fails and identical(self, old self) }
+  claim if succeeds { @newest == max(old @newest, sample.point.at) }
 
   Sample { channel, point } = sample
   if not @fits_clock(point.at) { fail :off_clock }
