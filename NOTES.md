@@ -1,7 +1,7 @@
 # Notes
 
 ## Open questions
-- **Which strides "lead into" a fall?** Taken as any that reach into the 5 seconds before it, which is also what a capture shows. A limp that lasts longer than that does teach.
+- **Which strides "lead into" a fall?** Taken as any that reach into the 5 seconds before it, which is also what a capture shows. A limp that lasts longer than that does teach. No sample from those seconds teaches either, even to fill in the end of a stride that's clear of them.
 - **Whose sampling interval decides a tie, when two joints have different ones?** The longer one, so that an order is only reported when the samples prove it.
 - **Is a tie passed along?** No. If A is tied with B, and B with C, A can still be ahead of C. So each joint names the ones that it's tied with.
 - **How many robots, and who may connect?** One robot to a server, on a network that the builder trusts. There's no sign-in.
@@ -23,6 +23,7 @@
 - Of two samples from one sensor in the same millisecond, the first to arrive is kept. Angles are rounded to 0.01°, and may be up to a million degrees either way.
 - A touchdown counts only if the foot was up for 50 ms.
 - A good stride takes 10 seconds at most, and is within a quarter of the one before. A gap of over a second in the tilt, during it or its 5 seconds, disqualifies it.
+- A joint is left out of a good stride if it has a gap of over a quarter of the stride. It's also left out if its sample just before or after the stride is needed, and wasn't itself followed by 5 seconds upright.
 - The normal range comes from the latest 50 good strides of the chosen foot. At each hundredth of a stride, the highest and lowest tenth are dropped, the width of the rest is doubled, and the margin is added.
 - In a capture, each stride is compared at the pace that fits best: its own, the previous one's or a good stride's. Nothing is compared before the first touchdown, or over 10 seconds after the latest.
 - A pause isn't compared if the robot made a usual stride between it and the fall. Otherwise, standing still counts as departing.

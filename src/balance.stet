@@ -16,7 +16,7 @@ pub type Balance {
   limit: TiltLimit,
   pub readonly latest: Time? = none,
   last_tipped: Time? = none,
-  upright_since: Time? = none,
+  pub readonly upright_since: Time? = none,
   seen: ProofOnly<List<Point>> = proof_only([]),
 }
   claim every point in @seen { @latest is some(latest) and point.at <= latest }
@@ -32,11 +32,11 @@ pub fn Balance.observe(edit self, tilt: Point) -> Bool {
   claim @seen == old @seen + [tilt]
   claim @latest == tilt.at and @limit == old @limit
 
+  follows_gap = @is_overdue(tilt.at)
   @seen = proof_only(@seen + [tilt])
-  previous = replace(edit @latest, tilt.at)
+  @latest = tilt.at
   was_upright = @upright_since is not none
   if tilt.value.abs() < @limit * 100 {
-    follows_gap = previous is some(at) and tilt.at - at > max_gap_ms
     if follows_gap or not was_upright { @upright_since = tilt.at }
     return false
   }
@@ -45,6 +45,16 @@ pub fn Balance.observe(edit self, tilt: Point) -> Bool {
   @last_tipped = tilt.at
   @upright_since = none
   was_upright and not is_bounce
+}
+
+// Whether a tilt sample at this time would be too late to show that the robot stayed upright.
+pub fn Balance.is_overdue(self, at: Int) -> Bool {
+  @latest is some(latest) and at > latest + max_gap_ms
+}
+
+// Whether this sample, if it came next, would end the time that the robot is known to be upright.
+pub fn Balance.is_interrupted_by(self, tilt: Point) -> Bool {
+  @is_overdue(tilt.at) or tilt.value.abs() >= @limit * 100
 }
 
 // No tilt sample from `start` through `end` reached the limit, and none can still come.

@@ -95,6 +95,52 @@ test "a knee that goes wrong five seconds before a fall leaves no mark on the go
   expect strides.all(good => good.shapes.get("knee")?.max() == 2_495)
 }
 
+// A robot that steps each second, with its knee sampled 100 ms to either side of each touchdown.
+// Returns the knee's highest angle in each good stride, or none if the stride has no shape for it.
+fn highest_knees(end: Int, tilt_at: fn(Int) -> Int?, knee_at: fn(Int) -> Int) -> List<Int?> {
+  var lines = List<Text>()
+  for at in 0..end by 10 {
+    lines.push("{at} foot left {if at % 1_000 < 600 { "down" } else { "up" }}")
+    if tilt_at(at) is some(tilt) { lines.push("{at} tilt {tilt}") }
+    if at % 200 == 100 { lines.push("{at} joint knee {knee_at(at)}") }
+  }
+
+  strides_from(lines).map(good => good.shapes.get("knee")?.max().map(angle => Int(angle)))
+}
+
+test "a sample just after a stride doesn't shape it, if it's from the five seconds before a fall" {
+  (falls_at, last) = each((12_050, none), (12_100, none), (12_110, some(2_000)))
+  knees = highest_knees(
+    15_000,
+    at => if at < falls_at { 2 } else { 80 },
+    at => if at < 7_100 { 0 } else { 40 },
+  )
+  expect knees == [0, 0, 0, 0, last]
+}
+
+test "nor does it if those five seconds weren't all watched" {
+  (watched_through, last) = each((12_090, none), (12_100, some(2_000)))
+
+  // The robot goes dead, or just its tilt does, or that comes back after a gap.
+  (end, back_at) = each((watched_through + 10, 60_000), (60_000, 60_000), (15_000, 13_110))
+  knees = highest_knees(
+    end,
+    at => if watched_through < at < back_at { none } else { 2 },
+    at => if at < 7_100 { 0 } else { 40 },
+  )
+  expect knees == [0, 0, 0, 0, last]
+}
+
+test "a sample that led into a fall doesn't shape the stride that follows the recovery" {
+  (tips_at, first) = each((2_950, none), (2_900, none), (2_890, some(2_000)))
+  knees = highest_knees(
+    11_000,
+    at => if at == tips_at { 80 } else { 2 },
+    at => if at <= 2_900 { 40 } else { 0 },
+  )
+  expect knees == [first, 0]
+}
+
 test "strides don't teach if the tilt after them wasn't heard" {
   lines = walker.lines(0, 12_010)
   expect strides_from(lines).size == 5
@@ -108,6 +154,17 @@ test "the history is long enough for the slowest stride" {
   slow = Robot { joints: [Joint { name: "knee", interval: 2_490 }], stride_lengths: [10_000] }
   strides = strides_from(slow.lines(0, 70_000))
   expect strides.size == 4 and strides.all(good => good.shapes.has("knee"))
+}
+
+test "it's long enough even if the stride's last sample is cleared as late as can be" {
+  var lines = List<Text>()
+  for at in 0..60_000 by 10 {
+    lines.push("{at} foot left {if at % 10_000 < 6_000 { "down" } else { "up" }}")
+    if at % 1_000 == 490 { lines.push("{at} tilt 2") }
+    if at % 2_500 == 10 { lines.push("{at} joint knee 5") }
+  }
+
+  expect strides_from(lines).map(good => good.shapes.has("knee")) == [true, true, true]
 }
 
 test "samples that are repeated, or up to a second late, change nothing" {

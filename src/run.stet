@@ -10,9 +10,9 @@ import ./telemetry { Refusal, Sample, Time }
 // A capture shows `lead_ms` before its trigger, and this much after.
 const aftermath_ms = 2_000
 
-// This is enough to still hold the longest stride when its trial ends, and the samples just before
-// it. Those may be a quarter of a stride earlier, and the verdict may come a second late.
-const history_ms = max_stride_ms + lead_ms + 5_000
+// This is enough to still hold the longest stride when it teaches, with the samples around it.
+// Those may be a quarter of a stride to each side, and the tilt that clears them a second late.
+const history_ms = max_stride_ms + max_stride_ms / 2 + lead_ms + 1_000
 
 pub data Settings { tilt_limit: TiltLimit, foot: Text, margin: Margin }
 
@@ -28,7 +28,10 @@ pub type Run {
   gait: Gait = Gait(),
   reviewed_before: Int,
   open_falls: List<Time> = [],  // These are waiting for their aftermath.
+  // These are waiting for the samples just after them to be cleared.
+  good_strides: List<Span> = [],
 }
+  claim every span in @good_strides { @balance.stayed_upright(span.start, span.end + 5_000) }
 
 pub fn Run.new(settings: Settings, start: Time) -> Run {
   empty = History(start)
@@ -66,9 +69,12 @@ fn Run.review(edit self, end: Int, edit findings: List<Finding>) {
   for contact in @history.points(:foot(@foot), start, end) { @gait.observe(contact) }
 
   for tilt in @history.points(:tilt, start, end) {
+    if @balance.is_interrupted_by(tilt) { @teach(edit findings, can_wait: false) }
     if @balance.observe(tilt) { @open_falls.push(tilt.at) }
-    for span in @gait.take_good_strides(@balance) { findings.push(:good_stride(@cut_stride(span))) }
+    @good_strides.append(@gait.take_good_strides(@balance))
   }
+
+  @teach(edit findings, can_wait: not @balance.is_overdue(end))
 
   while @open_falls.first() is some(at) and at + aftermath_ms < end {
     findings.push(:fall(@cut_fall(at)))
@@ -85,10 +91,25 @@ fn Run.cut_fall(self, at: Time) -> Fall {
   Fall { at, traces: @history.traces(start, end), touchdowns }
 }
 
+// A stride's ends are interpolated from samples that lie outside it, and those mustn't lead into a
+// fall either. So a good stride waits until they're all cleared, or until no more can be.
+fn Run.teach(edit self, edit findings: List<Finding>, can_wait: Bool) {
+  while @good_strides.first() is some(span) {
+    last = span.end + stride.max_gap_ms(span)
+    if can_wait and not @balance.stayed_upright(span.start, last + lead_ms) { return }
+    findings.push(:good_stride(@cut_stride(span)))
+    _ = @good_strides.remove(0)
+  }
+}
+
 fn Run.cut_stride(self, span: Span) -> Stride {
   // Strides that lead into a fall never teach the normal range.
   proved require @balance.is_clear(span.start, span.end + 5_000)
 
+  (some(since), some(latest)) = (@balance.upright_since, @balance.latest)
+    else panic("a good stride teaches before the robot stops being upright")
   reach = stride.max_gap_ms(span)
-  Stride(@foot, span, @history.traces(span.start - reach, span.end + reach + 1))
+  first = max(span.start - reach, since)
+  last = min(span.end + reach, latest - lead_ms)
+  Stride(@foot, span, @history.traces(first, last + 1))
 }

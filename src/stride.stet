@@ -17,8 +17,8 @@ pub data Stride {
 // Across a longer gap between samples, a joint's shape would be a guess.
 pub fn max_gap_ms(span: Span) -> Int { span.length() / 4 }
 
-// The traces have to reach `max_gap_ms` past each end of the span. A joint is left out if its
-// samples don't cover the stride.
+// A joint is left out if its samples don't cover the stride. That can take one from up to
+// `max_gap_ms` past each end of the span.
 pub fn Stride.new(foot: Str, span: Span, traces: [Trace]) -> Stride {
   var shapes = Map<Text, Shape>()
   for trace in traces {
