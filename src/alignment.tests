@@ -50,6 +50,29 @@ test "standing still counts against a joint only if the robot didn't walk on" {
     == [("joint ankle", 20_020)]
 }
 
+test "a usual stride only excuses a pause if it ended before the fall" {
+  // The foot lands at 20 seconds, and next at 24, 25 and 26.
+  (falls_at, is_excused) = each((24_500, false), (25_000, false), (25_050, true))
+  walker = Robot { joints: [healthy[0]], falls_at }
+  standing = List.filled_by(300, i => "{20_000 + i * 10} joint ankle 0")
+  outside = first_outside(walker.lines(0, 20_010) + standing + walker.lines(23_000, 27_000))
+  expect outside == if is_excused { [] } else { [("joint ankle", 20_020)] }
+}
+
+test "an unfinished stride can keep the pace of the one before, which no good stride had" {
+  // The foot lands 200 ms early, and the robot hurries on at that pace until it falls.
+  hurried = Robot { joints: healthy, falls_at: 21_500, stride_lengths: [800] }
+  lines = Robot { joints: healthy }.lines(0, 20_800) + hurried.lines(20_800, 21_510)
+  expect first_outside(lines).is_empty()
+}
+
+test "a capture's first samples are compared, though their stride began before it" {
+  (length, falls_at) = each((1_000, 20_500), (10_000, 94_950))
+  knee = Joint { name: "knee", interval: 50, breaks_at: falls_at - 5_000 }
+  walker = Robot { joints: [healthy[1], knee], falls_at, stride_lengths: [length] }
+  expect first_outside(walker.lines(0, falls_at + 10)) == [("joint knee", falls_at - 5_000)]
+}
+
 test "with no good strides, the samples are kept and none has a range" {
   (fall, learned) = robot.replay(Robot { joints: healthy, falls_at: 3_000 }.lines(0, 4_000))
   tracks = align(fall, learned)
