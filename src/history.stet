@@ -7,10 +7,36 @@ pub const max_channels = 128
 pub const max_lag_ms = 1_000
 const max_leap_ms = 10_000
 
-pub data Trace { channel: Channel, points: List<Point> }
+pub spec fn is_in_order(points: [Point]) -> Bool {
+  every j in 0..points.size {
+    every i in 0..j { points[i].at < points[j].at }
+  }
+}
+
+pub type Trace { pub readonly channel: Channel, pub readonly points: List<Point> }
+  claim is_in_order(@points)
+
+pub fn Trace.new(take channel: Channel, take points: List<Point>) -> Trace {
+  proved require is_in_order(points)
+
+  Trace { channel, points }
+}
+
+// No channel has two traces.
+pub spec fn are_distinct(traces: [Trace]) -> Bool {
+  every j in 0..traces.size {
+    every i in 0..j { traces[i].channel != traces[j].channel }
+  }
+}
 
 // A channel has one sample for each millisecond at most, which bounds the memory that it takes.
 pub type History { channels: Map<Channel, List<Point>>, pub readonly newest: Time }
+  claim every _, points in @channels { is_in_order(points) }
+  claim every _, points in @channels {
+    every point in points { point.at <= @newest }
+  }
+
+pub spec fn History.samples(self, channel: Channel) -> [Point] { @channels.get(channel) else [] }
 
 // Tilt has its place from the start, so that other channels can't crowd out the trigger.
 pub fn History.new(start: Time) -> History {
@@ -30,6 +56,22 @@ pub fn History.add(edit self, sample: Sample) fails Refusal {
   claim if sample.point.at < old @newest - 1_000 { fails and identical(self, old self) }
   claim if succeeds { @newest == max(old @newest, sample.point.at) }
 
+  // A sample is taken exactly when it fits the clock, its channel has a place, and it's no repeat.
+  claim succeeds
+    == (old @newest - 1_000 <= sample.point.at <= old @newest + 10_000
+      and (old @channels.size < 128 or (old @channels).has(sample.channel))
+      and every point in (old self).samples(sample.channel) { point.at != sample.point.at })
+
+  // It's added to its own channel, and nothing else changes.
+  claim if fails { @newest == old @newest }
+  claim every channel: Channel {
+    every point: Point {
+      @samples(channel).has(point)
+        == ((old self).samples(channel).has(point)
+          or (succeeds and channel == sample.channel and point == sample.point))
+    }
+  }
+
   Sample { channel, point } = sample
   if not @fits_clock(point.at) { fail :off_clock }
   if @channels.size >= max_channels and not @channels.has(channel) { fail :too_many_channels }
@@ -43,12 +85,30 @@ pub fn History.add(edit self, sample: Sample) fails Refusal {
 
 // Returns a channel's samples from `start`, and before `end`.
 pub fn History.points(self, channel: Channel, start: Int, end: Int) -> List<Point> {
+  claim is_in_order(result)
+  claim every point: Point {
+    result.has(point) == (@samples(channel).has(point) and start <= point.at < end)
+  }
+
   points = @channels.get(channel) else return []
   copy between(points, start, end)
 }
 
 // The same for every channel that has any. The order doesn't depend on which was heard first.
 pub fn History.traces(self, start: Int, end: Int) -> List<Trace> {
+  claim are_distinct(result)
+  claim every trace in result {
+    every point: Point {
+      trace.points.has(point) == (@samples(trace.channel).has(point) and start <= point.at < end)
+    }
+  }
+
+  claim every channel: Channel {
+    if any point in @samples(channel) { start <= point.at < end } {
+      any trace in result { trace.channel == channel }
+    }
+  }
+
   var traces =
     @channels.map((channel, _) => Trace { channel, points: @points(channel, start, end) })
   traces.retain(trace => not trace.points.is_empty())
@@ -58,8 +118,25 @@ pub fn History.traces(self, start: Int, end: Int) -> List<Trace> {
 
 // A channel that's left with no samples gives up its place.
 pub fn History.forget_before(edit self, time: Int) {
-  for _, edit points in @channels { points.remove_range(0, count_before(points, time)) }
+  claim @newest == old @newest
+  claim every channel: Channel {
+    every point: Point {
+      @samples(channel).has(point) == ((old self).samples(channel).has(point) and point.at >= time)
+    }
+  }
+
+  for _, edit points in @channels { drop_before(edit points, time) }
   @channels.retain((channel, points) => channel is :tilt or not points.is_empty())
+}
+
+fn drop_before(edit points: List<Point>, time: Int) {
+  proved require is_in_order(points)
+  claim is_in_order(points)
+  claim every point: Point {
+    points.has(point) == ((old points).has(point) and point.at >= time)
+  }
+
+  points.remove_range(0, count_before(points, time))
 }
 
 // The points have to be in order.
@@ -70,5 +147,10 @@ pub fn between(points: [Point], start: Int, end: Int) -> [Point] {
 }
 
 fn count_before(points: [Point], time: Int) -> Int {
+  claim 0 <= result <= points.size
+  claim if is_in_order(points) {
+    every i, point in points { (i < result) == (point.at < time) }
+  }
+
   points.partition_point(point => point.at < time)
 }

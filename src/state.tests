@@ -4,7 +4,7 @@ import ./run { Fall }
 import ./telemetry { Point, Time }
 
 fn fall_at(fell_at: Time) -> Capture {
-  tilt = Trace { channel: :tilt, points: [Point { at: fell_at, value: 9_000 }] }
+  tilt = Trace(:tilt, [Point { at: fell_at, value: 9_000 }])
   Capture(Fall { at: fell_at, traces: [tilt], touchdowns: [] }, Normal([], 3), Moment.epoch())
 }
 

@@ -1,7 +1,7 @@
 // A knee that bends a tenth of a degree each millisecond.
 fn knee_shape(times: [Int], start: telemetry.Time, end: telemetry.Time) -> Shape? {
   points = times.map(at => Point { at: telemetry.Time(at), value: Angle(at * 10) })
-  stride = Stride("left", Span { start, end }, [Trace { channel: :joint("knee"), points }])
+  stride = Stride("left", Span { start, end }, [Trace(:joint("knee"), points)])
   stride.shapes.get("knee")
 }
 
