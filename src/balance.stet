@@ -1,7 +1,7 @@
 // Follows the robot's tilt, to tell when it falls and when it was certainly upright.
 must not panic
 
-import ./telemetry { Point, Time }
+import ./telemetry { is_in_order, Point, Time }
 
 // Tipping again this soon is a bounce, and part of the same fall.
 const bounce_ms = 1_000
@@ -13,16 +13,42 @@ const max_gap_ms = 1_000
 pub type TiltLimit = Int where 1 <= it <= 180
 
 pub type Balance {
-  limit: TiltLimit,
+  pub readonly limit: TiltLimit,
   pub readonly latest: Time? = none,
   last_tipped: Time? = none,
   pub readonly upright_since: Time? = none,
-  seen: ProofOnly<List<Point>> = proof_only([]),
+  pub readonly seen: ProofOnly<List<Point>> = proof_only([]),
 }
-  claim every point in @seen { @latest is some(latest) and point.at <= latest }
-  claim if @upright_since is some(since) {
-    every point in @seen { point.at < since or point.value.abs() < @limit * 100 }
+  claim is_in_order(@seen) and @latest == @seen.last()?.at
+  claim match @last_tipped {
+    some(at) => (any point in @seen { point.at == at and is_tipped(point, @limit) })
+      and every point in @seen { point.at <= at or not is_tipped(point, @limit) }
+    none => every point in @seen { not is_tipped(point, @limit) }
   }
+
+  // `upright_since` is as early as the samples allow.
+  claim match @upright_since {
+    some(since) => any first in 0..@seen.size {
+      @seen[first].at == since
+        and is_upright_from(@seen, first, @limit)
+        and (first == 0
+          or is_tipped(@seen[first - 1], @limit)
+          or since - @seen[first - 1].at > 1_000)
+    }
+    none => if @seen.last() is some(last) { is_tipped(last, @limit) }
+  }
+
+pub spec fn is_tipped(tilt: Point, limit: Int) -> Bool {
+  tilt.value >= limit * 100 or tilt.value <= -limit * 100
+}
+
+// From this index on, no sample reaches the limit, or comes over a second after the one before.
+spec fn is_upright_from(tilts: [Point], first: Int, limit: Int) -> Bool {
+  every i in 0..tilts.size {
+    (i < first or not is_tipped(tilts[i], limit))
+      and (i <= first or i == 0 or tilts[i].at - tilts[i - 1].at <= 1_000)
+  }
+}
 
 pub fn Balance.new(limit: TiltLimit) -> Balance { Balance { limit } }
 
@@ -31,6 +57,13 @@ pub fn Balance.observe(edit self, tilt: Point) -> Bool {
   require if @latest is some(latest) { tilt.at > latest }
   claim @seen == old @seen + [tilt]
   claim @latest == tilt.at and @limit == old @limit
+
+  // A fall begins exactly when the robot tips from upright, and hasn't tipped in the last second.
+  claim result
+    == (is_tipped(tilt, @limit)
+      and (old @seen).last() is some(previous)
+      and not is_tipped(previous, @limit)
+      and every point in old @seen { tilt.at - point.at > 1_000 or not is_tipped(point, @limit) })
 
   follows_gap = @is_overdue(tilt.at)
   @seen = proof_only(@seen + [tilt])
@@ -60,12 +93,20 @@ pub fn Balance.is_interrupted_by(self, tilt: Point) -> Bool {
 // No tilt sample from `start` through `end` reached the limit, and none can still come.
 pub spec fn Balance.is_clear(self, start: Int, end: Int) -> Bool {
   (@latest is some(latest) and latest >= end) and every point in @seen {
-    if start <= point.at <= end { point.value.abs() < @limit * 100 }
+    if start <= point.at <= end { not is_tipped(point, @limit) }
+  }
+}
+
+// The tilt samples cover `start` through `end`, and show the robot upright from then until now.
+pub spec fn Balance.was_seen_upright(self, start: Int, end: Int) -> Bool {
+  (@seen.last() is some(last) and last.at >= end) and any first in 0..@seen.size {
+    @seen[first].at <= start and is_upright_from(@seen, first, @limit)
   }
 }
 
 // Whether the robot was watched from `start` through `end`, and stayed upright.
 pub fn Balance.stayed_upright(self, start: Int, end: Int) -> Bool {
+  claim result == @was_seen_upright(start, end)
   claim if result { @is_clear(start, end) }
 
   @upright_since is some(since) and since <= start and @latest is some(latest) and latest >= end

@@ -26,6 +26,25 @@ pub fn Gait.new() -> Gait { Gait {} }
 
 // Takes the foot's next sample.
 pub fn Gait.observe(edit self, contact: Point) {
+  // The foot touches down exactly when it lands after 50 ms in the air.
+  spec lands = contact.value != telemetry.foot_up
+    and old @lifted_at is some(lifted)
+    and contact.at - lifted >= 50
+  claim @touchdowns == if lands { old @touchdowns + [contact.at] } else { old @touchdowns }
+
+  // That puts a stride on trial if it took 10 seconds at most, and was within a quarter of the
+  // last.
+  claim every stride: Span {
+    @on_trial.has(stride)
+      == ((old @on_trial).has(stride)
+        or (lands
+          and (old @touchdowns).last_items(2) is [earlier, start]
+          and stride.start == start
+          and stride.end == contact.at
+          and contact.at - start <= 10_000
+          and 3 * (start - earlier) <= 4 * (contact.at - start) <= 5 * (start - earlier)))
+  }
+
   if contact.value == telemetry.foot_up {
     if @lifted_at is none { @lifted_at = contact.at }
     return
@@ -52,9 +71,18 @@ pub fn Gait.take_good_strides(edit self, balance: Balance) -> List<Span> {
   // The robot didn't tip over during any of them, or in the five seconds that followed.
   claim every stride in result { balance.is_clear(stride.start, stride.end + 5_000) }
 
-  // No stride that deserves to teach is passed over.
-  claim every stride in old @on_trial {
-    if balance.stayed_upright(stride.start, stride.end + 5_000) { result.has(stride) }
+  // No stride that deserves to teach is passed over, and no other is taken.
+  claim every stride: Span {
+    result.has(stride)
+      == ((old @on_trial).has(stride)
+        and balance.was_seen_upright(stride.start, stride.end + 5_000))
+  }
+
+  // A stride stays on trial exactly until a tilt sample is five seconds past its end.
+  claim every stride: Span {
+    @on_trial.has(stride)
+      == ((old @on_trial).has(stride)
+        and every tilt in balance.seen { tilt.at < stride.end + 5_000 })
   }
 
   latest = balance.latest else return []

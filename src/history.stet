@@ -1,17 +1,11 @@
 // The rolling history. It puts each channel's samples in order, however the network delivered them.
-import ./telemetry { Channel, Point, Refusal, Sample, Time }
+import ./telemetry { Channel, is_in_order, Point, Refusal, Sample, Time }
 
 pub const max_channels = 128
 
 // How far a sample may be behind the newest one, and how far ahead.
 pub const max_lag_ms = 1_000
 const max_leap_ms = 10_000
-
-pub spec fn is_in_order(points: [Point]) -> Bool {
-  every j in 0..points.size {
-    every i in 0..j { points[i].at < points[j].at }
-  }
-}
 
 pub type Trace { pub readonly channel: Channel, pub readonly points: List<Point> }
   claim is_in_order(@points)

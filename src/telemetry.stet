@@ -30,6 +30,12 @@ pub const foot_down = 1
 pub data Point { at: Time, value: Angle }
 pub data Sample { channel: Channel, point: Point }
 
+pub spec fn is_in_order(points: [Point]) -> Bool {
+  every j in 0..points.size {
+    every i in 0..j { points[i].at < points[j].at }
+  }
+}
+
 // Why a line wasn't recorded.
 pub type Refusal = malformed | repeated | off_clock | too_many_channels
 
