@@ -16,6 +16,10 @@ pub fn Trace.new(take channel: Channel, take points: List<Point>) -> Trace {
   Trace { channel, points }
 }
 
+pub spec fn holds(traces: [Trace], channel: Channel, point: Point) -> Bool {
+  any trace in traces { trace.channel == channel and trace.points.has(point) }
+}
+
 // No channel has two traces.
 pub spec fn are_distinct(traces: [Trace]) -> Bool {
   every j in 0..traces.size {
