@@ -18,6 +18,7 @@ pub type Balance {
   last_tipped: Time? = none,
   pub readonly upright_since: Time? = none,
   pub readonly seen: ProofOnly<List<Point>> = proof_only([]),
+  pub readonly falls: ProofOnly<List<Time>> = proof_only([]),  // when each one began
 }
   claim is_in_order(@seen) and @latest == @seen.last()?.at
   claim match @last_tipped {
@@ -25,6 +26,10 @@ pub type Balance {
       and every point in @seen { point.at <= at or not is_tipped(point, @limit) }
     none => every point in @seen { not is_tipped(point, @limit) }
   }
+  claim every j in 0..@falls.size {
+    every i in 0..j { @falls[i] < @falls[j] }
+  }
+  claim every at in @falls { @latest is some(latest) and at <= latest }
 
   // `upright_since` is as early as the samples allow.
   claim match @upright_since {
@@ -65,6 +70,8 @@ pub fn Balance.observe(edit self, tilt: Point) -> Bool {
       and not is_tipped(previous, @limit)
       and every point in old @seen { tilt.at - point.at > 1_000 or not is_tipped(point, @limit) })
 
+  claim @falls == if result { old @falls + [tilt.at] } else { old @falls }
+
   follows_gap = @is_overdue(tilt.at)
   @seen = proof_only(@seen + [tilt])
   @latest = tilt.at
@@ -77,7 +84,9 @@ pub fn Balance.observe(edit self, tilt: Point) -> Bool {
   is_bounce = @last_tipped is some(at) and tilt.at - at <= bounce_ms
   @last_tipped = tilt.at
   @upright_since = none
-  was_upright and not is_bounce
+  is_fall = was_upright and not is_bounce
+  if is_fall { @falls = proof_only(@falls + [tilt.at]) }
+  is_fall
 }
 
 // Whether a tilt sample at this time would be too late to show that the robot stayed upright.

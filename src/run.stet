@@ -27,6 +27,7 @@ pub type Run {
   heard: ProofOnly<List<Sample>> = proof_only([]),  // every sample that was accepted
 }
   claim @review.done_before == @history.settled_before()
+  claim every at in @review.open_falls { at + 2_000 >= @review.done_before }
   claim if @review.balance.latest is some(latest) { latest < @review.done_before }
 
   // Each tilt sample is judged as soon as it has settled.
@@ -43,6 +44,11 @@ pub type Run {
     }
   }
 
+  // It holds nothing that wasn't heard.
+  claim every sample: Sample {
+    if @history.samples(sample.channel).has(sample.point) { @heard.has(sample) }
+  }
+
 // What has been made of the history so far.
 type Review {
   foot: Text,
@@ -53,7 +59,9 @@ type Review {
 
   // These are waiting for the samples just after them to be cleared.
   good_strides: List<Span> = [],
+  closed_falls: ProofOnly<List<Time>> = proof_only([]),  // These have been handed over.
 }
+  claim @balance.falls == @closed_falls + @open_falls
   claim every span in @good_strides { @balance.stayed_upright(span.start, span.end + 5_000) }
 
 pub fn Run.new(settings: Settings, start: Time) -> Run {
@@ -71,6 +79,17 @@ pub fn Run.fits_clock(self, at: Time) -> Bool { @history.fits_clock(at) }
 
 pub fn Run.add(edit self, sample: Sample, edit findings: List<Finding>) fails Refusal {
   claim @heard == if succeeds { old @heard + [sample] } else { old @heard }
+  claim if fails { History.add failed _ }
+  claim @review.balance.limit == old @review.balance.limit
+
+  // Each fall is handed over once, when no more of its samples can come, and it has them all.
+  claim (old findings).is_prefix_of(findings)
+  claim @review.closed_falls == old @review.closed_falls + fall_times(findings[old findings.size..])
+  claim every finding in findings[old findings.size..] {
+    if finding is :fall(fall) {
+      shows(fall, @heard) and fall.at + 2_000 < @history.settled_before()
+    }
+  }
 
   @history.add(sample)
   @heard = proof_only(@heard + [sample])
@@ -88,21 +107,25 @@ pub fn Run.add(edit self, sample: Sample, edit findings: List<Finding>) fails Re
 
 // No more samples will come, so a fall makes do with as much of its aftermath as there is.
 pub fn Run.finish(take self, edit findings: List<Finding>) {
+  claim (old findings).is_prefix_of(findings)
+  claim every finding in findings[old findings.size..] {
+    if finding is :fall(fall) { shows(fall, old @heard) }
+  }
+
   var last_review = take @review
   last_review.advance(@history, @history.newest + aftermath_ms + 1, edit findings)
-}
 
-// What the balance calls clear is clear of every tilt sample that the run accepted, or ever will.
-pub proof fn clear_means_no_fall(run: Run, start: Int, end: Int) {
-  require run.review.balance.is_clear(start, end)
-  claim end < run.history.settled_before()
-  claim every sample in run.heard {
-    if sample.channel is :tilt and start <= sample.point.at <= end {
-      not balance.is_tipped(sample.point, run.review.balance.limit)
-    }
+  // No fall is left behind: every tilt sample has now been judged, and every fall handed over.
+  prove every sample in old @heard {
+    if sample.channel is :tilt { last_review.balance.seen.has(sample.point) }
   }
+
+  // These are the falls that hadn't been handed over before.
+  prove last_review.balance.falls
+    == old @review.closed_falls + fall_times(findings[old findings.size..])
 }
 
+// Reviews the history up to `end`.
 fn Review.advance(edit self, past: History, end: Int, edit findings: List<Finding>) {
   proved require @done_before <= end
   claim @done_before == end
@@ -112,12 +135,26 @@ fn Review.advance(edit self, past: History, end: Int, edit findings: List<Findin
         or (past.samples(:tilt).has(tilt) and old @done_before <= tilt.at < end))
   }
 
+  claim (old findings).is_prefix_of(findings)
+  claim @closed_falls == old @closed_falls + fall_times(findings[old findings.size..])
+  claim every at in @open_falls { at + 2_000 >= end }
+  claim every finding in findings[old findings.size..] {
+    if finding is :fall(fall) {
+      is_cut_from(fall, past)
+        and fall.at + 2_000 < end
+        and ((old @open_falls).has(fall.at) or fall.at >= old @done_before)
+    }
+  }
+
   start = replace(edit @done_before, end)
   for contact in past.points(:foot(@foot), start, end) { @gait.observe(contact) }
 
   tilts = past.points(:tilt, start, end)
   for index, tilt in tilts {
     invariant @balance.seen == old @balance.seen + tilts[..index]
+    invariant adds_only_strides(old findings, findings)
+    invariant @closed_falls == old @closed_falls
+    invariant every at in @open_falls { (old @open_falls).has(at) or at >= start }
 
     if @balance.is_interrupted_by(tilt) { @teach(past, edit findings, can_wait: false) }
     if @balance.observe(tilt) { @open_falls.push(tilt.at) }
@@ -125,14 +162,39 @@ fn Review.advance(edit self, past: History, end: Int, edit findings: List<Findin
   }
 
   @teach(past, edit findings, can_wait: not @balance.is_overdue(end))
+  spec strides = findings[old findings.size..]
+  falls = @close_falls(past)
+  spec added = falls.map(fall => Finding.fall(fall))
+  prove fall_times(strides).size == 0
+  prove fall_times(added) == falls.map(fall => fall.at) by { times_of_falls(falls) }
+  findings.append(falls.map(fall => Finding.fall(fall)))
+  prove findings[old findings.size..] == strides + added
+  prove fall_times(strides + added) == fall_times(strides) + fall_times(added)
+}
 
-  while @open_falls.first() is some(at) and at + aftermath_ms < end {
-    findings.push(:fall(@cut_fall(past, at)))
+// Returns the falls whose aftermath has been reviewed.
+fn Review.close_falls(edit self, past: History) -> List<Fall> {
+  claim @closed_falls == old @closed_falls + result.map(fall => fall.at)
+  claim old @open_falls == result.map(fall => fall.at) + @open_falls
+  claim every fall in result { is_cut_from(fall, past) and fall.at + 2_000 < @done_before }
+  claim every at in @open_falls { at + 2_000 >= @done_before }
+
+  var falls = List<Fall>()
+  while @open_falls.first() is some(at) and at + aftermath_ms < @done_before {
+    invariant @closed_falls == old @closed_falls + falls.map(fall => fall.at)
+    invariant old @open_falls == falls.map(fall => fall.at) + @open_falls
+
+    falls.push(@cut_fall(past, at))
     _ = @open_falls.remove(0)
+    @closed_falls = proof_only(@closed_falls + [at])
   }
+
+  falls
 }
 
 fn Review.cut_fall(self, past: History, at: Time) -> Fall {
+  claim result.at == at and is_cut_from(result, past)
+
   start = at - lead_ms
   end = at + aftermath_ms + 1
 
@@ -144,6 +206,11 @@ fn Review.cut_fall(self, past: History, at: Time) -> Fall {
 // A stride's ends are interpolated from samples that lie outside it, and those mustn't lead into a
 // fall either. So a good stride waits until they're all cleared, or until no more can be.
 fn Review.teach(edit self, past: History, edit findings: List<Finding>, can_wait: Bool) {
+  claim adds_only_strides(old findings, findings)
+
+  // A good stride only stops waiting by teaching.
+  claim findings.size + @good_strides.size == old findings.size + old @good_strides.size
+
   while @good_strides.first() is some(span) {
     last = span.end + stride.max_gap_ms(span)
     if can_wait and not @balance.stayed_upright(span.start, last + lead_ms) { return }
@@ -182,4 +249,44 @@ fn Review.cut_stride(self, past: History, span: Span) -> Stride {
   first = max(span.start - reach, since)
   last = min(span.end + reach, latest - lead_ms)
   Stride(@foot, span, past.traces(first, last + 1))
+}
+
+// What the balance calls clear is clear of every tilt sample that the run accepted, or ever will.
+pub proof fn clear_means_no_fall(run: Run, start: Int, end: Int) {
+  require run.review.balance.is_clear(start, end)
+  claim end < run.history.settled_before()
+  claim every sample in run.heard {
+    if sample.channel is :tilt and start <= sample.point.at <= end {
+      not balance.is_tipped(sample.point, run.review.balance.limit)
+    }
+  }
+}
+
+spec fn fall_times(findings: [Finding]) -> [Time] {
+  findings.filter_map(finding => if finding is :fall(fall) { fall.at } else { none })
+}
+
+proof fn times_of_falls(falls: [Fall]) {
+  claim fall_times(falls.map(fall => Finding.fall(fall))) == falls.map(fall => fall.at)
+}
+
+spec fn adds_only_strides(before: [Finding], after: [Finding]) -> Bool {
+  before.is_prefix_of(after) and every i in before.size..after.size { after[i] is :good_stride(_) }
+}
+
+// The fall has each of these samples from 5 seconds before it through 2 after, and no other.
+spec fn shows(fall: Fall, samples: [Sample]) -> Bool {
+  every sample: Sample {
+    history.holds(fall.traces, sample.channel, sample.point)
+      == (samples.has(sample) and fall.at - 5_000 <= sample.point.at <= fall.at + 2_000)
+  }
+}
+
+// The same, for the samples in a history.
+spec fn is_cut_from(fall: Fall, past: History) -> Bool {
+  every sample: Sample {
+    history.holds(fall.traces, sample.channel, sample.point)
+      == (past.samples(sample.channel).has(sample.point)
+        and fall.at - 5_000 <= sample.point.at <= fall.at + 2_000)
+  }
 }
