@@ -4,7 +4,7 @@
 // that a stumble cuts short would look wrong from its very start, in every joint. So each is
 // matched at whichever likely pace fits its joints best.
 import ./gait { max_stride_ms }
-import ./history
+import ./history { Trace }
 import ./normal { Band, Normal }
 import ./run { Fall }
 import ./stride { steps }
@@ -18,6 +18,25 @@ const max_misfit = 500
 pub data Reading { at: Time, value: Angle, normal: Band? }
 pub data Track { channel: Channel, readings: List<Reading> }
 
+pub spec fn is_in_order(readings: [Reading]) -> Bool {
+  every j in 0..readings.size {
+    every i in 0..j { readings[i].at < readings[j].at }
+  }
+}
+
+// The track has the trace's samples, unchanged, and any range beside one is that joint's own.
+pub spec fn Track.is_made_from(self, trace: Trace, learned: Normal) -> Bool {
+  @channel == trace.channel
+    and @readings.size == trace.points.size
+    and every i, reading in @readings {
+      reading.at == trace.points[i].at
+        and reading.value == trace.points[i].value
+        and if reading.normal is some(band) {
+          @channel is :joint(name) and learned.bands.get(name) is some(bands) and bands.has(band)
+        }
+    }
+}
+
 // Strides of this length, one after another.
 data Rhythm { start: Time, length: Int } where length > 0
 
@@ -27,6 +46,11 @@ fn Rhythm.step(self, at: Time) -> Int { (at - @start) % @length * steps / @lengt
 data Segment { start: Time, end: Int, rhythm: Rhythm }
 
 pub fn align(fall: Fall, learned: Normal) -> List<Track> {
+  claim result.size == fall.traces.size
+  claim every i, track in result {
+    track.is_made_from(fall.traces[i], learned) and is_in_order(track.readings)
+  }
+
   segments = find_segments(fall, learned)
   fall.traces.map(trace => {
     bands = learned.bands_for(trace.channel)

@@ -14,10 +14,53 @@ pub data Departure {
   normal: Band,
 }
 
-// Finds the first time that a joint stayed out of its range. The readings have to be in order.
+spec fn is_beyond_range(reading: Reading) -> Bool {
+  reading.normal is some(band) and (reading.value < band.low or reading.value > band.high)
+}
+
+// From this reading on, the joint is out of its range for at least 30 ms.
+spec fn stays_out(readings: [Reading], first: Int) -> Bool {
+  0 <= first and any last in first..readings.size {
+    readings[last].at - readings[first].at >= 30
+      and every i in first..last + 1 { is_beyond_range(readings[i]) }
+  }
+}
+
+pub spec fn never_stays_out(readings: [Reading]) -> Bool {
+  every i in 0..readings.size { not stays_out(readings, i) }
+}
+
+// This is the first reading from which the joint stays out of its range. Its interval reaches back
+// to the reading before that one, so the joint left within it.
+pub spec fn Departure.is_first_in(self, readings: [Reading]) -> Bool {
+  any first in 0..readings.size {
+    stays_out(readings, first)
+      and (every i in 0..first { not stays_out(readings, i) })
+      and @at == readings[first].at
+      and @angle == readings[first].value
+      and readings[first].normal == @normal
+      and (first == 0 or @at - @interval_ms <= readings[first - 1].at)
+  }
+}
+
+// Finds the first time that a joint stayed out of its range.
 pub fn find(joint: Str, readings: [Reading]) -> Departure? {
+  proved require alignment.is_in_order(readings)
+  claim match result {
+    some(found) => found.joint == joint and found.is_first_in(readings)
+    none => never_stays_out(readings)
+  }
+
   var start = 0
   for index, reading in readings {
+    invariant 0 <= start <= index
+    invariant start == 0 or not is_beyond_range(readings[start - 1])
+    invariant every i in start..index {
+      is_beyond_range(readings[i]) and readings[i].at - readings[start].at < 30
+    }
+
+    invariant every i in 0..start { not stays_out(readings, i) }
+
     if not is_outside(reading) {
       start = index + 1
       continue
