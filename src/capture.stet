@@ -1,6 +1,6 @@
 // What's saved about a fall. It's compared with the normal range once, and keeps the result, so
 // later strides can't change what it says.
-import ./alignment { Track }
+import ./alignment { Reading, Track }
 import ./departure { Departure }
 import ./normal { Normal }
 import ./run { Fall }
@@ -19,7 +19,47 @@ pub data Report {
 
 pub data Capture { report: Report, tracks: List<Track> }
 
+spec fn times_listed(name: Text, departures: [Departure], others: [OtherJoint]) -> Int {
+  departures.count(departed => departed.joint == name) + others.count(other => other.joint == name)
+}
+
+spec fn has_joint(tracks: [Track], name: Text) -> Bool {
+  any track in tracks { track.channel is :joint(joint) and joint == name }
+}
+
+// The joint never stayed out of its range, and `last_compared` is the last time that it had one.
+spec fn OtherJoint.describes(self, readings: [Reading]) -> Bool {
+  departure.never_stays_out(readings) and match @last_compared {
+    some(at) => (any reading in readings { reading.at == at and reading.normal is not none })
+      and every reading in readings { reading.at <= at or reading.normal is none }
+    none => every reading in readings { reading.normal is none }
+  }
+}
+
 pub fn Capture.new(fall: Fall, learned: Normal, recorded: Moment) -> Capture {
+  // It keeps all of the fall's samples.
+  claim result.report.fell_at == fall.at and result.tracks.size == fall.traces.size
+  claim every i, track in result.tracks { track.is_made_from(fall.traces[i], learned) }
+
+  // Each joint that has samples is listed once, and nothing else is.
+  claim every name: Text {
+    times_listed(name, result.report.departures, result.report.other_joints)
+      == if has_joint(result.tracks, name) { 1 } else { 0 }
+  }
+
+  // It's listed as departed exactly when, and from when, it stayed out of its range.
+  claim every departed in result.report.departures {
+    any track in result.tracks {
+      track.channel == :joint(departed.joint) and departed.is_first_in(track.readings)
+    }
+  }
+
+  claim every other in result.report.other_joints {
+    any track in result.tracks {
+      track.channel == :joint(other.joint) and other.describes(track.readings)
+    }
+  }
+
   // The joints are in the order they went wrong.
   claim every i in 1..result.report.departures.size {
     result.report.departures[i - 1].at <= result.report.departures[i].at
@@ -27,7 +67,12 @@ pub fn Capture.new(fall: Fall, learned: Normal, recorded: Moment) -> Capture {
 
   tracks = alignment.align(fall, learned)
   var departures = List<Departure>(), other_joints = List<OtherJoint>()
-  for track in tracks {
+  for index, track in tracks {
+    invariant every name: Text {
+      times_listed(name, departures, other_joints)
+        == if has_joint(tracks[..index], name) { 1 } else { 0 }
+    }
+
     :joint(joint) = track.channel else continue
     if departure.find(joint, track.readings) is some(found) {
       departures.push(found)

@@ -17,7 +17,18 @@ const history_ms = max_stride_ms + max_stride_ms / 2 + lead_ms + 1_000
 pub data Settings { tilt_limit: TiltLimit, foot: Text, margin: Margin }
 
 // A fall has its own copy of the samples, so the history can roll on.
-pub data Fall { at: Time, traces: List<Trace>, touchdowns: List<Time> }
+pub type Fall {
+  pub readonly at: Time,
+  pub readonly traces: List<Trace>,
+  pub readonly touchdowns: List<Time>,
+}
+  claim history.are_distinct(@traces)
+
+pub fn Fall.new(at: Time, take traces: List<Trace>, take touchdowns: List<Time>) -> Fall {
+  proved require history.are_distinct(traces)
+
+  Fall { at, traces, touchdowns }
+}
 
 pub type Finding = fall(Fall) | good_stride(Stride)
 
@@ -200,7 +211,7 @@ fn Review.cut_fall(self, past: History, at: Time) -> Fall {
 
   // The first samples belong to a stride that began before them.
   touchdowns = @gait.touchdowns.filter(touchdown => start - max_stride_ms <= touchdown < end)
-  Fall { at, traces: past.traces(start, end), touchdowns }
+  Fall(at, past.traces(start, end), touchdowns)
 }
 
 // A stride's ends are interpolated from samples that lie outside it, and those mustn't lead into a

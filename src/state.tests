@@ -5,7 +5,7 @@ import ./telemetry { Point, Time }
 
 fn fall_at(fell_at: Time) -> Capture {
   tilt = Trace(:tilt, [Point { at: fell_at, value: 9_000 }])
-  Capture(Fall { at: fell_at, traces: [tilt], touchdowns: [] }, Normal([], 3), Moment.epoch())
+  Capture(Fall(fell_at, [tilt], []), Normal([], 3), Moment.epoch())
 }
 
 // Returns whether the rules allow this edit of a State that has one capture.
