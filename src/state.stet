@@ -31,12 +31,22 @@ pub State is saved_state.Stored {
     tracks_are_fixed = after.tracks.all_old_rows(before.tracks, _ => false)
     kept_tracks = tx.keeps_rule("saved samples are never changed or removed", tracks_are_fixed)
     proved require kept_tracks
+
+    tracks_are_complete = after.tracks.all_changes(before.tracks, (key, _, _) => {
+      after.reports.has(key.0) and not before.reports.has(key.0)
+    })
+
+    kept_complete =
+      tx.keeps_rule("samples are only saved along with their report", tracks_are_complete)
+    proved require kept_complete
   }
 }
 
 // Does nothing if this is already the latest capture, so that a save can be tried again when its
 // outcome isn't known. Returns the capture's number.
 pub fn State.add_capture(edit self, added: Capture) -> Int {
+  claim @reports.get(result) == added.report
+
   latest = @reports.size()
   if @reports.get(latest) == added.report { return latest }
 

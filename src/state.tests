@@ -27,6 +27,11 @@ test "a capture can be added, but not replaced or removed" {
   expect not is_allowed(state => state.tracks.remove((1, 0)))
 }
 
+test "samples can't be added to a saved capture, or left for the next one to pick up" {
+  key = each((1, 1), (2, 0))
+  expect not is_allowed(state => state.tracks.insert(key, fall_at(200).tracks[0]))
+}
+
 test "a save that's tried again adds nothing" {
   var state = State {}
   expect state.add_capture(fall_at(100)) == 1
