@@ -92,6 +92,9 @@ pub fn Gait.take_good_strides(edit self, balance: Balance) -> List<Span> {
 }
 
 pub fn Gait.forget_before(edit self, time: Int) {
-  @touchdowns.retain(at => at >= time)
+  // The last two touchdowns are kept however old they are, since the next stride is judged by them.
+  claim @touchdowns.last_items(2) == (old @touchdowns).last_items(2)
+
+  @touchdowns.remove_range(0, min(@touchdowns.count(at => at < time), max(@touchdowns.size - 2, 0)))
   @on_trial.retain(stride => stride.start >= time)
 }

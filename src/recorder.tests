@@ -167,6 +167,11 @@ test "it's long enough even if the stride's last sample is cleared as late as ca
   expect strides_from(lines).map(good => good.shapes.has("knee")) == [true, true, true]
 }
 
+test "a stride can be good though the one before it began before the history does" {
+  slow = Robot { joints: [], stride_lengths: [10_000, 13_330] }
+  expect strides_from(slow.lines(0, 40_000)).map(good => good.length_ms) == [10_000]
+}
+
 test "samples that are repeated, or up to a second late, change nothing" {
   lines = Robot { ..walker, falls_at: 10_000 }.lines(0, 14_000)
   var rng = random.new(each(1, 2, 3, 4, 5)), arrivals = List<(Int, Text)>()
