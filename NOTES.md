@@ -25,7 +25,7 @@
 - A good stride takes 10 seconds at most, and is within a quarter of the one before. A gap of over a second in the tilt, during it or its 5 seconds, disqualifies it.
 - A joint is left out of a good stride if it has a gap of over a quarter of the stride. It's also left out if its sample just before or after the stride is needed, and wasn't itself followed by 5 seconds upright.
 - The normal range comes from the latest 50 good strides of the chosen foot. At each hundredth of a stride, the highest and lowest tenth are dropped, the width of the rest is doubled, and the margin is added.
-- In a capture, each stride is compared at the pace that fits best: its own, the previous one's or a good stride's. Nothing is compared before the first touchdown, or over 10 seconds after the latest.
-- A pause isn't compared if the robot made a usual stride between it and the fall. Otherwise, standing still counts as departing.
+- In a capture, each stride is compared at the pace that fits best: its own, the previous one's or a good stride's. Nothing is compared before the first touchdown, or once 10 seconds have passed since the latest.
+- A pause is a stride over half as long again as every good one. It isn't compared if the robot made a usual stride between it and the fall. Otherwise, standing still counts as departing.
 - A joint departs at the start of its first 30 ms out of range in the capture, even if it comes back, or that's after the trigger.
 - A joint's sampling interval is its median one in the capture, or the gap just before it departed if that's longer.

@@ -1,4 +1,6 @@
+import ./history { Trace }
 import ./robot { Joint, Robot }
+import ./telemetry { Point }
 
 const healthy: List<Joint> = [
   Joint { name: "ankle", interval: 10 },
@@ -78,4 +80,35 @@ test "with no good strides, the samples are kept and none has a range" {
   tracks = align(fall, learned)
   expect tracks.map(track => track.readings.size) == [400, 400, 80, 80]
   expect tracks.all(track => track.readings.all(reading => reading.normal is none))
+}
+
+// The knee normally bends a degree each step. Each sample is a time and an angle in degrees, and
+// this returns the step that each was compared with.
+fn steps_matched(touchdowns: [Time], good_lengths: [Int], samples: [(Time, Int)]) -> List<Int?> {
+  bands = List.filled_by(steps, step => Band { low: step * 100, high: step * 100 })
+  learned = Normal { bands: Map.of_pairs([("knee", bands)]), lengths_ms: good_lengths }
+  points = samples.map(((at, degrees)) => Point { at, value: Angle(degrees * 100) })
+  fall = Fall(5_000, [Trace(:joint("knee"), points)], touchdowns)
+  align(fall, learned)[0].readings.map(reading => reading.normal.map(band => band.low / 100))
+}
+
+test "samples are compared from the first touchdown, until ten seconds after the latest" {
+  expect steps_matched([1_000], [1_000], [(999, 99), (1_000, 0), (10_999, 99), (11_000, 0)])
+    == [none, 0, 99, none]
+}
+
+test "a finished stride can be compared at its own pace, which no other had" {
+  expect steps_matched([0, 700], [1_000], [(350, 50), (630, 90)]) == [50, 90]
+}
+
+test "after a scuff, the rhythm of the stride that it interrupted carries on" {
+  samples: List<(Time, Int)> = [(400, 50), (1_100, 30), (1_500, 70), (1_700, 90)]
+  expect steps_matched([0, 800, 1_400], [1_000], samples) == [50, 30, 70, 90]
+}
+
+test "a pause is over half as long again as every good stride, and what follows it is compared" {
+  (length, expected) = each((1_500, some(0)), (1_501, none))
+  touchdowns = [0, Time(length), Time(length + 1_000)]
+  expect steps_matched(touchdowns, [500, 1_000], [(0, 0), (Time(length + 500), 50)])
+    == [expected, 50]
 }

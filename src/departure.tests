@@ -33,6 +33,11 @@ test "lost samples widen the interval, and an early one doesn't narrow it" {
   expect interval_with([0, 20, 40], breaks_at: 0) == 20
 }
 
+test "a joint's interval is the median of its gaps" {
+  expect interval_with([0, 50, 60, 100, 120, 150], breaks_at: 0) == 30
+  expect interval_with([0, 40, 50, 80, 100], breaks_at: 0) == 30
+}
+
 fn departed(joint: Str, at: Time, interval_ms: Size) -> Departure {
   Departure { joint, at, interval_ms, angle: 500, normal: band }
 }
