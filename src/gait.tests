@@ -39,3 +39,14 @@ test "a pause isn't a good stride, and nor is the one that gets going again" {
   expect good_starts([1_000, 2_000, 3_000, 5_000, 6_000, 7_250], fell_at: 20_000) == [2_000, 6_000]
   expect good_starts([1_000, 11_001, 21_002], fell_at: 40_000).is_empty()
 }
+
+test "old touchdowns are forgotten, but for the last two" {
+  var gait = Gait()
+  for at in 1_000..=5_000 by 1_000 { gait.step(at - 100, at) }
+
+  gait.forget_before(3_000)
+  expect gait.touchdowns == [3_000, 4_000, 5_000]
+  expect gait.on_trial.map(stride => stride.start) == [3_000, 4_000]
+  gait.forget_before(60_000)
+  expect gait.touchdowns == [4_000, 5_000] and gait.on_trial.is_empty()
+}

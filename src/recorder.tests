@@ -52,6 +52,15 @@ test "a fall is found even if its trigger is the last sample" {
   expect recorder.take_falls().map(extent) == [(0, 1_000, 1_000)]
 }
 
+test "datagrams with no sample in them don't keep a run from ending" {
+  var recorder = new_recorder()
+  now = Clock.monotonic()
+  recorder.receive("900 tilt 0\n1000 tilt 45", now)
+  for i in 1..=50 { recorder.receive("nonsense", now + 100ms * i) }
+
+  expect recorder.take_falls().map(extent) == [(900, 1_000, 1_000)]
+}
+
 test "a robot that restarts begins a new run, and the old run's fall is kept" {
   var recorder = new_recorder()
   now = Clock.monotonic()

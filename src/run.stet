@@ -55,9 +55,11 @@ pub type Run {
     }
   }
 
-  // It holds nothing that wasn't heard.
+  // It holds nothing that wasn't heard, and it rolls on.
   claim every sample: Sample {
-    if @history.samples(sample.channel).has(sample.point) { @heard.has(sample) }
+    if @history.samples(sample.channel).has(sample.point) {
+      @heard.has(sample) and sample.point.at >= @history.settled_before() / 1_000 * 1_000 - 22_000
+    }
   }
 
 // What has been made of the history so far.
