@@ -4,6 +4,7 @@
 - **Which strides "lead into" a fall?** Taken as any that reach into the 5 seconds before it, which is also what a capture shows. A limp that lasts longer than that does teach. No sample from those seconds teaches either, even to fill in the end of a stride that's clear of them.
 - **Whose sampling interval decides a tie, when two joints have different ones?** The longer one, so that an order is only reported when the samples prove it.
 - **Is a tie passed along?** No. If A is tied with B, and B with C, A can still be ahead of C. So each joint names the ones that it's tied with.
+- **How late can a datagram come twice?** The protocol has no run number, so a very late copy looks like a restart. It's taken for one if the robot has been silent for 5 seconds, or for 1 if it's an earlier datagram with samples over a second old. If that datagram holds both an upright tilt and the trigger, the fall is saved again. A run number from the robot would settle it.
 - **How many robots, and who may connect?** One robot to a server, on a network that the builder trusts. There's no sign-in.
 - **May a capture be deleted?** The spec doesn't ask for it, so nothing can.
 
@@ -18,7 +19,7 @@
 ## Other rules
 - Tipping again within a second is the same fall. A robot that's already down when it's first heard makes no capture.
 - A capture is saved once the robot's clock is 3 seconds past the trigger, or its run ends, or the server is told to stop. A crash before then loses it.
-- A run ends after 5 seconds of silence, or after 1 if the next sample is over 1 second behind the clock or 10 ahead. Its history, and the strides that hadn't yet proved good, are discarded.
+- A run ends after 5 seconds of silence, or after 1 if the next sample is over 1 second behind the clock or 10 ahead, unless that's in a copy of the latest datagram. Its history, and the strides that hadn't yet proved good, are discarded.
 - While the disk is full or failing, 32 falls can wait in memory. Later ones are lost, logged and counted. Stopping with any still unsaved exits with 1.
 - Of two samples from one sensor in the same millisecond, the first to arrive is kept. Angles are rounded to 0.01°, and may be up to a million degrees either way.
 - A touchdown counts only if the foot was up for 50 ms.

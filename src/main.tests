@@ -53,6 +53,15 @@ test "a shutdown doesn't wait for an idle client" {
   })
 }
 
+test "status counts each reason for dropping a line" {
+  with_server(() => {
+    transmit("5000 tilt 0\n5000 tilt 0\n1 tilt 0\n2 tilt 0")
+    expect ask("status")
+      == "captures 0\nunsaved_falls 0\nlost_falls 0\ngood_strides 0\nsamples 1\n"
+        + "malformed 0\nrepeated 1\noff_clock 2\ntoo_many_channels 0\nend\n"
+  })
+}
+
 test "a bad line is counted, and doesn't spoil the rest of its datagram" {
   with_server(() => {
     transmit("1 tilt 0\nnonsense\n\n2 joint knee 5\r\n")
@@ -76,6 +85,14 @@ test "a fall is saved when the robot goes dead, and survives a power failure" {
     start([])
     expect ask("samples 1") == short_fall_samples
     expect ask("samples 2\nsamples 0") == "error no such capture\n".repeat(2)
+  })
+}
+
+test "the tilt that counts as a fall is 45 degrees by default" {
+  with_server(() => {
+    transmit("900 tilt 2\n950 tilt 44.99\n1000 tilt 45")
+    wait(6s)
+    expect ask("list").contains("clock=1000")
   })
 }
 
@@ -113,6 +130,24 @@ test "a shutdown that can't save a fall says so" {
   })
 }
 
+test "a shutdown tries again to save a fall" {
+  with_server(() => {
+    set_disk_fault(:full)
+    transmit(short_fall)
+    since = checkpoint()
+    _ = tasks.all(
+      () => send_sigterm(),
+      () => {
+        wait(1s)
+        set_disk_fault(:ok)
+      },
+    )
+    expect since.exit_codes() == [0]
+    start([])
+    expect ask("samples 1") == short_fall_samples
+  })
+}
+
 test "whatever fails, a capture is saved whole or not at all, and earlier ones are untouched" {
   with_server(() => {
     transmit(short_fall)
@@ -139,6 +174,24 @@ test "good strides are remembered after a restart" {
     power_loss()
     start([])
     expect ask("status").contains("good_strides 7\n")
+  })
+}
+
+test "whatever fails, no stride is learned twice and no fall is saved twice" {
+  with_server(() => {
+    walker = Robot { joints: [], falls_at: 9_000 }
+    walk(walker, 0, 8_000)
+    simulate(() => {
+      _ = write_bytes("robot", walker.lines(8_000, 13_000).join("\n"), 10ms)
+      wait(10s)
+    })
+
+    // That datagram has one fall and clears one stride. It may have been lost, or cut off by a
+    // crash.
+    wait(30s)
+    status = ask("status")
+    expect status.contains("captures 0\n") or status.contains("captures 1\n")
+    expect status.contains("good_strides 0\n") or status.contains("good_strides 1\n")
   })
 }
 
@@ -217,6 +270,8 @@ test "each option changes what's captured" {
   (option, value, expected) = each(
     ("--tilt-limit", "81", "error no such capture\n"),
     ("--foot", "right", "good_strides=0\nunknown ankle\n"),
+    ("--tilt-limit", "180", "error no such capture\n"),
+    ("--margin", "0", "angle=14.04 range=-7.47..-5.96"),
     ("--margin", "25.5", "good_strides=8\nnormal ankle"),
   )
   with_server(

@@ -15,6 +15,7 @@ pub type Recorder {
   settings: Settings,
   run: Run? = none,
   last_heard: MonotonicTime? = none,
+  last_datagram: List<u8> = [],  // the latest that had a sample to record
   findings: List<Finding> = [],
   pub readonly counts: Counts = Counts {},
 }
@@ -23,16 +24,28 @@ pub fn Recorder.new(settings: Settings) -> Recorder { Recorder { settings } }
 
 pub fn Recorder.receive(edit self, datagram: [u8], now: MonotonicTime) {
   @notice_silence(now)
+  is_copy = datagram == @last_datagram
+  samples_before = @counts.samples
   for line in datagram.split('\n') {
     if line.trim().is_empty() { continue }
-    @record(line, now) catch reason { @counts.refused.increment(reason) }
+    @record(line, now, is_copy) catch reason { @counts.refused.increment(reason) }
+  }
+
+  if @counts.samples > samples_before {
+    @last_datagram.clear()
+    @last_datagram.extend(datagram)
   }
 }
 
-fn Recorder.record(edit self, line: [u8], now: MonotonicTime) fails Refusal {
+fn Recorder.record(edit self, line: [u8], now: MonotonicTime, is_copy: Bool) fails Refusal {
   sample = telemetry.parse_sample(line) else fail :malformed
   at = sample.point.at
-  if @run?.fits_clock(at) == false and @was_silent(restart_pause, now) { @end_run() }
+
+  // A late copy of a long datagram is behind the clock too, and would replay any fall that it has.
+  if not is_copy and @run?.fits_clock(at) == false and @was_silent(restart_pause, now) {
+    @end_run()
+  }
+
   if @run is none { @run = Run(@settings, at) }
 
   edit current = @run else panic("a run has just been started")

@@ -72,6 +72,17 @@ test "a robot that restarts begins a new run, and the old run's fall is kept" {
   expect recorder.take_falls().map(extent) == [(0, 4_000, 4_100), (500, 3_000, 3_000)]
 }
 
+test "a late copy of the latest datagram isn't a restart, so its fall is found once" {
+  var recorder = new_recorder()
+  now = Clock.monotonic()
+  datagram = "0 tilt 0\n1000 tilt 0\n2000 tilt 90"
+  recorder.receive(datagram, now)
+  recorder.receive("nonsense", now)
+  recorder.receive(datagram, now + each(1s, 4_999ms))
+  recorder.end_run()
+  expect recorder.take_falls().map(extent) == [(0, 2_000, 2_000)]
+}
+
 test "a stray time doesn't disturb the run" {
   var recorder = new_recorder()
   now = Clock.monotonic()

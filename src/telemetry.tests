@@ -10,6 +10,11 @@ test "each kind of sample is read" {
   expect parsed("1800000000000 foot left up") == (Channel.foot("left"), 1800000000000, foot_up)
 }
 
+test "a name is 1 to 32 letters, digits, dots, dashes or underscores" {
+  name = each("a", "azAZ09._-", "a_name_that_is_just_long_enough_")
+  expect parsed("1 joint {name} 3") == (Channel.joint(name), 1, 300)
+}
+
 test "an angle is rounded to a hundredth of a degree" {
   expect parsed("1 tilt 0.28999999") == (Channel.tilt, 1, 29)
   expect parsed("1 tilt 1.2e-07") == (Channel.tilt, 1, 0)
