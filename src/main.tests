@@ -195,6 +195,20 @@ test "whatever fails, no stride is learned twice and no fall is saved twice" {
   })
 }
 
+test "a save whose sync failed is tried again, and nothing is kept twice" {
+  with_server(() => {
+    walker = Robot { joints: [], falls_at: 9_000 }
+    fails_from = each(8_000, 12_000)  // The first save to fail is the stride's, or the fall's.
+    walk(walker, 0, fails_from)
+    set_disk_fault(:error)
+    walk(walker, fails_from, 13_000)
+    wait(5s)
+    set_disk_fault(:ok)
+    wait(30s)
+    expect ask("status").contains("captures 1\nunsaved_falls 0\nlost_falls 0\ngood_strides 1\n")
+  })
+}
+
 // The hip breaks just before the knee, but it's sampled less often, so it's seen later.
 const stumbler = Robot {
   joints: [
