@@ -68,6 +68,7 @@ pub fn Capture.new(fall: Fall, learned: Normal, recorded: Moment) -> Capture {
   tracks = alignment.align(fall, learned)
   var departures = List<Departure>(), other_joints = List<OtherJoint>()
   for index, track in tracks {
+    // A channel has just one track, so no joint is reached twice.
     invariant every name: Text {
       times_listed(name, departures, other_joints)
         == if has_joint(tracks[..index], name) { 1 } else { 0 }

@@ -54,7 +54,6 @@ pub fn find(joint: Str, readings: [Reading]) -> Departure? {
   var start = 0
   for index, reading in readings {
     invariant 0 <= start <= index
-    invariant start == 0 or not is_beyond_range(readings[start - 1])
     invariant every i in start..index {
       is_beyond_range(readings[i]) and readings[i].at - readings[start].at < 30
     }

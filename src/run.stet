@@ -129,13 +129,23 @@ pub fn Run.finish(take self, edit findings: List<Finding>) {
   last_review.advance(@history, @history.newest + aftermath_ms + 1, edit findings)
 
   // No fall is left behind: every tilt sample has now been judged, and every fall handed over.
-  prove every sample in old @heard {
-    if sample.channel is :tilt { last_review.balance.seen.has(sample.point) }
-  }
+  holds(
+    proof_only(
+      every sample in old @heard {
+        if sample.channel is :tilt { last_review.balance.seen.has(sample.point) }
+      }
+    )
+  )
+  holds(
+    proof_only(
+      last_review.balance.falls
+        == old @review.closed_falls + fall_times(findings[old findings.size..])
+    )
+  )
+}
 
-  // These are the falls that hadn't been handed over before.
-  prove last_review.balance.falls
-    == old @review.closed_falls + fall_times(findings[old findings.size..])
+fn holds(fact: ProofOnly<Bool>) {
+  proved require fact
 }
 
 // Reviews the history up to `end`.
@@ -171,6 +181,9 @@ fn Review.advance(edit self, past: History, end: Int, edit findings: List<Findin
 
     if @balance.is_interrupted_by(tilt) { @teach(past, edit findings, can_wait: false) }
     if @balance.observe(tilt) { @open_falls.push(tilt.at) }
+
+    // Any stride that's still waiting is still good, since this sample didn't interrupt it.
+    prove every span in @good_strides { @balance.stayed_upright(span.start, span.end + 5_000) }
     @good_strides.append(@gait.take_good_strides(@balance))
   }
 
@@ -194,9 +207,6 @@ fn Review.close_falls(edit self, past: History) -> List<Fall> {
 
   var falls = List<Fall>()
   while @open_falls.first() is some(at) and at + aftermath_ms < @done_before {
-    invariant @closed_falls == old @closed_falls + falls.map(fall => fall.at)
-    invariant old @open_falls == falls.map(fall => fall.at) + @open_falls
-
     falls.push(@cut_fall(past, at))
     _ = @open_falls.remove(0)
     @closed_falls = proof_only(@closed_falls + [at])
@@ -223,6 +233,7 @@ fn Review.teach(edit self, past: History, edit findings: List<Finding>, can_wait
 
   // A good stride only stops waiting by teaching.
   claim findings.size + @good_strides.size == old findings.size + old @good_strides.size
+  claim can_wait or @good_strides.is_empty()
 
   while @good_strides.first() is some(span) {
     last = span.end + stride.max_gap_ms(span)
