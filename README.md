@@ -71,10 +71,20 @@ A command is a line, over TCP. Its reply finishes with the line `end`, or with o
 Times in a capture are milliseconds from the trigger, and `clock` is the robot's own time for it. In `show`, the joints that `departed` come first, earliest at the top. A `normal` joint didn't depart, `through` the last of its samples that could be compared. An `unknown` one had nothing to be compared with.
 
 ## What's proved
-- No change to the store overwrites or removes a saved capture's report or samples. This trusts the store itself.
-- A stride is only cut out to teach once tilt has been recorded for 5 seconds past its end, and no recorded tilt from its start until then reached the limit. That the tilt samples are judged in order is checked at run time. That each one gets there, and that the right joint samples are cut out, is only tested.
-- A capture's departures are in order of time, and sorting them loses none.
-- Two joints are tied exactly when their departures are closer together than the longer of their sampling intervals. So if each left its range within an interval before it was seen to, an order with no tie is the real one. Finding the departures, measuring the intervals and printing the ties are only tested.
-- The history refuses a sample that's over a second behind its newest, and is unchanged by it.
+The proofs cover calls that return. They start from the samples that a run of the robot is given, and end at the values that are saved. Reading datagrams and printing replies are only tested.
 
-The rest is only tested. That includes the trigger, stretching strides, the normal range, restarts of the robot, repeated and reordered datagrams, and captures surviving a crash, a power failure or a full disk.
+- **Saved captures.** No change to the store overwrites or removes a capture's report or samples, or adds samples to it. That's also checked at each change, and trusts the store itself.
+- **The history.** It takes a sample exactly when that fits the clock, its sensor has a place, and it isn't a repeat. It keeps each sensor's samples in order, for at least 22 seconds and less than 24.
+- **Falls.** A fall begins exactly when the tilt reaches the limit from under it, and hadn't reached it in the second before. Every tilt sample that a run takes is judged. By the time the run ends, it has handed over each fall once, with exactly the samples that it took from 5 seconds before through 2 after. Deciding when a run ends, and getting the fall from there to the disk, are only tested.
+- **What never teaches.** A stride only teaches once tilt has been recorded for 5 seconds past its end, and none from its start until then reached the limit. The same holds for each sample that's cut out to shape it, and no tilt sample for those seconds can still arrive. Working out the normal range from those samples is only tested.
+- **What does teach.** A touchdown puts a stride on trial exactly when the stride is steady. It stays there until a tilt sample is 5 seconds past its end, and passes exactly when the samples show the robot upright from its start through that one, with no gap of over a second. Those are proved a step at a time. That a run takes all of the steps, and forgets nothing that a good stride needs, is only tested.
+- **A capture's joints.** A capture keeps all of its fall's samples, and lists each joint that has any exactly once. A joint is listed as departed exactly when it stayed outside the range beside its samples for 30 ms, and from the first sample of the first such time. Departures are in order of time. A range beside a sample is one of that joint's own, but which one it gets, and whether it gets one, is only tested.
+- **Ties.** Two joints are tied exactly when their departures are closer together than the longer of their intervals, and a departure's interval reaches back at least to the joint's previous sample in the capture. So if each left its range within an interval before it was seen to, an order with no tie is the real one. The median interval is only tested.
+
+That tilt samples are judged in order is checked at run time.
+
+## What's only tested
+- Whole runs are compared with a plain model, on random walks whose samples are late and repeated. That covers which falls and good strides are found, and the strides' shapes.
+- Examples and simulated robots cover the normal range, the pace that a capture is compared at, restarts of the robot, and the text of the replies.
+- A simulated disk and network cover captures surviving a crash, a power failure or a full disk, and being fetched while they're saved.
+- test/run.stet runs the largest robot through the built server.
