@@ -86,5 +86,5 @@ That tilt samples are judged in order is checked at run time.
 ## What's only tested
 - Whole runs are compared with a plain model, on random walks whose samples are late and repeated. That covers which falls and good strides are found, and the strides' shapes.
 - Examples and simulated robots cover the normal range, the pace that a capture is compared at, restarts of the robot, and the text of the replies.
-- A simulated disk and network cover captures surviving a crash, a power failure or a full disk, and being fetched while they're saved.
+- A simulated disk and network cover captures surviving a crash, a power failure or a full disk, and being fetched while they're saved. They also check that a save which is tried again keeps no fall or stride twice.
 - test/run.stet runs the largest robot through the built server.

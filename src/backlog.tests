@@ -11,7 +11,7 @@ fn Backlog.add_stride(edit self) -> Bool {
 }
 
 test "falls and strides each have their own room, and only a fall counts as lost" {
-  var backlog = Backlog()
+  var backlog = Backlog(0)
   for i in 0..150 {
     expect backlog.add_stride()
     expect backlog.add_fall() == (i < 32)

@@ -58,9 +58,9 @@ fn main() {
   system.private_file_modes()  // so that this machine's other users can't read what it saves
   options = cli.read<Options>("stumble")
   folder: Path = options.data?.path() else "data"
-  with saved_state.Store = saved_state_disk.open_in(database, folder),
-      Live = collector.Status {},
-      Unsaved = Backlog() {
-    database.upkeep().run(() => serve(options))
+  with saved_state.Store = saved_state_disk.open_in(database, folder), Live = collector.Status {} {
+    database.upkeep().run(() => {
+      with Unsaved = Backlog(database.state().strides_learned) { serve(options) }
+    })
   }
 }

@@ -174,6 +174,11 @@ test "good strides are remembered after a restart" {
     power_loss()
     start([])
     expect ask("status").contains("good_strides 7\n")
+
+    udp_connect_to("robot", 8091)
+    walk(Robot { joints: [] }, 0, 15_000)
+    wait(6s)
+    expect ask("status").contains("good_strides 14\n")
   })
 }
 
@@ -192,6 +197,19 @@ test "whatever fails, no stride is learned twice and no fall is saved twice" {
     status = ask("status")
     expect status.contains("captures 0\n") or status.contains("captures 1\n")
     expect status.contains("good_strides 0\n") or status.contains("good_strides 1\n")
+  })
+}
+
+test "a stride whose save is cut short by a shutdown is learned once" {
+  with_server(() => {
+    walker = Robot { joints: [] }
+    walk(walker, 0, 9_000)
+    set_disk_fault(:slow(300ms))
+    transmit(walker.lines(9_000, 9_500).join("\n"))
+    send_sigterm()
+    set_disk_fault(:ok)
+    start([])
+    expect ask("status").contains("good_strides 2\n")  // They end at 3 and 4 seconds.
   })
 }
 

@@ -44,7 +44,10 @@ pub fn save_backlog(settings: Settings) {
 
 fn save(entry: Entry, settings: Settings) {
   match entry.finding {
-    :good_stride(good) => database.change(rules.no_caller(), (state, _) => state.add_stride(good))
+    :good_stride(good) => {
+      number = Unsaved.next_stride_number()
+      database.change(rules.no_caller(), (state, _) => state.add_stride(number, good))
+    }
     :fall(fall) => {
       strides = database.state().good_strides(settings.foot)
 

@@ -15,7 +15,7 @@ pub type State {
 
   // These are kept apart by foot, since a stride of one foot is out of phase with the other's.
   strides: store.Table<(Text, Int), Stride> = store.Table(),
-  strides_learned: Int = 0,
+  pub readonly strides_learned: Int = 0,
 }
 
 pub State is store.Tables
@@ -57,8 +57,11 @@ pub fn State.add_capture(edit self, added: Capture) -> Int {
   number
 }
 
-pub fn State.add_stride(edit self, good: Stride) {
-  @strides_learned += 1
+// Strides are numbered in order, so that one whose save is tried again doesn't teach twice.
+pub fn State.add_stride(edit self, number: Int, good: Stride) {
+  if number <= @strides_learned { return }
+
+  @strides_learned = number
   @strides.insert((good.foot, @strides_learned), good)
   keys = @strides.all().under(good.foot).keys()
   if keys.size > max_strides { @strides.remove(keys[0]) }

@@ -39,11 +39,20 @@ test "a save that's tried again adds nothing" {
   expect state.add_capture(fall_at(200)) == 2
 }
 
+test "a stride that's saved again teaches once, but another just like it still counts" {
+  var state = State {}
+  for number in [1, 1, 2, 2] {
+    state.add_stride(number, Stride { foot: "left", length_ms: 500, shapes: Map() })
+  }
+
+  expect state.good_stride_count("left") == 2
+}
+
 test "each foot keeps its latest fifty strides" {
   var state = State {}
-  state.add_stride(Stride { foot: "right", length_ms: 500, shapes: Map() })
+  state.add_stride(1, Stride { foot: "right", length_ms: 500, shapes: Map() })
   for length_ms in 1..=60 {
-    state.add_stride(Stride { foot: "left", length_ms, shapes: Map() })
+    state.add_stride(1 + length_ms, Stride { foot: "left", length_ms, shapes: Map() })
   }
 
   expect state.good_strides("left").map(good => good.length_ms) == List.filled_by(50, i => i + 11)
