@@ -30,6 +30,13 @@ test "only the broken joint is outside its range, whatever the pace of the unfin
   expect first_outside(walker.lines(0, falls_at + 10)) == [("joint knee", falls_at - 200)]
 }
 
+test "a knee that drags doesn't set the pace, though it has most of the samples" {
+  var joints = ["ankle", "hip", "neck"].map(name => Joint { name, interval: 100 })
+  joints.push(Joint { name: "knee", interval: 10, breaks_at: 21_000, fault: :drags })
+  walker = Robot { joints, falls_at: 21_850, stride_lengths: [900, 1_000, 1_100] }
+  expect first_outside(walker.lines(0, 21_860)).map(each => each.0) == ["joint knee"]
+}
+
 test "a foot that lands early doesn't put healthy joints outside their range" {
   walker = Robot { joints: healthy, falls_at: 21_000 }
   lines =

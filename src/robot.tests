@@ -5,11 +5,10 @@ import ./recorder { Recorder }
 import ./run { Fall, Settings }
 import ./stride { Stride }
 
-pub data Joint {
-  name: Text,
-  interval: Int,
-  breaks_at: Int? = none,  // From this time, it's 20 degrees off.
-}
+// A joint that slips is 20 degrees off. One that drags moves at 85% of its speed.
+pub type Fault = slips | drags
+
+pub data Joint { name: Text, interval: Int, breaks_at: Int? = none, fault: Fault = :slips }
 
 pub data Robot {
   joints: List<Joint>,
@@ -28,6 +27,17 @@ fn Robot.phase(self, at: Int) -> F64 {
   panic("the time left is less than the sum")
 }
 
+fn Robot.swing(self, index: Int, at: Int) -> F64 { 25.0 * (tau * @phase(at) + F64(index)).sin() }
+
+fn Robot.angle(self, index: Int, at: Int) -> F64 {
+  joint = @joints[index]
+  match (joint.breaks_at, joint.fault) {
+    (some(broke), :slips) if broke <= at => @swing(index, at) + 20.0
+    (some(broke), :drags) if broke <= at => @swing(index, broke + (at - broke) * 85 / 100)
+    else => @swing(index, at)
+  }
+}
+
 // What it sends from `start`, and before `end`.
 pub fn Robot.lines(self, start: Int, end: Int) -> List<Text> {
   var lines = List<Text>()
@@ -40,9 +50,7 @@ pub fn Robot.lines(self, start: Int, end: Int) -> List<Text> {
 
     for index, joint in @joints {
       if at % joint.interval != 0 { continue }
-      fault = if has_come(joint.breaks_at, at) { 20.0 } else { 0.0 }
-      angle = 25.0 * (tau * phase + F64(index)).sin() + fault
-      lines.push("{at} joint {joint.name} {angle.to_fixed(2)}")
+      lines.push("{at} joint {joint.name} {@angle(index, at).to_fixed(2)}")
     }
   }
 
