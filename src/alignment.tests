@@ -1,5 +1,6 @@
+import random
 import ./history { Trace }
-import ./robot { Joint, Robot }
+import ./robot { Fault, Joint, Robot }
 import ./telemetry { Point }
 
 const healthy: List<Joint> = [
@@ -35,6 +36,21 @@ test "a knee that drags doesn't set the pace, though it has most of the samples"
   joints.push(Joint { name: "knee", interval: 10, breaks_at: 21_000, fault: :drags })
   walker = Robot { joints, falls_at: 21_850, stride_lengths: [900, 1_000, 1_100] }
   expect first_outside(walker.lines(0, 21_860)).map(each => each.0) == ["joint knee"]
+}
+
+test "whatever the rates, one broken joint doesn't put the healthy ones outside their range" (
+  seed: u64,
+  fault: Fault,
+) {
+  var rng = random.new(seed)
+  falls_at = 16_000 + 50 * rng.below(60)
+  var joints = List.filled_by(4, i => Joint { name: "{i}", interval: [10, 50, 100][rng.below(3)] })
+  broken = rng.below(4)
+  joints[broken].breaks_at = falls_at - rng.below(1_500)
+  joints[broken].fault = fault
+
+  walker = Robot { joints, falls_at, stride_lengths: [900, 1_000, 1_100] }
+  expect first_outside(walker.lines(0, falls_at + 10)).all(each => each.0 == "joint {broken}")
 }
 
 test "a foot that lands early doesn't put healthy joints outside their range" {
