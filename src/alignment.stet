@@ -110,15 +110,20 @@ fn is_pause(touchdowns: [Time], fell_at: Time, learned: Normal) -> Bool {
   false
 }
 
-// How far the joints are from the middle of their ranges, in total.
-fn misfit(segment: Segment, fall: Fall, learned: Normal) -> Int {
-  var total = 0
+// How far the joints are from the middle of their ranges. Each counts by its average, so that one
+// which is sampled faster can't outvote the others.
+fn misfit(segment: Segment, fall: Fall, learned: Normal) -> F64 {
+  var total = 0.0
   for trace in fall.traces {
     bands = learned.bands_for(trace.channel) else continue
-    for point in history.between(trace.points, segment.start, segment.end) {
+    points = history.between(trace.points, segment.start, segment.end)
+    if points.is_empty() { continue }
+    distance = points.sum(point => {
       band = bands[segment.rhythm.step(point.at)]
-      total += min((point.value - (band.low + band.high) / 2).abs(), max_misfit)
-    }
+      min((point.value - (band.low + band.high) / 2).abs(), max_misfit)
+    })
+
+    total += F64(distance) / F64(points.size)
   }
 
   total
