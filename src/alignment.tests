@@ -67,6 +67,25 @@ test "joints are still compared when the foot never lands again" {
   expect first_outside(lines) == [("joint knee", 21_300)]
 }
 
+// Loses what the foot sent from `start`, and before `end`.
+fn Robot.lines_losing_foot(self, start: Int, end: Int) -> List<Text> {
+  falls_at = @falls_at else panic("the robot falls")
+  @lines(0, start) + without_feet(@lines(start, end)) + @lines(end, falls_at + 10)
+}
+
+test "a touchdown that's heard late, or never, doesn't put healthy joints outside their range" {
+  walker = Robot { joints: healthy, falls_at: 21_850, stride_lengths: [900, 1_000, 1_100] }
+  expect first_outside(walker.lines_losing_foot(21_000, each(21_060, 21_600))).is_empty()
+}
+
+test "a lost touchdown isn't a pause, so it doesn't hide which joint broke first" {
+  knee = Joint { name: "knee", interval: 10, breaks_at: 16_500 }
+  neck = Joint { name: "neck", interval: 10, breaks_at: 17_500 }
+  walker = Robot { joints: [healthy[0], knee, neck], falls_at: 20_500 }
+  expect first_outside(walker.lines_losing_foot(17_000, 17_600))
+    == [("joint knee", 16_500), ("joint neck", 17_500)]
+}
+
 test "standing still counts against a joint only if the robot didn't walk on" {
   walker = Robot { joints: [healthy[0]], falls_at: 25_500 }
   standing = List.filled_by(300, i => "{20_000 + i * 10} joint ankle 0")
