@@ -86,6 +86,19 @@ test "a lost touchdown isn't a pause, so it doesn't hide which joint broke first
     == [("joint knee", 16_500), ("joint neck", 17_500)]
 }
 
+test "whichever half second of the foot is lost, only a broken joint is outside its range" (
+  seed: u64,
+) {
+  var rng = random.new(seed)
+  falls_at = 16_000 + 50 * rng.below(60)
+  breaks_at = falls_at - 10 * rng.below(500)
+  lost_from = falls_at - 500 - 10 * rng.below(450)
+  joints = healthy + [Joint { name: "knee", interval: 10, breaks_at }]
+  walker = Robot { joints, falls_at, stride_lengths: [900, 1_000, 1_100] }
+  expect first_outside(walker.lines_losing_foot(lost_from, lost_from + 500))
+    == [("joint knee", breaks_at)]
+}
+
 test "standing still counts against a joint only if the robot didn't walk on" {
   walker = Robot { joints: [healthy[0]], falls_at: 25_500 }
   standing = List.filled_by(300, i => "{20_000 + i * 10} joint ankle 0")
