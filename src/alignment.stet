@@ -38,12 +38,15 @@ pub spec fn Track.is_made_from(self, trace: Trace, learned: Normal) -> Bool {
 }
 
 // Strides of this length, one after another.
-data Rhythm { start: Time, length: Int } where length > 0
+data Rhythm { start: Int, length: Int } where length > 0
 
-fn Rhythm.step(self, at: Time) -> Int { (at - @start) % @length * steps / @length }
+fn Rhythm.step(self, at: Time) -> Int { (at - @start).floor_mod(@length) * steps / @length }
+
+// When the first of its strides after this time begins.
+fn Rhythm.next_start(self, at: Int) -> Int { at + @length - (at - @start).floor_mod(@length) }
 
 // The samples from `start`, and before `end`, follow one rhythm.
-data Segment { start: Time, end: Int, rhythm: Rhythm }
+data Segment { start: Int, end: Int, rhythm: Rhythm }
 
 pub fn align(fall: Fall, learned: Normal) -> List<Track> {
   claim result.size == fall.traces.size
@@ -70,10 +73,10 @@ fn band_at(at: Time, segments: [Segment], bands: [Band]) -> Band? {
 }
 
 fn find_segments(fall: Fall, learned: Normal) -> List<Segment> {
+  if learned.lengths_ms.is_empty() { return [] }
+
   var segments = List<Segment>()
   for index, start in fall.touchdowns {
-    if is_pause(fall.touchdowns[index..], fall.at, learned) { continue }
-
     // The likely paces are the stride's own, the one before it, and those of the good strides.
     var lengths = List<Int>(), end = start + max_stride_ms
     if fall.touchdowns.get(index + 1) is some(next) {
@@ -84,20 +87,85 @@ fn find_segments(fall: Fall, learned: Normal) -> List<Segment> {
     if fall.touchdowns.get(index - 1) is some(previous) { lengths.push_unique(start - previous) }
     for length in learned.lengths_ms { lengths.push_unique(length) }
 
-    // If the foot only scuffed the ground, the last rhythm carries on.
-    var rhythms = lengths.map(length => Rhythm { start, length })
-    if segments.last() is some(last) { rhythms.push(last.rhythm) }
-
-    candidates = rhythms.map(rhythm => Segment { start, end, rhythm })
-    if candidates.min_by(each => misfit(each, fall, learned)) is some(best) { segments.push(best) }
+    before = segments.last()?.rhythm
+    whole = fit(start, end, lengths, before, fall, learned)
+    strides = divide(whole, before, fall, learned)
+    if not looks_like_pause(fall.touchdowns[index..], fall.at, learned)
+        or shows_walking(strides, fall, learned) {
+      segments.append(strides)
+    }
   }
 
   segments
 }
 
-// Whether the robot stood after the first of these touchdowns, and then walked on before it fell.
-// Standing still isn't going wrong, but never getting back into stride may be.
-fn is_pause(touchdowns: [Time], fell_at: Time, learned: Normal) -> Bool {
+// Finds the best rhythm for this time, at one of these paces.
+fn fit(
+  start: Int,
+  end: Int,
+  lengths: [Int],
+  before: Rhythm?,
+  fall: Fall,
+  learned: Normal,
+) -> Segment {
+  var rhythms = lengths.map(length => Rhythm { start, length }), other_starts: List<Int> = [end]
+  if before is some(last) {
+    rhythms.push(last)  // If the foot only scuffed the ground, the last rhythm carries on.
+    other_starts.push(last.next_start(start - last.length / 2))
+  }
+
+  plain = best_of(rhythms, start, end, fall, learned)
+
+  // The foot may have landed before it was heard to, so try counting back from the stride's end,
+  // and from when it was due. Broken joints can fit those by chance, so a sound one has to agree.
+  shifted = other_starts.flat_map(other => lengths.map(length => Rhythm { start: other, length }))
+  best = best_of([plain.rhythm] + shifted, start, end, fall, learned)
+  if shows_walking([best], fall, learned) { best } else { plain }
+}
+
+fn best_of(rhythms: [Rhythm], start: Int, end: Int, fall: Fall, learned: Normal) -> Segment {
+  candidates = rhythms.map(rhythm => Segment { start, end, rhythm })
+  candidates.min_by(each => misfit(each, fall, learned)) else panic("a good stride gives a pace")
+}
+
+// If a touchdown was lost or heard late, a segment has several strides, each at a pace of its own.
+fn divide(whole: Segment, before: Rhythm?, fall: Fall, learned: Normal) -> List<Segment> {
+  usual = learned.lengths_ms.sorted()[learned.lengths_ms.size / 2]
+  var strides = List<Segment>(), start = whole.start
+  while start < whole.end {
+    end = min(start + usual, whole.end)
+    own = fit(start, end, learned.lengths_ms, strides.last()?.rhythm else before, fall, learned)
+    rhythm = best_of([whole.rhythm, own.rhythm], start, end, fall, learned).rhythm
+    next = min(rhythm.next_start(start + usual / 2), whole.end)
+    strides.push(Segment { start, end: next, rhythm })
+    start = next
+  }
+
+  strides
+}
+
+fn shows_walking(strides: [Segment], fall: Fall, learned: Normal) -> Bool {
+  fall.traces.any(trace => keeps_striding(trace, strides, learned))
+}
+
+// Whether a joint stayed in its range through these strides, as it couldn't have by holding still.
+fn keeps_striding(trace: Trace, strides: [Segment], learned: Normal) -> Bool {
+  bands = learned.bands_for(trace.channel) else return false
+  var common = Band { low: Int.min_value(), high: Int.max_value() }
+  for segment in strides {
+    for point in history.between(trace.points, segment.start, segment.end) {
+      band = bands[segment.rhythm.step(point.at)]
+      if not band.has(point.value) { return false }
+      common = Band { low: max(common.low, band.low), high: min(common.high, band.high) }
+    }
+  }
+
+  common.low > common.high
+}
+
+// Whether, by its foot, the robot stood after the first of these touchdowns, and then walked on
+// before it fell. Standing still isn't going wrong, but never getting back into stride may be.
+fn looks_like_pause(touchdowns: [Time], fell_at: Time, learned: Normal) -> Bool {
   [start, next, ..] = touchdowns else return false
   if learned.lengths_ms.any(usual => next - start <= usual * 3 / 2) { return false }
 
@@ -118,12 +186,17 @@ fn misfit(segment: Segment, fall: Fall, learned: Normal) -> F64 {
     bands = learned.bands_for(trace.channel) else continue
     points = history.between(trace.points, segment.start, segment.end)
     if points.is_empty() { continue }
-    distance = points.sum(point => {
-      band = bands[segment.rhythm.step(point.at)]
-      min((point.value - (band.low + band.high) / 2).abs(), max_misfit)
-    })
 
-    total += F64(distance) / F64(points.size)
+    // There are many rhythms to try, and a sample for each step is enough to choose among them.
+    var distance = 0, count = 0
+    for index in 0..points.size by points.size.ceil_div(steps) {
+      point = points[index]
+      band = bands[segment.rhythm.step(point.at)]
+      distance += min((point.value - (band.low + band.high) / 2).abs(), max_misfit)
+      count += 1
+    }
+
+    total += F64(distance) / F64(count)
   }
 
   total

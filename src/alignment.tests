@@ -60,6 +60,18 @@ test "a foot that lands early doesn't put healthy joints outside their range" {
   expect first_outside(lines).is_empty()
 }
 
+test "joints that have all broken don't move the start of their stride" {
+  lands_at = 20_400 + 50 * each(0..10)
+  breaks_at = 20_010
+  joints = List.filled_by(6, i => Joint { name: "{i}", interval: 10, breaks_at })
+  walker = Robot { joints, falls_at: lands_at, stride_lengths: [950, 1_050] }
+  lines = walker.lines(0, 20_300)
+    + ["20300 foot left up"]
+    + without_feet(walker.lines(20_300, lands_at + 10))
+    + ["{lands_at} foot left down"]
+  expect first_outside(lines).map(each => each.1) == [breaks_at; 6]
+}
+
 test "joints are still compared when the foot never lands again" {
   knee = Joint { name: "knee", interval: 10, breaks_at: 21_300 }
   walker = Robot { joints: [healthy[0], knee], falls_at: 21_500 }
