@@ -34,6 +34,23 @@ test "the joint that broke first is listed first, despite noise, loss and an une
   expect departures.map(departed => departed.joint) == joints.map(joint => joint.name)
 }
 
+// The earliest joint, and those that are tied with it.
+fn first_joints(lines: [Text]) -> List<Text> {
+  (fall, learned) = robot.replay(lines)
+  departures = Capture(fall, learned, Moment.epoch()).report.departures
+  ([departures[0]] + departures[0].ties(departures)).map(departed => departed.joint)
+}
+
+test "a joint that was silent until after another departed isn't put behind it" {
+  hip = Joint { name: "hip", interval: 20, breaks_at: 17_000 }
+  knee = Joint { name: "knee", interval: 20, breaks_at: 19_000 }
+  walker = Robot { joints: [hip, knee], falls_at: 20_000 }
+  silent_from = each(15_010, 15_000)  // just after the capture begins, or as it does
+  without_hip = walker.lines(silent_from, 19_500).filter(line => not line.contains("hip"))
+  expect first_joints(walker.lines(0, silent_from) + without_hip + walker.lines(19_500, 20_010))
+    == ["knee", "hip"]
+}
+
 type Event =
   | upright
   | tipped
