@@ -27,6 +27,15 @@ spec fn has_joint(tracks: [Track], name: Text) -> Bool {
   any track in tracks { track.channel is :joint(joint) and joint == name }
 }
 
+// The joint has a sample from `start`, and before `end`.
+spec fn was_heard(tracks: [Track], name: Text, start: Int, end: Int) -> Bool {
+  any track in tracks {
+    track.channel is :joint(joint)
+      and joint == name
+      and any reading in track.readings { start <= reading.at < end }
+  }
+}
+
 // The joint never stayed out of its range, and `last_compared` is the last time that it had one.
 spec fn OtherJoint.describes(self, readings: [Reading]) -> Bool {
   departure.never_stays_out(readings) and match @last_compared {
@@ -63,6 +72,15 @@ pub fn Capture.new(fall: Fall, learned: Normal, recorded: Moment) -> Capture {
   // The joints are in the order they went wrong.
   claim every i in 1..result.report.departures.size {
     result.report.departures[i - 1].at <= result.report.departures[i].at
+  }
+
+  // One is only put behind another, with no tie, if it was heard from between their departures.
+  claim every earlier in result.report.departures {
+    every later in result.report.departures {
+      if earlier.at < later.at and later.at - earlier.at >= later.interval_ms {
+        was_heard(result.tracks, later.joint, earlier.at, later.at)
+      }
+    }
   }
 
   tracks = alignment.align(fall, learned)
