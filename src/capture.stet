@@ -84,6 +84,7 @@ pub fn Capture.new(fall: Fall, learned: Normal, recorded: Moment) -> Capture {
   }
 
   tracks = alignment.align(fall, learned)
+  began = earliest(tracks, fall.at)
   var departures = List<Departure>(), other_joints = List<OtherJoint>()
   for index, track in tracks {
     // A channel has just one track, so no joint is reached twice.
@@ -92,8 +93,14 @@ pub fn Capture.new(fall: Fall, learned: Normal, recorded: Moment) -> Capture {
         == if has_joint(tracks[..index], name) { 1 } else { 0 }
     }
 
+    invariant every departed in departures {
+      began <= departed.at
+        and (departed.at - departed.interval_ms < began
+          or was_heard(tracks, departed.joint, departed.at - departed.interval_ms, departed.at))
+    }
+
     :joint(joint) = track.channel else continue
-    if departure.find(joint, track.readings) is some(found) {
+    if departure.find(joint, track.readings, began) is some(found) {
       departures.push(found)
     } else {
       last_compared = track.readings.last_where(reading => reading.normal is not none)?.at
@@ -110,4 +117,19 @@ pub fn Capture.new(fall: Fall, learned: Normal, recorded: Moment) -> Capture {
   }
 
   Capture { report, tracks }
+}
+
+// When a capture's first sample was taken.
+fn earliest(tracks: [Track], trigger: Time) -> Time {
+  proved require every track in tracks { alignment.is_in_order(track.readings) }
+  claim every track in tracks {
+    every reading in track.readings { result <= reading.at }
+  }
+
+  var at = trigger
+  for track in tracks {
+    if track.readings.first() is some(first) { at = min(at, first.at) }
+  }
+
+  at
 }

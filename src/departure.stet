@@ -43,11 +43,17 @@ pub spec fn Departure.is_first_in(self, readings: [Reading]) -> Bool {
   }
 }
 
-// Finds the first time that a joint stayed out of its range.
-pub fn find(joint: Str, readings: [Reading]) -> Departure? {
+// Its interval reaches back to one of these readings, or else to before the capture began.
+pub spec fn Departure.reaches_back(self, readings: [Reading], began: Int) -> Bool {
+  @at - @interval_ms < began or any reading in readings { @at - @interval_ms <= reading.at < @at }
+}
+
+// Finds the first time that a joint stayed out of its range, in a capture that `began` then.
+pub fn find(joint: Str, readings: [Reading], began: Time) -> Departure? {
   proved require alignment.is_in_order(readings)
   claim match result {
-    some(found) => found.joint == joint and found.is_first_in(readings)
+    some(found) =>
+      found.joint == joint and found.is_first_in(readings) and found.reaches_back(readings, began)
     none => never_stays_out(readings)
   }
 
@@ -67,11 +73,11 @@ pub fn find(joint: Str, readings: [Reading]) -> Departure? {
 
     first = readings[start]
     if reading.at - first.at < min_excursion_ms { continue }
-    gap = if readings.get(start - 1) is some(previous) { first.at - previous.at } else { 0 }
+    previous: Int = if start > 0 { readings[start - 1].at } else { began - 1 }
     return Departure {
       joint,
       at: first.at,
-      interval_ms: max(gap, median_interval(readings)),
+      interval_ms: max(first.at - previous, median_interval(readings)),
       angle: first.value,
       normal: first.normal else panic("a reading that's outside its range has one"),
     }

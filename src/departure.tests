@@ -5,7 +5,7 @@ fn reading(at: Int, value: Int) -> Reading {
 }
 
 fn departs_at(values: [Int]) -> Int? {
-  find("knee", List.filled_by(values.size, i => reading(i * 10, values[i])))?.at
+  find("knee", List.filled_by(values.size, i => reading(i * 10, values[i])), 0)?.at
 }
 
 test "a joint departs when it first stays out of range for 30 ms" {
@@ -24,13 +24,15 @@ test "it matches a plain search for four bad samples in a row" (is_bad: List<Boo
 }
 
 fn interval_with(times: [Int], breaks_at: Int) -> Int? {
-  find("knee", times.map(at => reading(at, if at >= breaks_at { 500 } else { 0 })))?.interval_ms
+  find("knee", times.map(at => reading(at, if at >= breaks_at { 500 } else { 0 })), 0)?.interval_ms
 }
 
 test "lost samples widen the interval, and an early one doesn't narrow it" {
   expect interval_with([0, 20, 40, 100, 120, 140], breaks_at: 100) == 60
   expect interval_with([0, 20, 40, 45, 65, 85], breaks_at: 45) == 20
   expect interval_with([0, 20, 40], breaks_at: 0) == 20
+  expect interval_with([19, 39, 59], breaks_at: 0) == 20
+  expect interval_with([100, 120, 140], breaks_at: 0) == 101
 }
 
 test "a joint's interval is the median of its gaps" {
