@@ -51,6 +51,13 @@ test "a joint that was silent until after another departed isn't put behind it" 
     == ["knee", "hip"]
 }
 
+test "a slow joint that was out of range when the robot went dead isn't normal" {
+  hip = Joint { name: "hip", interval: 200, breaks_at: 19_850 }
+  knee = Joint { name: "knee", interval: 10, breaks_at: 20_100 }
+  walker = Robot { joints: [hip, knee], falls_at: 20_150 }
+  expect first_joints(walker.lines(0, 20_160)) == ["hip", "knee"]
+}
+
 type Event =
   | upright
   | tipped
