@@ -36,6 +36,14 @@ spec fn was_heard(tracks: [Track], name: Text, start: Int, end: Int) -> Bool {
   }
 }
 
+spec fn was_in_range(tracks: [Track], name: Text, at: Int) -> Bool {
+  any track in tracks {
+    track.channel is :joint(joint) and joint == name and any reading in track.readings {
+      reading.at == at and reading.normal is some(band) and band.low <= reading.value <= band.high
+    }
+  }
+}
+
 // The joint never stayed out of its range, and `last_compared` is the last time that it had one.
 spec fn OtherJoint.describes(self, readings: [Reading]) -> Bool {
   departure.never_stays_out(readings) and match @last_compared {
@@ -67,6 +75,11 @@ pub fn Capture.new(fall: Fall, learned: Normal, recorded: Moment) -> Capture {
     any track in result.tracks {
       track.channel == :joint(other.joint) and other.describes(track.readings)
     }
+  }
+
+  // A joint that's called normal through some time was in its range then.
+  claim every other in result.report.other_joints {
+    if other.last_compared is some(at) { was_in_range(result.tracks, other.joint, at) }
   }
 
   // The joints are in the order they went wrong.
