@@ -3,7 +3,7 @@ import ./alignment { Reading }
 import ./normal { Band }
 import ./telemetry { Angle, Time }
 
-// A joint that's out of range for less than this is only noisy.
+// A joint that comes back after less than this out of range is only noisy.
 const min_excursion_ms = 30
 
 pub data Departure {
@@ -18,10 +18,14 @@ spec fn is_beyond_range(reading: Reading) -> Bool {
   reading.normal is some(band) and (reading.value < band.low or reading.value > band.high)
 }
 
-// From this reading on, the joint is out of its range for at least 30 ms.
+spec fn is_last_compared(readings: [Reading], index: Int) -> Bool {
+  every i, reading in readings { i <= index or reading.normal is none }
+}
+
+// From this reading on, the joint is out of its range for at least 30 ms, or as far as is known.
 spec fn stays_out(readings: [Reading], first: Int) -> Bool {
   0 <= first and any last in first..readings.size {
-    readings[last].at - readings[first].at >= 30
+    (readings[last].at - readings[first].at >= 30 or is_last_compared(readings, last))
       and every i in first..last + 1 { is_beyond_range(readings[i]) }
   }
 }
@@ -57,11 +61,14 @@ pub fn find(joint: Str, readings: [Reading], began: Time) -> Departure? {
     none => never_stays_out(readings)
   }
 
+  last_compared = readings.find_last_where(reading => reading.normal is not none)
   var start = 0
   for index, reading in readings {
     invariant 0 <= start <= index
     invariant every i in start..index {
-      is_beyond_range(readings[i]) and readings[i].at - readings[start].at < 30
+      is_beyond_range(readings[i])
+        and readings[i].at - readings[start].at < 30
+        and not is_last_compared(readings, i)
     }
 
     invariant every i in 0..start { not stays_out(readings, i) }
@@ -72,7 +79,7 @@ pub fn find(joint: Str, readings: [Reading], began: Time) -> Departure? {
     }
 
     first = readings[start]
-    if reading.at - first.at < min_excursion_ms { continue }
+    if reading.at - first.at < min_excursion_ms and index != last_compared { continue }
     previous: Int = if start > 0 { readings[start - 1].at } else { began - 1 }
     return Departure {
       joint,
@@ -91,7 +98,7 @@ fn is_outside(reading: Reading) -> Bool {
 }
 
 fn median_interval(readings: [Reading]) -> Int {
-  require readings.size >= 2
+  if readings.size < 2 { return 0 }
 
   gaps = List.filled_by(readings.size - 1, i => readings[i + 1].at - readings[i].at).sorted()
   gaps[gaps.size / 2]

@@ -14,10 +14,20 @@ test "a joint departs when it first stays out of range for 30 ms" {
   expect departs_at([0, 900, 0, -101, -101, -101, -101, 0, 900, 900, 900, 900]) == 30
 }
 
-test "it matches a plain search for four bad samples in a row" (is_bad: List<Bool>) {
+test "so does one that's never seen to come back" {
+  expect departs_at([0, 101, 0, 101, 101]) == 30
+  expect departs_at([101]) == 0
+  uncompared = Reading { at: 20, value: 0, normal: none }
+  expect find("knee", [reading(0, 0), reading(10, 101), uncompared], 0)?.at == 10
+  expect find("knee", [reading(10, 101), uncompared, reading(30, 0)], 0) is none
+}
+
+test "it matches a plain search for four bad samples in a row, or all that are left" (
+  is_bad: List<Bool>,
+) {
   var expected: Int? = none
-  for i in reverse 0..is_bad.size - 3 {
-    if is_bad[i..i + 4].all(bad => bad) { expected = i * 10 }
+  for i in reverse 0..is_bad.size {
+    if is_bad[i..].first_items(4).all(bad => bad) { expected = i * 10 }
   }
 
   expect departs_at(is_bad.map(bad => if bad { 500 } else { 0 })) == expected
