@@ -93,6 +93,23 @@ test "a stray time doesn't disturb the run" {
   expect recorder.counts.refused.get(:off_clock) == 2
 }
 
+// The same as `hold`, in real time from `now`. The robot is upright until it falls.
+fn Recorder.stream(edit self, start: Int, end: Int, falls_at: Int, now: MonotonicTime) {
+  for at in start..end by 100 {
+    @hold(at, at + 1, if at < falls_at { 1 } else { 90 }, now + Duration.from_ms(at - start))
+  }
+}
+
+test "a fall is found just after a stray time has put the clock ahead" {
+  var recorder = new_recorder()
+  now = Clock.monotonic()
+  recorder.hold(0, 19_500, 0, now)
+  recorder.receive("28500 joint knee 5", now)
+  recorder.stream(19_500, 24_000, falls_at: 20_000, now: now)
+  expect recorder.take_falls().map(extent) == [(19_500, 20_000, 22_000)]
+  expect recorder.counts.samples == 481 and recorder.counts.refused.values().sum() == 0
+}
+
 fn findings_from(lines: [Text]) -> List<Finding> {
   var recorder = new_recorder()
   recorder.receive(lines.join("\n"), Clock.monotonic())
