@@ -110,6 +110,20 @@ test "a fall is found just after a stray time has put the clock ahead" {
   expect recorder.counts.samples == 481 and recorder.counts.refused.values().sum() == 0
 }
 
+test "when the clock jumps with no pause, a fall has all of the samples since" (
+  tenths_upright: u8,
+  jumps_back: Bool,
+) {
+  var recorder = new_recorder()
+  now = Clock.monotonic()
+  recorder.hold(50_000, 51_000, 0, now)
+  start = if jumps_back { 0 } else { 100_000 }
+  falls_at = start + 100 + 100 * Int(tenths_upright)
+  recorder.stream(start, falls_at + 4_000, falls_at, now)
+  expect recorder.take_falls().map(extent)
+    == [(max(start, falls_at - 5_000), falls_at, falls_at + 2_000)]
+}
+
 fn findings_from(lines: [Text]) -> List<Finding> {
   var recorder = new_recorder()
   recorder.receive(lines.join("\n"), Clock.monotonic())
