@@ -5,7 +5,7 @@ pub const max_channels = 128
 
 // How far a sample may be behind the newest one, and how far ahead.
 pub const max_lag_ms = 1_000
-const max_leap_ms = 10_000
+pub const max_leap_ms = 10_000
 
 pub type Trace { pub readonly channel: Channel, pub readonly points: List<Point> }
   claim is_in_order(@points)
