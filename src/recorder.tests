@@ -83,6 +83,26 @@ test "a late copy of the latest datagram isn't a restart, so its fall is found o
   expect recorder.take_falls().map(extent) == [(0, 2_000, 2_000)]
 }
 
+test "nor is a late copy of an earlier one, so the fall is found once and whole" {
+  var recorder = new_recorder()
+  now = Clock.monotonic()
+  recorder.hold(0, 6_000, 0, now)
+  recorder.hold(6_000, 7_500, 90, now)
+  recorder.receive("5900 tilt 0\n6000 tilt 90", now + 1s)
+  recorder.hold(7_500, 10_000, 90, now + 1s)
+  expect recorder.take_falls().map(extent) == [(1_000, 6_000, 8_000)]
+}
+
+test "a robot that hangs, and keeps sending its last datagram, has fallen once" {
+  var recorder = new_recorder()
+  now = Clock.monotonic()
+  for i in 0..100 {
+    recorder.receive("900 tilt 0\n1000 tilt 90", now + 200ms * i)
+  }
+
+  expect recorder.take_falls().map(extent) == [(900, 1_000, 1_000)]
+}
+
 test "a stray time doesn't disturb the run" {
   var recorder = new_recorder()
   now = Clock.monotonic()
