@@ -103,6 +103,30 @@ test "a robot that hangs, and keeps sending its last datagram, has fallen once" 
   expect recorder.take_falls().map(extent) == [(900, 1_000, 1_000)]
 }
 
+test "copies change nothing, however they're batched and however long they keep coming" (
+  seed: u64,
+) {
+  var rng = random.new(seed), plain = new_recorder(), echoed = new_recorder()
+  var now = Clock.monotonic()
+  lines = Robot { ..walker, falls_at: 50 + rng.below(12_000) }.lines(0, 1_000 + rng.below(14_000))
+  var sent = 0
+  for batch in lines.chunks(50) {
+    plain.receive(batch.join("\n"), now)
+    echoed.receive(batch.join("\n"), now)
+    sent += batch.size
+
+    // The robot stalls for up to 4 seconds, and at the end for good.
+    for _ in 0..if sent < lines.size { rng.below(3) } else { 20 } {
+      now = now + Duration.from_ms(rng.below(2_000))
+      echoed.receive(lines[rng.below(sent)..sent].first_items(200).join("\n"), now)
+    }
+  }
+
+  plain.end_run()
+  echoed.end_run()
+  expect echoed.take_findings() == plain.take_findings()
+}
+
 test "a stray time doesn't disturb the run" {
   var recorder = new_recorder()
   now = Clock.monotonic()
