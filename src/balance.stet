@@ -55,6 +55,8 @@ spec fn is_upright_from(tilts: [Point], first: Int, limit: Int) -> Bool {
   }
 }
 
+pub fn reaches_limit(tilt: Point, limit: TiltLimit) -> Bool { tilt.value.abs() >= limit * 100 }
+
 pub fn Balance.new(limit: TiltLimit) -> Balance { Balance { limit } }
 
 // Takes the next tilt sample, and returns true if a fall begins with it.
@@ -76,7 +78,7 @@ pub fn Balance.observe(edit self, tilt: Point) -> Bool {
   @seen = proof_only(@seen + [tilt])
   @latest = tilt.at
   was_upright = @upright_since is not none
-  if tilt.value.abs() < @limit * 100 {
+  if not reaches_limit(tilt, @limit) {
     if follows_gap or not was_upright { @upright_since = tilt.at }
     return false
   }
@@ -96,7 +98,7 @@ pub fn Balance.is_overdue(self, at: Int) -> Bool {
 
 // Whether this sample, if it came next, would end the time that the robot is known to be upright.
 pub fn Balance.is_interrupted_by(self, tilt: Point) -> Bool {
-  @is_overdue(tilt.at) or tilt.value.abs() >= @limit * 100
+  @is_overdue(tilt.at) or reaches_limit(tilt, @limit)
 }
 
 // No tilt sample from `start` through `end` reached the limit, and none can still come.

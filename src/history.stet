@@ -1,5 +1,5 @@
 // The rolling history. It puts each channel's samples in order, however the network delivered them.
-import ./telemetry { Channel, is_in_order, Point, Refusal, Sample, Time }
+import ./telemetry { Angle, Channel, is_in_order, Point, Refusal, Sample, Time }
 
 pub const max_channels = 128
 
@@ -79,6 +79,12 @@ pub fn History.add(edit self, sample: Sample) fails Refusal {
   if points.get(index)?.at == point.at { fail :repeated }
   points.insert(index, point)
   @newest = max(@newest, point.at)
+}
+
+// The value that's held for this sample's channel and time.
+pub fn History.value_for(self, sample: Sample) -> Angle? {
+  points = try @channels.get(sample.channel)
+  between(points, sample.point.at, sample.point.at + 1).first()?.value
 }
 
 // Returns a channel's samples from `start`, and before `end`.

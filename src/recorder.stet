@@ -1,13 +1,14 @@
 // Turns datagrams into findings. It decides by the server's clock when a run of the robot is over.
-import ./history { max_leap_ms }
+import ./balance
+import ./history { History, max_leap_ms }
 import ./run { Finding, Run, Settings }
 import ./telemetry { Refusal, Sample, Time }
 
-// A run is over after this long without a sample.
+// A run is over after this long without a new sample.
 const max_silence = 5s
 
-// After this long without a sample, one that doesn't fit the clock means that the robot restarted.
-// Any sooner, it may be a stray, so it's set aside.
+// After this long without a new sample, one that doesn't fit the run means that the robot
+// restarted. Any sooner, it may be a stray, so it's set aside.
 const restart_pause = 1s
 
 pub data Counts { samples: Int = 0, refused: Map<Refusal, Int> = Map() }
@@ -15,7 +16,9 @@ pub data Counts { samples: Int = 0, refused: Map<Refusal, Int> = Map() }
 pub type Recorder {
   settings: Settings,
   run: Run? = none,
+  ended: History? = none,  // The last run's history is kept for as long as copies from it may come.
   last_heard: MonotonicTime? = none,
+  last_recorded: MonotonicTime? = none,
   last_datagram: List<u8> = [],  // the latest that had a sample to record
 
   // These were refused since the run last took a sample, and may be the start of the next run.
@@ -28,11 +31,11 @@ pub fn Recorder.new(settings: Settings) -> Recorder { Recorder { settings } }
 
 pub fn Recorder.receive(edit self, datagram: [u8], now: MonotonicTime) {
   @notice_silence(now)
-  is_copy = datagram == @last_datagram
+  is_resent = datagram == @last_datagram
   samples_before = @counts.samples
   for line in datagram.split('\n') {
     if line.trim().is_empty() { continue }
-    @record(line, now, is_copy) catch reason { @counts.refused.increment(reason) }
+    @record(line, now, is_resent) catch reason { @counts.refused.increment(reason) }
   }
 
   if @counts.samples > samples_before {
@@ -41,25 +44,38 @@ pub fn Recorder.receive(edit self, datagram: [u8], now: MonotonicTime) {
   }
 }
 
-fn Recorder.record(edit self, line: [u8], now: MonotonicTime, is_copy: Bool) fails Refusal {
+fn Recorder.record(edit self, line: [u8], now: MonotonicTime, is_resent: Bool) fails Refusal {
   sample = telemetry.parse_sample(line) else fail :malformed
-  at = sample.point.at
+  @last_heard = now
 
-  // A late copy of a long datagram is behind the clock too, and would replay any fall that it has.
-  if not is_copy and @run?.fits_clock(at) == false and @was_silent(restart_pause, now) {
+  // A copy never begins a run, since that would cut a capture short, or replay its fall.
+  may_restart = @run is none or has_passed(restart_pause, @last_recorded, now)
+  if may_restart and not is_resent and not @is_copy(sample) and not @fits_run(sample) {
     @end_run()
+    @start_run(sample.point.at, now)
   }
 
-  if @run is none { @start_run(at, now) }
-
-  edit current = @run else panic("a run has just been started")
-  current.add(sample, edit @findings) catch reason {
-    if reason is :off_clock { @set_aside[sample] = reason }
+  @add(sample, now) catch reason {
+    if reason is :off_clock | :repeated { @set_aside[sample] = reason }
     fail reason
   }
+}
 
+fn Recorder.is_copy(self, sample: Sample) -> Bool {
+  (@run?.history.value_for(sample) else @ended?.value_for(sample)) == sample.point.value
+}
+
+fn Recorder.fits_run(self, sample: Sample) -> Bool {
+  @run is some(current)
+    and current.history.fits_clock(sample.point.at)
+    and current.history.value_for(sample) is none
+}
+
+fn Recorder.add(edit self, sample: Sample, now: MonotonicTime) fails Refusal {
+  edit current = @run else fail :repeated  // Anything but a copy would have begun a run.
+  current.add(sample, edit @findings)
   @set_aside.clear()
-  @last_heard = now
+  @last_recorded = now
   @counts.samples += 1
 }
 
@@ -69,30 +85,38 @@ fn Recorder.start_run(edit self, at: Time, now: MonotonicTime) {
   earlier.retain(entry => at - max_leap_ms <= entry.key.point.at <= at)
   earlier.sort_by(entry => entry.key.point.at)
 
-  var started = Run(@settings, earlier.first()?.key.point.at else at)
-  for entry in earlier {
-    started.add(entry.key, edit @findings) catch _ { continue }  // It's already counted as refused.
-    @counts.refused.get_or_insert(entry.value, 0) -= 1
-    @counts.samples += 1
+  // A robot may begin two runs alike, so copies belong here too, unless they'd replay a fall.
+  tilts = @ended?.points(:tilt, at - max_leap_ms, at) else []
+  if tilts.last_where(tilt => balance.reaches_limit(tilt, @settings.tilt_limit)) is some(tipped) {
+    earlier.retain(entry => entry.key.point.at > tipped.at or not @is_copy(entry.key))
   }
 
-  @run = started
-  @last_heard = now
+  @ended = none
+  @run = Run(@settings, earlier.first()?.key.point.at else at)
+  for entry in earlier {
+    @add(entry.key, now) catch _ { continue }  // It's already counted as refused.
+    @counts.refused.get_or_insert(entry.value, 0) -= 1
+  }
 }
 
 // Call this regularly, since a robot that breaks as it lands sends nothing more.
 pub fn Recorder.notice_silence(edit self, now: MonotonicTime) {
-  if not @was_silent(max_silence, now) { return }
-  @end_run()
-  @set_aside.clear()
+  if has_passed(max_silence, @last_recorded, now) { @end_run() }
+  if has_passed(max_silence, @last_heard, now) {
+    @ended = none
+    @last_datagram.clear()
+    @set_aside = Map()
+  }
 }
 
-fn Recorder.was_silent(self, duration: Duration, now: MonotonicTime) -> Bool {
-  @last_heard is some(heard) and now - heard >= duration
+fn has_passed(duration: Duration, since: MonotonicTime?, now: MonotonicTime) -> Bool {
+  since is some(then) and now - then >= duration
 }
 
 pub fn Recorder.end_run(edit self) {
-  if @run.take() is some(ended) { ended.finish(edit @findings) }
+  over = @run.take() else return
+  @ended = over.history
+  over.finish(edit @findings)
 }
 
 // Returns what has been found since the last call, oldest first.

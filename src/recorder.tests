@@ -72,6 +72,25 @@ test "a robot that restarts begins a new run, and the old run's fall is kept" {
   expect recorder.take_falls().map(extent) == [(0, 4_000, 4_100), (500, 3_000, 3_000)]
 }
 
+test "a run that begins just as the last one did keeps those samples" {
+  var recorder = new_recorder()
+  now = Clock.monotonic()
+  falls_at = each(2_000, 7_900, 8_100, 12_000)
+  recorder.stream(0, 8_200, falls_at: 8_000, now: now)
+  recorder.stream(0, 16_000, falls_at, now + 10s)
+  expect recorder.take_falls().map(extent)
+    == [(3_000, 8_000, 8_100), (max(falls_at - 5_000, 0), falls_at, falls_at + 2_000)]
+}
+
+test "a restart is noticed though the clock is back where the last run was" {
+  var recorder = new_recorder()
+  now = Clock.monotonic()
+  recorder.hold(3_000, 3_800, 0, now)
+  recorder.hold(3_800, 3_900, 90, now)
+  recorder.stream(3_000, 8_000, falls_at: 3_700, now: now + 3s)
+  expect recorder.take_falls().map(extent) == [(3_000, 3_800, 3_800), (3_000, 3_700, 5_700)]
+}
+
 test "a late copy of the latest datagram isn't a restart, so its fall is found once" {
   var recorder = new_recorder()
   now = Clock.monotonic()
@@ -100,6 +119,8 @@ test "a robot that hangs, and keeps sending its last datagram, has fallen once" 
     recorder.receive("900 tilt 0\n1000 tilt 90", now + 200ms * i)
   }
 
+  recorder.receive("1100 tilt 90", now + 20s)  // It comes back to life, and is still down.
+  recorder.end_run()
   expect recorder.take_falls().map(extent) == [(900, 1_000, 1_000)]
 }
 

@@ -33,7 +33,7 @@ pub fn Fall.new(at: Time, take traces: List<Trace>, take touchdowns: List<Time>)
 pub type Finding = fall(Fall) | good_stride(Stride)
 
 pub type Run {
-  history: History,
+  pub readonly history: History,
   review: Review,
   heard: ProofOnly<List<Sample>> = proof_only([]),  // every sample that was accepted
 }
@@ -87,8 +87,6 @@ pub fn Run.new(settings: Settings, start: Time) -> Run {
 
   Run { history: empty, review }
 }
-
-pub fn Run.fits_clock(self, at: Time) -> Bool { @history.fits_clock(at) }
 
 pub fn Run.add(edit self, sample: Sample, edit findings: List<Finding>) fails Refusal {
   claim @heard == if succeeds { old @heard + [sample] } else { old @heard }
