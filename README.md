@@ -52,7 +52,7 @@ A datagram has one or more whole lines of text, and gets no reply.
 - TIME is whole milliseconds by the robot's own clock, such as `millis()`. The robot may restart.
 - A NAME is up to 32 letters, digits, `_`, `-` or `.`. There can be 127 joints and feet in all.
 - Tilt is the lean from upright, and its sign is ignored. If you have pitch and roll, send the larger.
-- Each sensor has its own rate, up to 1,000 a second. To learn, the server needs tilt at least once a second, and each joint at least four times a stride. A foot can be sent just when it changes.
+- Each sensor has its own rate, up to 1,000 a second. To learn, the server needs tilt at least once a second, and each joint at least four times a stride. A foot can be sent just when it changes, but sending it regularly makes a lost datagram matter less.
 - Samples can be repeated or out of order, but are dropped if they're over a second behind the newest.
 
 A joint has a normal range after five good strides. A stride is good if it took about as long as the one before, and the robot then stayed upright for 5 seconds.
@@ -78,13 +78,13 @@ The proofs cover calls that return. They start from the samples that a run of th
 - **Falls.** A fall begins exactly when the tilt reaches the limit from under it, and hadn't reached it in the second before. Every tilt sample that a run takes is judged. By the time the run ends, it has handed over each fall once, with exactly the samples that it took from 5 seconds before through 2 after. Deciding when a run ends, and getting the fall from there to the disk, are only tested.
 - **What never teaches.** A stride only teaches once tilt has been recorded for 5 seconds past its end, and none from its start until then reached the limit. The same holds for each sample that's cut out to shape it, and no tilt sample for those seconds can still arrive. Working out the normal range from those samples is only tested.
 - **What does teach.** A touchdown puts a stride on trial exactly when the stride is steady. It stays there until a tilt sample is 5 seconds past its end, and passes exactly when the samples show the robot upright from its start through that one, with no gap of over a second. Those are proved a step at a time. That a run takes all of the steps, and forgets nothing that a good stride needs, is only tested.
-- **A capture's joints.** A capture keeps all of its fall's samples, and lists each joint that has any exactly once. A joint is listed as departed exactly when it stayed outside the range beside its samples for 30 ms, and from the first sample of the first such time. Departures are in order of time. A range beside a sample is one of that joint's own, but which one it gets, and whether it gets one, is only tested.
-- **Ties.** Two joints are tied exactly when their departures are closer together than the longer of their intervals, and a departure's interval reaches back at least to the joint's previous sample in the capture. So if each left its range within an interval before it was seen to, an order with no tie is the real one. The median interval is only tested.
+- **A capture's joints.** A capture keeps all of its fall's samples, and lists each joint that has any exactly once. A joint is listed as departed exactly when it stayed outside the range beside its samples for 30 ms, or through the last that had a range, and from the first sample of the first such time. A `normal` joint was in its range at its `through` time. Departures are in order of time. A range beside a sample is one of that joint's own, but which one it gets, and whether it gets one, is only tested.
+- **Ties.** Two joints are tied exactly when their departures are closer together than the longer of their intervals, and a departure's interval reaches back at least to the joint's previous sample in the capture. A joint is only put behind another, with no tie, if it has a sample between their departures. If each left its range within an interval before it was seen to, an order with no tie is the real one. The median interval is only tested.
 
 That tilt samples are judged in order is checked at run time.
 
 ## What's only tested
 - Whole runs are compared with a plain model, on random walks whose samples are late and repeated. That covers which falls and good strides are found, and the strides' shapes.
-- Examples and simulated robots cover the normal range, the pace that a capture is compared at, restarts of the robot, and the text of the replies.
+- Examples and simulated robots cover the normal range, the pace that a capture is compared at, restarts of the robot, and the text of the replies. Random robots cover mixed rates, lost touchdowns, jumps of the clock and late copies.
 - A simulated disk and network cover captures surviving a crash, a power failure or a full disk, and being fetched while they're saved. They also check that a save which is tried again keeps no fall or stride twice.
 - test/run.stet runs the largest robot through the built server.
