@@ -174,7 +174,6 @@ fn Review.advance(edit self, past: History, end: Int, edit findings: List<Findin
   for index, tilt in tilts {
     invariant @balance.seen == old @balance.seen + tilts[..index]
     invariant adds_only_strides(old findings, findings)
-    invariant @closed_falls == old @closed_falls
     invariant every at in @open_falls { (old @open_falls).has(at) or at >= start }
 
     if @balance.is_interrupted_by(tilt) { @teach(past, edit findings, can_wait: false) }
@@ -193,7 +192,6 @@ fn Review.advance(edit self, past: History, end: Int, edit findings: List<Findin
   prove fall_times(added) == falls.map(fall => fall.at) by { times_of_falls(falls) }
   findings.append(falls.map(fall => Finding.fall(fall)))
   prove findings[old findings.size..] == strides + added
-  prove fall_times(strides + added) == fall_times(strides) + fall_times(added)
 }
 
 // Returns the falls whose aftermath has been reviewed.
