@@ -38,6 +38,17 @@ test "a knee that drags doesn't set the pace, though it has most of the samples"
   expect first_outside(walker.lines(0, 21_860)).map(each => each.0) == ["joint knee"]
 }
 
+test "nor does one that drags in a stride which has only just begun" {
+  joints: List<Joint> = [
+    Joint { name: "ankle", interval: 10 },
+    Joint { name: "hip", interval: 10 },
+    Joint { name: "knee", interval: 50, breaks_at: 15_919, fault: :drags },
+    Joint { name: "neck", interval: 100 },
+  ]
+  walker = Robot { joints, falls_at: 16_250, stride_lengths: [900, 1_000, 1_100] }
+  expect first_outside(walker.lines(0, 16_260)).map(each => each.0) == ["joint knee"]
+}
+
 test "whatever the rates, one broken joint doesn't put the healthy ones outside their range" (
   seed: u64,
   fault: Fault,
