@@ -42,6 +42,14 @@ data Rhythm { start: Int, length: Int } where length > 0
 
 fn Rhythm.step(self, at: Time) -> Int { (at - @start).floor_mod(@length) * steps / @length }
 
+// The middle of a step's range is the angle halfway through that step, so this goes between two.
+fn Rhythm.usual_angle(self, at: Time, bands: [Band]) -> Int {
+  scaled_time = (at - @start).floor_mod(@length) * steps - @length / 2
+  step = (scaled_time / @length).clamp(0, steps - 2)
+  (before, after) = (bands[step].middle(), bands[step + 1].middle())
+  before + (after - before) * (scaled_time - step * @length) / @length
+}
+
 // When the first of its strides after this time begins.
 fn Rhythm.next_start(self, at: Int) -> Int { at + @length - (at - @start).floor_mod(@length) }
 
@@ -191,8 +199,7 @@ fn misfit(segment: Segment, fall: Fall, learned: Normal) -> F64 {
     var distance = 0, count = 0
     for index in 0..points.size by points.size.ceil_div(steps) {
       point = points[index]
-      band = bands[segment.rhythm.step(point.at)]
-      distance += min((point.value - (band.low + band.high) / 2).abs(), max_misfit)
+      distance += min((point.value - segment.rhythm.usual_angle(point.at, bands)).abs(), max_misfit)
       count += 1
     }
 

@@ -13,6 +13,8 @@ pub data Band { low: Int, high: Int }
 
 pub fn Band.has(self, angle: Int) -> Bool { @low <= angle <= @high }
 
+pub fn Band.middle(self) -> Int { (@low + @high) / 2 }
+
 pub data Normal {
   bands: Map<Text, List<Band>>,  // for each joint, one for each step
   lengths_ms: List<Int>,         // how long the good strides took
