@@ -114,9 +114,7 @@ fn has_passed(duration: Duration, since: MonotonicTime?, now: MonotonicTime) -> 
 }
 
 pub fn Recorder.end_run(edit self) {
-  over = @run.take() else return
-  @ended = over.history
-  over.finish(edit @findings)
+  if @run.take() is some(over) { @ended = over.finish(edit @findings) }
 }
 
 // Returns what has been found since the last call, oldest first.

@@ -117,7 +117,8 @@ pub fn Run.add(edit self, sample: Sample, edit findings: List<Finding>) fails Re
 }
 
 // No more samples will come, so a fall makes do with as much of its aftermath as there is.
-pub fn Run.finish(take self, edit findings: List<Finding>) {
+// Returns the run's history.
+pub fn Run.finish(take self, edit findings: List<Finding>) -> History {
   claim (old findings).is_prefix_of(findings)
   claim every finding in findings[old findings.size..] {
     if finding is :fall(fall) { shows(fall, old @heard) }
@@ -140,6 +141,8 @@ pub fn Run.finish(take self, edit findings: List<Finding>) {
         == old @review.closed_falls + fall_times(findings[old findings.size..])
     )
   )
+
+  take @history
 }
 
 fn holds(fact: ProofOnly<Bool>) {

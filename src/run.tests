@@ -59,7 +59,7 @@ fn findings_from(samples: [Sample], edit rng: Rng) -> List<Finding> {
     run.add(sample, edit findings) catch :repeated {}
   }
 
-  run.finish(edit findings)
+  _ = run.finish(edit findings)
   findings
 }
 
