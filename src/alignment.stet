@@ -14,6 +14,9 @@ import ./telemetry { Angle, Channel, Time }
 // pull the pace away from the healthy ones.
 const max_misfit = 500
 
+// There are hundreds of rhythms to try, and this many of a joint's samples are enough to choose.
+const max_fitted_samples = 40
+
 // `normal` is none if there's nothing to compare the sample with.
 pub data Reading { at: Time, value: Angle, normal: Band? }
 pub data Track { channel: Channel, readings: List<Reading> }
@@ -195,9 +198,8 @@ fn misfit(segment: Segment, fall: Fall, learned: Normal) -> F64 {
     points = history.between(trace.points, segment.start, segment.end)
     if points.is_empty() { continue }
 
-    // There are many rhythms to try, and a sample for each step is enough to choose among them.
     var distance = 0, count = 0
-    for index in 0..points.size by points.size.ceil_div(steps) {
+    for index in 0..points.size by points.size.ceil_div(max_fitted_samples) {
       point = points[index]
       distance += min((point.value - segment.rhythm.usual_angle(point.at, bands)).abs(), max_misfit)
       count += 1
