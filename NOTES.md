@@ -1,36 +1,35 @@
 # Notes
 
-## Open questions
-- **Which strides "lead into" a fall?** Taken as any that reach into the 5 seconds before it, which is also what a capture shows. No sample from those seconds teaches either, even to fill in the end of a stride that's clear of them. A longer limp does teach: a knee that's 20° off for 12 seconds before a fall is called normal, and another joint is blamed. Waiting longer would catch more of those, but a robot that falls often would then never learn.
-- **Whose sampling interval decides a tie, when two joints have different ones?** The longer one, so that an order is only reported when the samples prove it. A gap before a departure counts as its interval, so it also ties that joint with ones that plainly left later. The alternative is to use just the later joint's.
-- **Is a tie passed along?** No. If A is tied with B, and B with C, A can still be ahead of C. So each joint names the ones that it's tied with.
-- **Could the robot send a run number?** Without one, a restart is a guess. A copy of a datagram begins a new run if it comes after 5 seconds of silence. So does one that the history doesn't hold, if it's over a second late and comes after a second's pause. If it has both an upright tilt and the trigger, the fall is saved again. And a simulated robot that repeats a short run exactly, fall and all, needs 5 seconds of silence first to get a second capture.
-- **Can a time be wrong?** One that's up to 10 seconds ahead is believed, since it may follow a gap. If it was wrong, real samples are dropped until the clock catches up, or after a second they begin a new run. A fall soon after then lacks the seconds before the wrong time, and is lost if the robot goes dead within that second. The alternative is to check times against the server's clock, which would rule out fast replays.
-- **Should a pause be compared?** It isn't, if the robot walked on, so a stumble in one is missed. A lost touchdown also passes for a pause, if every moving joint is out of range by the next one. Comparing pauses would blame a robot for standing still.
-- **How many robots, and who may connect?** One robot to a server, on a network that the builder trusts. There's no sign-in.
-- **May a capture be deleted?** The spec doesn't ask for it, so nothing can.
-
 ## Rules that must always hold
 1. Once a capture is saved, nothing overwrites or removes it.
-2. Strides that lead into a fall never teach the normal range.
+2. Strides that lead into a fall never teach the normal range. After a walk's first five good strides, none that ends within the lead before a fall ever teaches. No stride within 5 seconds of one does, and no sample from those seconds, even to fill in the end of a stride that's clear of them.
 3. Joints whose departures are closer together than their sampling intervals are reported as tied.
 4. A capture lists the joints in the order they went wrong.
 5. A fall is saved once, with the seconds around it, even if the robot goes dead as it lands.
 6. Datagrams that come twice, or a little out of order, don't change what's recorded.
+7. Waiting costs no stride in a run that ends without tipping over.
 
 ## Other rules
+- A server records one robot, and has no sign-in. Nothing deletes a capture.
 - Tipping again within a second is the same fall. A robot that's already down when it's first heard makes no capture.
 - A capture is saved once the robot's clock is 3 seconds past the trigger, or its run ends, or the server is told to stop. A crash before then loses it.
 - A run ends after 5 seconds with no new sample. It ends after 1 if the next is over 1 second behind the clock or 10 ahead, or has another value for a millisecond that has one. A copy of a sample, or of the latest datagram, never counts for that. The run's history, and the strides that hadn't yet proved good, are discarded.
+- The robot sends no run number, so a restart is told from its samples. A copy of a datagram begins a new run if it comes after 5 seconds of silence. So does one that the history doesn't hold, if it's over a second late and comes after a second's pause.
+- A time that's up to 10 seconds ahead is believed, since it may follow a gap. Times aren't checked against the server's clock.
 - A new run begins with the samples from its last 10 seconds that were refused since the old run took one, but for copies that would replay a fall. They no longer count as dropped.
 - While the disk is full or failing, 32 falls can wait in memory. Later ones are lost, logged and counted. Stopping with any still unsaved exits with 1.
 - Of two samples from one sensor in the same millisecond, the first to arrive is kept. Angles are rounded to 0.01°, and may be up to a million degrees either way.
 - A touchdown counts only if the foot was up for 50 ms.
 - A good stride takes 10 seconds at most, and is within a quarter of the one before. A gap of over a second in the tilt, during it or its 5 seconds, disqualifies it.
 - A joint is left out of a good stride if it has a gap of over a quarter of the stride. It's also left out if its sample just before or after the stride is needed, and wasn't itself followed by 5 seconds upright.
-- The normal range comes from the latest 50 good strides of the chosen foot. At each hundredth of a stride, the highest and lowest tenth are dropped, the width of the rest is doubled, and the margin is added.
+- A walk begins with each run, and again after any tilt sample that reaches the limit, even one that makes no capture. Its first five good strides teach without waiting for the lead.
+- Each later one waits for a tilt sample that's the lead or more past its end, and then teaches. If that sample or any between reaches the limit, it never teaches. A gap in the tilt neither begins a walk nor drops a stride that's waiting.
+- When a run ends, or the server is told to stop, the strides that are still waiting teach. A crash may lose them.
+- `waiting_strides` counts those that would have taught by now but for the lead. So it leaves out a stride whose own 5 seconds, or those of the samples that fill in its ends, aren't over.
+- Strides teach in the order they were walked. The normal range comes from the latest 50 of the chosen foot that taught, and `good_strides` counts only those. At each hundredth of a stride, the highest and lowest tenth are dropped, the width of the rest is doubled, and the margin is added.
 - In a capture, each stride is compared at the pace that fits best: its own, the previous one's or a good stride's. Each joint has the same say in that, whatever its rate. If they all break early in a stride, its pace is a guess, and can make them depart a little early. Nothing is compared before the first touchdown, or once 10 seconds have passed since the latest.
 - If a touchdown is lost, the next stride begins when it was due. If one is heard late, the stride's start is moved, as long as a moving joint then stays in its range.
-- A pause is a stride over half as long again as every good one, through which no moving joint stayed in its range. It isn't compared if the robot made a usual stride between it and the fall. Otherwise, standing still counts as departing.
+- A pause is a stride over half as long again as every good one, through which no moving joint stayed in its range. It isn't compared if the robot made a usual stride between it and the fall, so a stumble in one is missed. Otherwise, standing still counts as departing. A lost touchdown passes for a pause if every moving joint is out of range by the next one.
 - A joint departs at the start of its first 30 ms out of range in the capture, even if it comes back, or that's after the trigger. A shorter time counts if it reaches the last of the joint's samples that could be compared.
 - A joint's sampling interval is its median one in the capture, or the gap just before it departed if that's longer. Before its first sample, that gap reaches back to the capture's first.
+- The longer of two joints' intervals decides whether they're tied. Ties aren't passed along: if A is tied with B, and B with C, A can still be ahead of C.
