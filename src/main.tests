@@ -27,6 +27,14 @@ fn ask(command: Str, connection: Str = "builder") -> Text {
   reply
 }
 
+fn stop_and_start() {
+  since = checkpoint()
+  send_sigterm()
+  expect since.exit_codes() == [0]
+  start([])
+  udp_connect_to("robot", 8091)
+}
+
 test "a new server has no captures" {
   with_server(() => { expect ask("list") == "end\n" })
 }
@@ -104,6 +112,21 @@ test "a shutdown saves a fall that's still open" {
     expect since.exit_codes() == [0]
     start([])
     expect ask("samples 1") == short_fall_samples
+  })
+}
+
+test "two falls that are both open when the run ends are both saved" {
+  is_stopped = each(false, true)
+  with_server(() => {
+    var tilts = ""
+    for at in 0..=8_500 by 20 {
+      tilts.add("{at} tilt {if at is 6_000 | 7_200 { 80 } else { 2 }}\n")
+    }
+
+    transmit(tilts)
+    if is_stopped { stop_and_start() } else { wait(6s) }
+    expect ask("status").contains("captures 2\n")
+    expect ask("show 1").contains(" clock=6000 ") and ask("show 2").contains(" clock=7200 ")
   })
 }
 
