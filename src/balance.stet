@@ -26,9 +26,7 @@ pub type Balance {
       and every point in @seen { point.at <= at or not is_tipped(point, @limit) }
     none => every point in @seen { not is_tipped(point, @limit) }
   }
-  claim every j in 0..@falls.size {
-    every i in 0..j { @falls[i] < @falls[j] }
-  }
+  claim are_the_falls(@falls, @seen, @limit)
   claim every at in @falls { @latest is some(latest) and at <= latest }
 
   // `upright_since` is as early as the samples allow.
@@ -45,6 +43,33 @@ pub type Balance {
 
 pub spec fn is_tipped(tilt: Point, limit: Int) -> Bool {
   tilt.value >= limit * 100 or tilt.value <= -limit * 100
+}
+
+// The sample reaches the limit from under it, and none in the second before did.
+spec fn begins_fall(tilt: Point, tilts: [Point], limit: Int) -> Bool {
+  is_tipped(tilt, limit) and any upright in tilts {
+    upright.at < tilt.at and every point in tilts {
+      if min(upright.at, tilt.at - 1_000) <= point.at < tilt.at { not is_tipped(point, limit) }
+    }
+  }
+}
+
+// These are the times at which falls began, each once and in order. The tilts may be in any order.
+pub spec fn are_the_falls(times: [Time], tilts: [Point], limit: Int) -> Bool {
+  (every j in 0..times.size {
+    every i in 0..j { times[i] < times[j] }
+  })
+    and (every tilt in tilts {
+      if begins_fall(tilt, tilts, limit) { times.has(tilt.at) }
+    })
+    and every at in times {
+      any tilt in tilts { tilt.at == at and begins_fall(tilt, tilts, limit) }
+    }
+}
+
+pub proof fn order_is_ignored(balance: Balance, tilts: [Point]) {
+  require every tilt: Point { tilts.has(tilt) == balance.seen.has(tilt) }
+  claim are_the_falls(balance.falls, tilts, balance.limit)
 }
 
 // From this index on, no sample reaches the limit, or comes over a second after the one before.

@@ -48,6 +48,8 @@ pub type Run {
     }
   }
 
+  claim every point in @review.balance.seen { @heard.has(Sample { channel: :tilt, point }) }
+
   // The history holds all that a fall or a stride can still need.
   claim every sample in @heard {
     if sample.point.at >= @history.settled_before() - 21_000 {
@@ -124,35 +126,23 @@ pub fn Run.finish(take self, edit findings: List<Finding>) -> History {
     if finding is :fall(fall) { shows(fall, old @heard) }
   }
 
+  // No fall is left behind: each that began has now been handed over once, and there's no other.
+  claim balance.are_the_falls(
+    old @review.closed_falls + fall_times(findings[old findings.size..]),
+    tilts_in(old @heard),
+    old @review.balance.limit,
+  )
+
   var last_review = take @review
   last_review.advance(@history, @history.newest + aftermath_ms + 1, edit findings)
-
-  // No fall is left behind: every tilt sample has now been judged, and every fall handed over.
-  holds(
-    proof_only(
-      every sample in old @heard {
-        if sample.channel is :tilt { last_review.balance.seen.has(sample.point) }
-      }
-    )
-  )
-  holds(
-    proof_only(
-      last_review.balance.falls
-        == old @review.closed_falls + fall_times(findings[old findings.size..])
-    )
-  )
-
+  proof balance.order_is_ignored(last_review.balance, tilts_in(old @heard))
   take @history
-}
-
-fn holds(fact: ProofOnly<Bool>) {
-  proved require fact
 }
 
 // Reviews the history up to `end`.
 fn Review.advance(edit self, past: History, end: Int, edit findings: List<Finding>) {
   proved require @done_before <= end
-  claim @done_before == end
+  claim @done_before == end and @balance.limit == old @balance.limit
   claim every tilt: Point {
     @balance.seen.has(tilt)
       == ((old @balance.seen).has(tilt)
@@ -283,6 +273,14 @@ pub proof fn clear_means_no_fall(run: Run, start: Int, end: Int) {
       not balance.is_tipped(sample.point, run.review.balance.limit)
     }
   }
+}
+
+spec fn tilts_in(samples: [Sample]) -> [Point] {
+  claim every point: Point {
+    result.has(point) == samples.has(Sample { channel: :tilt, point })
+  }
+
+  samples.filter(sample => sample.channel is :tilt).map(sample => sample.point)
 }
 
 spec fn fall_times(findings: [Finding]) -> [Time] {
