@@ -14,8 +14,11 @@ const entry_added = tasks.Notify.new()
 data Interrupted {}
 
 pub fn submit(take finding: Finding) {
-  if not Unsaved.add(Entry { finding, recorded: Clock.now() }) {
-    Log.line("a fall was lost, because too many are waiting to be saved")
+  match take finding {
+    :good_stride(good) => Unsaved.add_stride(good)
+    :fall(fall) => if not Unsaved.add_fall(fall, Clock.now()) {
+      Log.line("a fall was lost, because too many are waiting to be saved")
+    }
   }
 
   entry_added.wake_all()
@@ -43,16 +46,18 @@ pub fn save_backlog(settings: Settings) {
 }
 
 fn save(entry: Entry, settings: Settings) {
-  match entry.finding {
-    :good_stride(good) => {
-      number = Unsaved.next_stride_number()
-      database.change(rules.no_caller(), (state, _) => state.add_stride(number, good))
+  match entry {
+    :strides(strides) => {
+      first = Unsaved.next_stride_number()
+      database.change(rules.no_caller(), (state, _) => {
+        for index, good in strides { state.add_stride(first + index, good) }
+      })
     }
-    :fall(fall) => {
+    :fall(fall, recorded) => {
       strides = database.state().good_strides(settings.foot)
 
       // Comparing a large capture takes long enough for the socket to overflow, if it's done here.
-      added = cores.compute(() => Capture(fall, Normal(strides, settings.margin), entry.recorded))
+      added = cores.compute(() => Capture(fall, Normal(strides, settings.margin), recorded))
         else fail Interrupted {}
       number = database.change(rules.no_caller(), (state, _) => state.add_capture(added))
       Log.line("saved capture {number}")

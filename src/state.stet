@@ -6,7 +6,7 @@ import ./capture { Capture, Report }
 import ./stride { Stride }
 
 // Only the latest strides teach, so the normal range follows the builder's changes to the gait.
-const max_strides = 50
+pub const max_strides = 50
 
 // Captures are numbered from 1, in the order they were saved, and each one's tracks from 0.
 pub type State {
