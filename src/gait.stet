@@ -3,8 +3,8 @@
 import ./balance { Balance }
 import ./telemetry { Point, Time }
 
-// A stride that ends this soon before a fall leads into it.
-pub const lead_ms = 5_000
+// A stride that ends this soon before a fall isn't good.
+pub const run_up_ms = 5_000
 
 // If the foot takes longer than this to land again, the robot isn't walking.
 pub const max_stride_ms = 10_000
@@ -86,8 +86,8 @@ pub fn Gait.take_good_strides(edit self, balance: Balance) -> List<Span> {
   }
 
   latest = balance.latest else return []
-  good = @on_trial.filter(stride => balance.stayed_upright(stride.start, stride.end + lead_ms))
-  @on_trial.retain(stride => stride.end + lead_ms > latest)
+  good = @on_trial.filter(stride => balance.stayed_upright(stride.start, stride.end + run_up_ms))
+  @on_trial.retain(stride => stride.end + run_up_ms > latest)
   good
 }
 

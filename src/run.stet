@@ -1,18 +1,18 @@
 // One run of the robot, during which its clock only goes forward. A run reviews its history as that
 // settles, so it sees the samples in order, and cuts out what's worth saving.
 import ./balance { Balance, TiltLimit }
-import ./gait { Gait, lead_ms, max_stride_ms, Span }
+import ./gait { Gait, run_up_ms, max_stride_ms, Span }
 import ./history { History, Trace }
 import ./normal { Margin }
 import ./stride { Stride }
 import ./telemetry { Channel, Point, Refusal, Sample, Time }
 
-// A capture shows `lead_ms` before its trigger, and this much after.
+// A capture shows `run_up_ms` before its trigger, and this much after.
 const aftermath_ms = 2_000
 
 // This is enough to still hold the longest stride when it teaches, with the samples around it.
 // Those may be a quarter of a stride to each side, and the tilt that clears them a second late.
-const history_ms = max_stride_ms + max_stride_ms / 2 + lead_ms + 1_000
+const history_ms = max_stride_ms + max_stride_ms / 2 + run_up_ms + 1_000
 
 pub data Settings { tilt_limit: TiltLimit, foot: Text, margin: Margin }
 
@@ -207,7 +207,7 @@ fn Review.close_falls(edit self, past: History) -> List<Fall> {
 fn Review.cut_fall(self, past: History, at: Time) -> Fall {
   claim result.at == at and is_cut_from(result, past)
 
-  start = at - lead_ms
+  start = at - run_up_ms
   end = at + aftermath_ms + 1
 
   // The first samples belong to a stride that began before them.
@@ -226,7 +226,7 @@ fn Review.teach(edit self, past: History, edit findings: List<Finding>, can_wait
 
   while @good_strides.first() is some(span) {
     last = span.end + stride.max_gap_ms(span)
-    if can_wait and not @balance.stayed_upright(span.start, last + lead_ms) { return }
+    if can_wait and not @balance.stayed_upright(span.start, last + run_up_ms) { return }
     findings.push(:good_stride(@cut_stride(past, span)))
     _ = @good_strides.remove(0)
   }
@@ -260,7 +260,7 @@ fn Review.cut_stride(self, past: History, span: Span) -> Stride {
     else panic("a good stride teaches before the robot stops being upright")
   reach = stride.max_gap_ms(span)
   first = max(span.start - reach, since)
-  last = min(span.end + reach, latest - lead_ms)
+  last = min(span.end + reach, latest - run_up_ms)
   Stride(@foot, span, past.traces(first, last + 1))
 }
 
