@@ -20,6 +20,10 @@ fn transmit(datagram: [u8]) {
   expect write_bytes("robot", datagram, 10ms).bytes().is_empty()
 }
 
+fn transmit_all(lines: [Text]) {
+  for batch in lines.chunks(200) { transmit(batch.join("\n")) }
+}
+
 // Sends a command on a new connection, and returns the reply.
 fn ask(command: Str, connection: Str = "builder") -> Text {
   reply = write_bytes(connection, "{command}\n", 5s).bytes().utf8_lossy()
@@ -337,4 +341,42 @@ test "each option changes what's captured" {
     },
     options: [option, value],
   )
+}
+
+// README.md's robot. Each joint is 20 degrees off from the time given.
+fn walk_as_in_readme(
+  last: Int,
+  is_down: fn(Int) -> Bool,
+  knee: Int? = none,
+  hip: Int? = none,
+  ankle: Int? = none,
+) {
+  var lines = List<Text>()
+  for at in 0..=last by 20 {
+    swing = 25.0 * (F64(at) * 6.2832 / 1_000.0).sin()
+    lines.push("{at} foot left {if at % 1_000 < 600 { "down" } else { "up" }}")
+    lines.push("{at} tilt {if is_down(at) { 80 } else { 2 }}")
+    lines.push("{at} joint knee {swing + slip(knee, at)}")
+    lines.push("{at} joint hip {-swing + slip(hip, at)}")
+    if at % 100 == 0 { lines.push("{at} joint ankle {slip(ankle, at)}") }
+  }
+
+  transmit_all(lines)
+}
+
+fn slip(from: Int?, at: Int) -> F64 {
+  if robot.has_come(from, at) { 20.0 } else { 0.0 }
+}
+
+test "a knee that limps for twelve seconds before a fall is named first" {
+  (falls_at, taught) = each((60_000, 27), (60_020, 28))
+  with_server(() => {
+    walk_as_in_readme(64_000, at => at >= falls_at, knee: 48_000, hip: 59_560)
+    capture = ask("show 1")
+    expect capture.contains(" good_strides={taught} first=knee\ndeparted knee at=-5000 ")
+    expect capture.contains("\ndeparted hip at={59_560 - falls_at} ")
+    expect capture.contains("\nnormal ankle ")
+    stop_and_start()
+    expect ask("status").contains("good_strides {taught}\n")
+  })
 }

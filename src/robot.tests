@@ -57,7 +57,7 @@ pub fn Robot.lines(self, start: Int, end: Int) -> List<Text> {
   lines
 }
 
-fn has_come(event: Int?, now: Int) -> Bool { event is some(at) and at <= now }
+pub fn has_come(event: Int?, now: Int) -> Bool { event is some(at) and at <= now }
 
 // Records these lines, and returns the first fall with what had been learned by then.
 pub fn replay(lines: [Text]) -> (Fall, Normal) {
