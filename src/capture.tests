@@ -58,6 +58,17 @@ test "a slow joint that was out of range when the robot went dead isn't normal" 
   expect first_joints(walker.lines(0, 20_160)) == ["hip", "knee"]
 }
 
+test "a joint that limps for up to thirty seconds before a fall is named first" (seed: u64) {
+  var rng = random.new(seed)
+  pace = [400, 1_000, 1_500][rng.below(3)]
+  limps_at = 8 * pace + rng.below(10_000)  // This is after the first five good strides.
+  falls_at = max(limps_at + 1_000 + rng.below(29_001), 8 * pace + 5_000) / 50 * 50
+  knee = Joint { name: "knee", interval: 20, breaks_at: limps_at }
+  hip = Joint { name: "hip", interval: 20, breaks_at: falls_at - rng.below(500) }
+  walker = Robot { joints: [hip, knee], falls_at, stride_lengths: [pace] }
+  expect first_joints(walker.lines(0, falls_at + 10)) == ["knee"]
+}
+
 type Event =
   | upright
   | tipped
