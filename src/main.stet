@@ -17,22 +17,30 @@ import ./saver
 import ./state { database }
 import ./talk
 import ./telemetry { Name }
+import ./walk { Lead }
 
 const last_save_timeout = 3s
 
 data Options is cli.Cli {
-  telemetry: net.Address,      // where the robot sends, over UDP
-  listen: net.Address,         // where the builder connects, over TCP
-  data: cli.File?,             // the folder for what's saved (data by default)
+  telemetry: net.Address,  // where the robot sends, over UDP
+  listen: net.Address,  // where the builder connects, over TCP
+  data: cli.File?,  // the folder for what's saved (data by default)
   tilt_limit: TiltLimit = 45,  // the tilt that counts as a fall, in degrees
-  foot: Name = "left",         // the foot whose touchdown begins each stride
-  margin: Margin = 3,          // the degrees added to each side of the normal range
+  foot: Name = "left",  // the foot whose touchdown begins each stride
+  margin: Margin = 3,  // the degrees added to each side of the normal range
+  lead: Lead = 30,  // the seconds that a stride waits to teach, after a walk's first five
 }
 
 fn serve(options: Options) {
   socket = net.listen_udp(options.telemetry.host, options.telemetry.port)
   address = options.listen
-  settings = Settings { tilt_limit: options.tilt_limit, foot: options.foot, margin: options.margin }
+  settings = Settings {
+    tilt_limit: options.tilt_limit,
+    foot: options.foot,
+    margin: options.margin,
+    lead: options.lead,
+  }
+
   has_listened = listener.serve(
     address.host,
     address.port,

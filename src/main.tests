@@ -280,7 +280,7 @@ test "a capture lists the joints in the order they went wrong, with their ties" 
     transmit("17000 joint tail 0")
     wait(6s)
     (heading, joints) = ask("show 1").cut('\n')
-    expect heading.ends_with("clock=16000 good_strides=8 first=knee,hip")
+    expect heading.ends_with("clock=16000 good_strides=5 first=knee,hip")
     expect joints == stumbler_joints + "\n"
     expect ask("list") == "{heading}\nend\n"
     expect ask("show 2") == "error no such capture\n"
@@ -316,13 +316,16 @@ test "builders who fetch while a capture is being saved get all of it or none" {
 }
 
 test "strides that wait for a full disk don't crowd out a fall" {
-  with_server(() => {
-    set_disk_fault(:full)
-    walk(Robot { joints: [], falls_at: 20_000, stride_lengths: [130] }, 0, 24_000)
-    set_disk_fault(:ok)
-    wait(30s)
-    expect ask("status").contains("captures 1\nunsaved_falls 0\nlost_falls 0\ngood_strides 50\n")
-  })
+  with_server(
+    () => {
+      set_disk_fault(:full)
+      walk(Robot { joints: [], falls_at: 20_000, stride_lengths: [130] }, 0, 24_000)
+      set_disk_fault(:ok)
+      wait(30s)
+      expect ask("status").contains("captures 1\nunsaved_falls 0\nlost_falls 0\ngood_strides 50\n")
+    },
+    options: ["--lead", "5"],
+  )
 }
 
 test "each option changes what's captured" {
@@ -331,7 +334,7 @@ test "each option changes what's captured" {
     ("--foot", "right", "good_strides=0\nunknown ankle\n"),
     ("--tilt-limit", "180", "error no such capture\n"),
     ("--margin", "0", "angle=14.04 range=-7.47..-5.96"),
-    ("--margin", "25.5", "good_strides=8\nnormal ankle"),
+    ("--margin", "25.5", "good_strides=5\nnormal ankle"),
   )
   with_server(
     () => {

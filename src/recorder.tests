@@ -4,7 +4,7 @@ import ./run { Fall }
 import ./stride { Stride }
 
 fn new_recorder() -> Recorder {
-  Recorder(Settings { tilt_limit: 45, foot: "left", margin: 3 })
+  Recorder(Settings { tilt_limit: 45, foot: "left", margin: 3, lead: 30 })
 }
 
 // Sends the same tilt every 100 ms, from `start` and before `end`, with the knee beside it.
@@ -198,7 +198,7 @@ fn findings_from(lines: [Text]) -> List<Finding> {
 
 fn strides_from(lines: [Text]) -> List<Stride> {
   findings_from(lines)
-    .filter_map(finding => if finding is :good_stride(good) { good } else { none })
+    .filter_map(finding => if finding is :good_stride(good) { good.stride } else { none })
 }
 
 const walker = Robot { joints: [Joint { name: "knee", interval: 50 }] }

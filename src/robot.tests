@@ -61,13 +61,13 @@ pub fn has_come(event: Int?, now: Int) -> Bool { event is some(at) and at <= now
 
 // Records these lines, and returns the first fall with what had been learned by then.
 pub fn replay(lines: [Text]) -> (Fall, Normal) {
-  var recording = Recorder(Settings { tilt_limit: 45, foot: "left", margin: 3 })
+  var recording = Recorder(Settings { tilt_limit: 45, foot: "left", margin: 3, lead: 30 })
   var strides = List<Stride>()
   recording.receive(lines.join("\n"), Clock.monotonic())
   recording.end_run()
   for finding in recording.take_findings() {
     match finding {
-      :good_stride(good) => strides.push(good)
+      :good_stride(good) => strides.push(good.stride)
       :fall(fall) => return (fall, Normal(strides, 3))
     }
   }

@@ -6,15 +6,16 @@ import ./history { History, Trace }
 import ./normal { Margin }
 import ./stride { Stride }
 import ./telemetry { Channel, Point, Refusal, Sample, Time }
+import ./walk { GoodStride, Lead, Walk }
 
 // A capture shows `run_up_ms` before its trigger, and this much after.
 const aftermath_ms = 2_000
 
-// This is enough to still hold the longest stride when it teaches, with the samples around it.
+// This is enough to still hold the longest stride when it's cut out, with the samples around it.
 // Those may be a quarter of a stride to each side, and the tilt that clears them a second late.
 const history_ms = max_stride_ms + max_stride_ms / 2 + run_up_ms + 1_000
 
-pub data Settings { tilt_limit: TiltLimit, foot: Text, margin: Margin }
+pub data Settings { tilt_limit: TiltLimit, foot: Text, margin: Margin, lead: Lead }
 
 // A fall has its own copy of the samples, so the history can roll on.
 pub type Fall {
@@ -30,7 +31,7 @@ pub fn Fall.new(at: Time, take traces: List<Trace>, take touchdowns: List<Time>)
   Fall { at, traces, touchdowns }
 }
 
-pub type Finding = fall(Fall) | good_stride(Stride)
+pub type Finding = fall(Fall) | good_stride(GoodStride)
 
 pub type Run {
   pub readonly history: History,
@@ -69,6 +70,7 @@ type Review {
   foot: Text,
   balance: Balance,
   gait: Gait = Gait(),
+  walk: Walk,
   done_before: Int,
   open_falls: List<Time> = [],  // These are waiting for their aftermath.
 
@@ -84,6 +86,7 @@ pub fn Run.new(settings: Settings, start: Time) -> Run {
   review = Review {
     foot: settings.foot,
     balance: Balance(settings.tilt_limit),
+    walk: Walk(settings.lead),
     done_before: empty.settled_before(),
   }
 
@@ -119,7 +122,7 @@ pub fn Run.add(edit self, sample: Sample, edit findings: List<Finding>) fails Re
 }
 
 // No more samples will come, so a fall makes do with as much of its aftermath as there is.
-// Returns the run's history.
+// The strides that are still waiting teach. Returns the run's history.
 pub fn Run.finish(take self, edit findings: List<Finding>) -> History {
   claim (old findings).is_prefix_of(findings)
   claim every finding in findings[old findings.size..] {
@@ -135,6 +138,7 @@ pub fn Run.finish(take self, edit findings: List<Finding>) -> History {
 
   var last_review = take @review
   last_review.advance(@history, @history.newest + aftermath_ms + 1, edit findings)
+  hand_over(last_review.walk.take_all(), edit findings)
   proof balance.order_is_ignored(last_review.balance, tilts_in(old @heard))
   take @history
 }
@@ -170,9 +174,10 @@ fn Review.advance(edit self, past: History, end: Int, edit findings: List<Findin
     invariant every at in @open_falls { (old @open_falls).has(at) or at >= start }
 
     if @balance.is_interrupted_by(tilt) { @teach(past, edit findings, can_wait: false) }
+    if balance.reaches_limit(tilt, @balance.limit) { @walk = Walk(@walk.lead) }
     if @balance.observe(tilt) { @open_falls.push(tilt.at) }
 
-    // Any stride that's still waiting is still good, since this sample didn't interrupt it.
+    // Any stride that's still to be cut out is still good, since this sample didn't interrupt it.
     prove every span in @good_strides { @balance.stayed_upright(span.start, span.end + 5_000) }
     @good_strides.append(@gait.take_good_strides(@balance))
   }
@@ -216,20 +221,28 @@ fn Review.cut_fall(self, past: History, at: Time) -> Fall {
 }
 
 // A stride's ends are interpolated from samples that lie outside it, and those mustn't lead into a
-// fall either. So a good stride waits until they're all cleared, or until no more can be.
+// fall either. So a good stride is cut out once they're all cleared, or no more can be. It then
+// teaches when the walk says that it's due.
 fn Review.teach(edit self, past: History, edit findings: List<Finding>, can_wait: Bool) {
   claim adds_only_strides(old findings, findings)
 
   // A good stride only stops waiting by teaching.
-  claim findings.size + @good_strides.size == old findings.size + old @good_strides.size
+  claim findings.size + @good_strides.size + @walk.waiting.size
+    == old findings.size + old @good_strides.size + old @walk.waiting.size
   claim can_wait or @good_strides.is_empty()
 
   while @good_strides.first() is some(span) {
     last = span.end + stride.max_gap_ms(span)
-    if can_wait and not @balance.stayed_upright(span.start, last + run_up_ms) { return }
-    findings.push(:good_stride(@cut_stride(past, span)))
+    if can_wait and not @balance.stayed_upright(span.start, last + run_up_ms) { break }
+    @walk.add(span, @cut_stride(past, span))
     _ = @good_strides.remove(0)
   }
+
+  if @balance.latest is some(latest) { hand_over(@walk.take_due(latest), edit findings) }
+}
+
+fn hand_over(take strides: List<GoodStride>, edit findings: List<Finding>) {
+  for good in take strides { findings.push(:good_stride(good)) }
 }
 
 fn Review.cut_stride(self, past: History, span: Span) -> Stride {
@@ -257,7 +270,7 @@ fn Review.cut_stride(self, past: History, span: Span) -> Stride {
   }
 
   (some(since), some(latest)) = (@balance.upright_since, @balance.latest)
-    else panic("a good stride teaches before the robot stops being upright")
+    else panic("a good stride is cut out before the robot stops being upright")
   reach = stride.max_gap_ms(span)
   first = max(span.start - reach, since)
   last = min(span.end + reach, latest - run_up_ms)

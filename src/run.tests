@@ -13,7 +13,7 @@ fn sample_of(channel: Channel, at: Int, value: Int) -> Sample {
 }
 
 // A walk with an uneven pace, falls, and gaps in every sensor. Each channel's samples are in order.
-fn random_walk(edit rng: Rng) -> List<Sample> {
+fn random_walk(tips_one_in: Int, edit rng: Rng) -> List<Sample> {
   var samples = List<Sample>(), at = 0
   pace = pick(edit rng, [400, 1_000, 1_000, 4_000, 10_000])
   while at < walk_ms {
@@ -25,7 +25,7 @@ fn random_walk(edit rng: Rng) -> List<Sample> {
   samples.retain(sample => sample.point.at < walk_ms)
   at = 0
   while at < walk_ms {
-    tilt = if rng.below(60) == 0 { pick(edit rng, [4_500, -4_500, 9_000]) } else { 4_499 }
+    tilt = if rng.below(tips_one_in) == 0 { pick(edit rng, [4_500, -4_500, 9_000]) } else { 4_499 }
     samples.push(sample_of(:tilt, at, tilt))
     at += if rng.below(100) == 0 {
       pick(edit rng, [1_050, 30_000])
@@ -47,14 +47,14 @@ fn random_walk(edit rng: Rng) -> List<Sample> {
 }
 
 // Sends each sample once or twice, and up to a second late.
-fn findings_from(samples: [Sample], edit rng: Rng) -> List<Finding> {
+fn findings_from(samples: [Sample], lead: Lead, edit rng: Rng) -> List<Finding> {
   var arrivals = List<(Int, Sample)>(), findings = List<Finding>()
   for sample in samples {
     for _ in 0..=rng.below(2) { arrivals.push((sample.point.at + rng.below(1_001), sample)) }
   }
 
   arrivals.sort_by_int(arrival => arrival.0)
-  var run = Run(Settings { tilt_limit: 45, foot: "left", margin: 3 }, 0)
+  var run = Run(Settings { tilt_limit: 45, foot: "left", margin: 3, lead }, 0)
   for (_, sample) in arrivals {
     run.add(sample, edit findings) catch :repeated {}
   }
@@ -136,11 +136,21 @@ fn model_shape(points: [Point], start: Int, length: Int) -> List<Int>? {
   shape
 }
 
-// Each good stride's length, and its shapes for the hip and the knee.
-fn model_strides(samples: [Sample]) -> List<(Int, List<List<Int>?>)> {
+// Whether the good stride that ends at this time teaches, given when each one before it ended.
+fn model_teaches(end: Int, earlier_ends: [Int], tilts: [Point], lead: Int) -> Bool {
+  walk_began = tilts.last_where(tilt => tips(tilt) and tilt.at < end)?.at else -1
+  if earlier_ends.count(earlier => earlier > walk_began) < 5 { return true }
+
+  waits_until = tilts.first_where(tilt => tilt.at >= end + lead * 1_000)?.at else walk_ms
+  not tilts.any(tilt => tips(tilt) and end <= tilt.at <= waits_until)
+}
+
+// The length of each stride that teaches, and its shapes for the hip and the knee.
+fn model_strides(samples: [Sample], lead: Int) -> List<(Int, List<List<Int>?>)> {
   touchdowns = model_touchdowns(points_of(samples, :foot("left")))
-  upright = model_upright(points_of(samples, :tilt))
-  var strides = List<(Int, List<List<Int>?>)>()
+  tilts = points_of(samples, :tilt)
+  upright = model_upright(tilts)
+  var strides = List<(Int, List<List<Int>?>)>(), good_ends = List<Int>()
   for i in 2..touchdowns.size {
     (start, end) = (touchdowns[i - 1], touchdowns[i])
     (length, previous) = (end - start, start - touchdowns[i - 2])
@@ -157,31 +167,32 @@ fn model_strides(samples: [Sample]) -> List<(Int, List<List<Int>?>)> {
       model_shape(usable, start, length)
     })
 
-    strides.push((length, shapes))
+    if model_teaches(end, good_ends, tilts, lead) { strides.push((length, shapes)) }
+    good_ends.push(end)
   }
 
   strides
 }
 
 // Returns how many falls and good strides there were.
-fn compare_with_model(seed: u64) -> (Int, Int) {
+fn compare_with_model(seed: u64, lead: Lead, tips_one_in: Int = 60) -> (Int, Int) {
   var rng = random.new(seed), falls = List<Fall>(), strides = List<(Int, List<List<Int>?>)>()
-  samples = random_walk(edit rng)
-  for finding in findings_from(samples, edit rng) {
+  samples = random_walk(tips_one_in, edit rng)
+  for finding in findings_from(samples, lead, edit rng) {
     match finding {
       :fall(fall) => falls.push(fall)
       :good_stride(good) => strides.push(
         (
-          good.length_ms,
+          good.stride.length_ms,
           ["hip", "knee"].map(
-            joint => good.shapes.get(joint).map(shape => shape.map(angle => Int(angle)))
+            joint => good.stride.shapes.get(joint).map(shape => shape.map(angle => Int(angle)))
           ),
         )
       )
     }
   }
 
-  expect strides == model_strides(samples)
+  expect strides == model_strides(samples, lead)
   expect falls.map(fall => Int(fall.at)) == model_fall_times(points_of(samples, :tilt))
   channels: List<Channel> = [:foot("left"), :joint("hip"), :joint("knee"), :tilt]
   touchdowns = model_touchdowns(points_of(samples, :foot("left")))
@@ -197,11 +208,25 @@ fn compare_with_model(seed: u64) -> (Int, Int) {
   (falls.size, strides.size)
 }
 
-test "a run finds just the falls and good strides that the model does" (seed: u64) {
-  _ = compare_with_model(seed)
+test "a run finds just the falls and good strides that the model does" (
+  seed: u64,
+  lead: Lead,
+  is_steady: Bool,
+) {
+  _ = compare_with_model(seed, lead, tips_one_in: if is_steady { 200 } else { 60 })
 }
 
 test "the random walks have plenty of both" {
-  counts = List.filled_by(30, seed => compare_with_model(u64(seed)))
+  counts = List.filled_by(30, seed => compare_with_model(u64(seed), lead: 5))
   expect counts.sum(each => each.0) >= 30 and counts.sum(each => each.1) >= 100
+}
+
+test "each longer lead keeps more of their strides from teaching" {
+  leads: List<Lead> = [5, 6, 10, 30, 120]
+  taught = leads.map(
+    lead => List
+      .filled_by(100, seed => compare_with_model(u64(seed), lead, tips_one_in: 200).1)
+      .sum()
+  )
+  for i in 1..leads.size { expect taught[i] < taught[i - 1] }
 }

@@ -15,7 +15,7 @@ data Interrupted {}
 
 pub fn submit(take finding: Finding) {
   match take finding {
-    :good_stride(good) => Unsaved.add_stride(good)
+    :good_stride(good) => Unsaved.add_stride(good.stride)
     :fall(fall) => if not Unsaved.add_fall(fall, Clock.now()) {
       Log.line("a fall was lost, because too many are waiting to be saved")
     }

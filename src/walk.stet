@@ -1,0 +1,43 @@
+// Holds good strides back until the robot has stayed up for long after them, so that a limp which
+// ends in a fall doesn't become normal.
+import ./gait { Span }
+import ./stride { Stride }
+import ./telemetry { Time }
+
+// A walk's first strides don't wait, so that a robot which falls often still learns.
+const trusted_strides = 5
+
+// How many seconds the later ones wait.
+pub type Lead = Int where 5 <= it <= 120
+
+// `place` counts the good strides of its walk, from 1.
+pub data GoodStride { span: Span, place: Int, stride: Stride }
+
+// A walk begins with each run, and again after any tilt sample that reaches the limit.
+pub type Walk {
+  pub readonly lead: Lead,
+  pub readonly stride_count: Int = 0,
+  pub readonly waiting: List<GoodStride> = [],
+}
+
+pub fn Walk.new(lead: Lead) -> Walk { Walk { lead } }
+
+// Takes the walk's next good stride.
+pub fn Walk.add(edit self, span: Span, take stride: Stride) {
+  @stride_count += 1
+  @waiting.push(GoodStride { span, place: @stride_count, stride })
+}
+
+// Returns the strides that have no more to wait for, given the time of the latest tilt sample.
+pub fn Walk.take_due(edit self, latest: Time) -> List<GoodStride> {
+  lead = @lead
+  due = @waiting.filter(good => good.is_due(lead, latest))
+  @waiting.retain(good => not good.is_due(lead, latest))
+  due
+}
+
+fn GoodStride.is_due(self, lead: Lead, latest: Time) -> Bool {
+  @place <= trusted_strides or latest >= @span.end + lead * 1_000
+}
+
+pub fn Walk.take_all(edit self) -> List<GoodStride> { @waiting.take() }
