@@ -9,13 +9,13 @@ const max_datagram_size = 65_536
 const silence_check_interval = 500ms
 
 // What the builder sees in `status`.
-pub data Status { counts: Counts = Counts {} }
+pub data Status { counts: Counts = Counts {}, waiting_strides: Int = 0 }
 
 pub shared port Live = Status { snapshot, publish }
 
-fn Status.snapshot(self) -> Counts { @counts }
+fn Status.snapshot(self) -> Status { self }
 
-fn Status.publish(edit self, take latest: Counts) { @counts = latest }
+fn Status.publish(edit self, take latest: Status) { self = latest }
 
 // Runs until it's canceled.
 pub fn collect(socket: net.Socket, settings: Settings) {
@@ -39,6 +39,6 @@ pub fn collect(socket: net.Socket, settings: Settings) {
 }
 
 fn pass_on(edit recording: Recorder) {
-  Live.publish(recording.counts)
+  Live.publish(Status { counts: recording.counts, waiting_strides: recording.waiting_strides() })
   for finding in recording.take_findings() { saver.submit(finding) }
 }

@@ -69,7 +69,7 @@ test "status counts each reason for dropping a line" {
   with_server(() => {
     transmit("5000 tilt 0\n5000 tilt 0\n1 tilt 0\n2 tilt 0")
     expect ask("status")
-      == "captures 0\nunsaved_falls 0\nlost_falls 0\ngood_strides 0\nsamples 1\n"
+      == "captures 0\nunsaved_falls 0\nlost_falls 0\ngood_strides 0\nwaiting_strides 0\nsamples 1\n"
         + "malformed 0\nrepeated 1\noff_clock 2\ntoo_many_channels 0\nend\n"
   })
 }
@@ -353,11 +353,13 @@ fn walk_as_in_readme(
   knee: Int? = none,
   hip: Int? = none,
   ankle: Int? = none,
+  stands_from: Int? = none,
 ) {
   var lines = List<Text>()
   for at in 0..=last by 20 {
     swing = 25.0 * (F64(at) * 6.2832 / 1_000.0).sin()
-    lines.push("{at} foot left {if at % 1_000 < 600 { "down" } else { "up" }}")
+    is_on_ground = at % 1_000 < 600 or robot.has_come(stands_from, at)
+    lines.push("{at} foot left {if is_on_ground { "down" } else { "up" }}")
     lines.push("{at} tilt {if is_down(at) { 80 } else { 2 }}")
     lines.push("{at} joint knee {swing + slip(knee, at)}")
     lines.push("{at} joint hip {-swing + slip(hip, at)}")
@@ -381,5 +383,15 @@ test "a knee that limps for twelve seconds before a fall is named first" {
     expect capture.contains("\nnormal ankle ")
     stop_and_start()
     expect ask("status").contains("good_strides {taught}\n")
+  })
+}
+
+test "status counts the strides that are waiting, and they teach when the run ends" {
+  is_stopped = each(false, true)
+  with_server(() => {
+    walk_as_in_readme(28_000, _ => false, stands_from: 20_000)
+    expect ask("status").contains("\ngood_strides 5\nwaiting_strides 13\n")
+    if is_stopped { stop_and_start() } else { wait(6s) }
+    expect ask("status").contains("\ngood_strides 18\nwaiting_strides 0\n")
   })
 }

@@ -117,5 +117,7 @@ pub fn Recorder.end_run(edit self) {
   if @run.take() is some(over) { @ended = over.finish(edit @findings) }
 }
 
+pub fn Recorder.waiting_strides(self) -> Int { @run?.waiting_strides() else 0 }
+
 // Returns what has been found since the last call, oldest first.
 pub fn Recorder.take_findings(edit self) -> List<Finding> { replace(edit @findings, []) }

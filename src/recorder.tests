@@ -299,3 +299,15 @@ test "samples that are repeated, or up to a second late, change nothing" {
   arrivals.sort_by(arrival => arrival.0)
   expect findings_from(arrivals.map(arrival => arrival.1)) == findings_from(lines)
 }
+
+test "the strides that are waiting are those that would have taught with a lead of five" {
+  var patient = new_recorder(), hasty = Recorder(Settings { ..patient.settings, lead: 5 })
+  for line in walker.lines(0, 45_000) {
+    patient.receive(line, Clock.monotonic())
+    hasty.receive(line, Clock.monotonic())
+    expect hasty.waiting_strides() == 0
+    expect patient.waiting_strides() == hasty.findings.size - patient.findings.size
+  }
+
+  expect patient.waiting_strides() == 25
+}

@@ -121,6 +121,8 @@ pub fn Run.add(edit self, sample: Sample, edit findings: List<Finding>) fails Re
   }
 }
 
+pub fn Run.waiting_strides(self) -> Int { @review.walk.waiting.size }
+
 // No more samples will come, so a fall makes do with as much of its aftermath as there is.
 // The strides that are still waiting teach. Returns the run's history.
 pub fn Run.finish(take self, edit findings: List<Finding>) -> History {

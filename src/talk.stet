@@ -5,7 +5,7 @@ import server/listener
 import server/store
 import ./backlog { Unsaved }
 import ./capture { Report }
-import ./collector { Live }
+import ./collector { Live, Status }
 import ./replies
 import ./state { database }
 import ./telemetry { Refusal }
@@ -73,10 +73,11 @@ fn find_report(number: Int) -> Report {
 }
 
 fn status_lines(foot: Str) -> Text {
-  counts = Live.snapshot()
+  Status { counts, waiting_strides } = Live.snapshot()
   var text = "captures {database.state().reports.size()}\n"
   text.add("unsaved_falls {Unsaved.waiting_falls()}\nlost_falls {Unsaved.lost_falls()}\n")
   text.add("good_strides {database.state().good_stride_count(foot)}\n")
+  text.add("waiting_strides {waiting_strides}\n")
   text.add("samples {counts.samples}\n")
   for reason in Refusal.all {
     text.add("{reason.name} {counts.refused.get(reason) else 0}\n")
