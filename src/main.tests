@@ -7,8 +7,9 @@ import ./robot { Joint, Robot }
 
 with scenarios
 
+const addresses: List<Str> = ["--telemetry", "127.0.0.1:8091", "--listen", "127.0.0.1:8090"]
+
 fn with_server(scenario: fn(), options: [Str] = []) {
-  addresses: List<Str> = ["--telemetry", "127.0.0.1:8091", "--listen", "127.0.0.1:8090"]
   scenarios.run(main, settings: addresses + options, () => {
     udp_connect_to("robot", 8091)
     scenario()
@@ -393,5 +394,63 @@ test "status counts the strides that are waiting, and they teach when the run en
     expect ask("status").contains("\ngood_strides 5\nwaiting_strides 13\n")
     if is_stopped { stop_and_start() } else { wait(6s) }
     expect ask("status").contains("\ngood_strides 18\nwaiting_strides 0\n")
+  })
+}
+
+const readme_joints = """
+  departed knee at=-800 interval=20 angle=43.78 range=20.78..27.17
+  departed hip at=-440 interval=20 angle=29.21 range=6.20..13.63 tied=ankle
+  departed ankle at=-400 interval=100 angle=20.00 range=-3.00..3.00 tied=hip
+  end
+  """
+
+test "README.md's example has the same joints, whatever the lead" {
+  (options, taught) = each(("", 5), ("--lead 5", 8), ("--lead 120", 5))
+  with_server(() => {
+    walk_as_in_readme(19_980, at => at >= 16_000, knee: 15_200, hip: 15_560, ankle: 15_550)
+    expect ask("show 1")
+      .ends_with(" clock=16000 good_strides={taught} first=knee\n{readme_joints}\n")
+  }, options: options.words().list())
+}
+
+test "a robot that falls often learns five strides from each walk" {
+  with_server(() => {
+    walk_as_in_readme(44_000, at => 16_000 <= at < 20_000 or at >= 40_000)
+    expect ask("show 1").contains(" clock=16000 good_strides=5\n")
+    expect ask("show 2").contains(" clock=40000 good_strides=10\n")
+  })
+}
+
+// This robot's strides take 200 ms.
+fn scurry(last: Int, falls_at: Int?, ankle_at: fn(Int) -> Int) {
+  var lines = List<Text>()
+  for at in 0..=last by 20 {
+    lines.push("{at} foot left {if at % 200 < 120 { "down" } else { "up" }}")
+    lines.push("{at} tilt {if robot.has_come(falls_at, at) { 80 } else { 2 }}")
+    lines.push("{at} joint ankle {ankle_at(at)}")
+  }
+
+  transmit_all(lines)
+}
+
+test "when many strides teach at a shutdown, the range comes from the latest, even on a slow disk" {
+  is_slow = each(false, true)
+  with_server(() => {
+    scurry(40_000, none, at => if at < 24_000 { 0 } else { 10 })
+    if is_slow { set_disk_fault(:slow(300ms)) }
+    stop_and_start()
+    scurry(2_000, 1_000, _ => 0)
+    wait(10s)
+    capture = ask("show 1")
+    expect capture.contains(" good_strides=50 first=ankle\n")
+    expect capture.contains(" range=7.00..13.00\n")
+  })
+}
+
+test "a lead that isn't a whole number from 5 to 120 is refused" {
+  lead = each("4", "121", "5.5")
+  scenarios.run(main, autostart: false, () => {
+    ran = scenarios.run_command("{addresses.join(" ")} --lead {lead}")
+    expect ran.exit_code == 2 and ran.stderr.contains("--lead")
   })
 }

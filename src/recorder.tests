@@ -311,3 +311,11 @@ test "the strides that are waiting are those that would have taught with a lead 
 
   expect patient.waiting_strides() == 25
 }
+
+test "a stride waits through a gap in the tilt, and the next sample decides" {
+  (falls_at, taught) = each((55_000, 5), (55_050, 12), (70_000, 12))
+  tumbler = Robot { ..walker, falls_at }
+  blind = tumbler.lines(20_000, 55_000).filter(line => not line.contains("tilt"))
+  expect strides_from(tumbler.lines(0, 20_000) + blind + tumbler.lines(55_000, 71_000)).size
+    == taught
+}
