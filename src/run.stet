@@ -140,7 +140,10 @@ pub fn Run.finish(take self, edit findings: List<Finding>) -> History {
 
   var last_review = take @review
   last_review.advance(@history, @history.newest + aftermath_ms + 1, edit findings)
+  spec reviewed = findings
   hand_over(last_review.walk.take_all(), edit findings)
+  prove fall_times(findings[reviewed.size..]).size == 0
+  prove findings[old findings.size..] == reviewed[old findings.size..] + findings[reviewed.size..]
   proof balance.order_is_ignored(last_review.balance, tilts_in(old @heard))
   take @history
 }
@@ -244,6 +247,9 @@ fn Review.teach(edit self, past: History, edit findings: List<Finding>, can_wait
 }
 
 fn hand_over(take strides: List<GoodStride>, edit findings: List<Finding>) {
+  claim adds_only_strides(old findings, findings)
+  claim findings.size == old findings.size + old strides.size
+
   for good in take strides { findings.push(:good_stride(good)) }
 }
 

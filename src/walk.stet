@@ -30,6 +30,8 @@ pub fn Walk.add(edit self, span: Span, take stride: Stride) {
 
 // Returns the strides that have no more to wait for, given the time of the latest tilt sample.
 pub fn Walk.take_due(edit self, latest: Time) -> List<GoodStride> {
+  claim result.size + @waiting.size == old @waiting.size
+
   lead = @lead
   due = @waiting.filter(good => good.is_due(lead, latest))
   @waiting.retain(good => not good.is_due(lead, latest))
