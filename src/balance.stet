@@ -133,6 +133,12 @@ pub spec fn Balance.is_clear(self, start: Int, end: Int) -> Bool {
   }
 }
 
+pub spec fn Balance.has_tipped_since(self, start: Int) -> Bool {
+  claim result == any point in @seen { point.at >= start and is_tipped(point, @limit) }
+
+  @last_tipped is some(at) and at >= start
+}
+
 // The tilt samples cover `start` through `end`, and show the robot upright from then until now.
 pub spec fn Balance.was_seen_upright(self, start: Int, end: Int) -> Bool {
   (@seen.last() is some(last) and last.at >= end) and any first in 0..@seen.size {

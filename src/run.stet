@@ -80,6 +80,11 @@ type Review {
 }
   claim @balance.falls == @closed_falls + @open_falls
   claim every span in @good_strides { @balance.stayed_upright(span.start, span.end + 5_000) }
+  claim every good in @walk.waiting {
+    not @balance.has_tipped_since(good.span.start)
+      and @balance.latest is some(latest)
+      and latest >= good.span.end + 5_000
+  }
 
 pub fn Run.new(settings: Settings, start: Time) -> Run {
   empty = History(start)
@@ -97,6 +102,7 @@ pub fn Run.add(edit self, sample: Sample, edit findings: List<Finding>) fails Re
   claim @heard == if succeeds { old @heard + [sample] } else { old @heard }
   claim if fails { History.add failed _ }
   claim @review.balance.limit == old @review.balance.limit
+  claim @review.walk.lead == old @review.walk.lead
 
   // Each fall is handed over once, when no more of its samples can come, and it has them all.
   claim (old findings).is_prefix_of(findings)
@@ -104,6 +110,14 @@ pub fn Run.add(edit self, sample: Sample, edit findings: List<Finding>) fails Re
   claim every finding in findings[old findings.size..] {
     if finding is :fall(fall) {
       shows(fall, @heard) and fall.at + 2_000 < @history.settled_before()
+    }
+  }
+
+  // No stride that leads into a fall teaches, and no such fall can still be heard of.
+  claim every finding in findings[old findings.size..] {
+    if finding is :good_stride(good) {
+      not @leads_into_fall(good)
+        and good.suspect_through(@review.walk.lead) < @history.settled_before()
     }
   }
 
@@ -129,6 +143,10 @@ pub fn Run.finish(take self, edit findings: List<Finding>) -> History {
   claim (old findings).is_prefix_of(findings)
   claim every finding in findings[old findings.size..] {
     if finding is :fall(fall) { shows(fall, old @heard) }
+  }
+
+  claim every finding in findings[old findings.size..] {
+    if finding is :good_stride(good) { not (old self).leads_into_fall(good) }
   }
 
   // No fall is left behind: each that began has now been handed over once, and there's no other.
@@ -169,6 +187,8 @@ fn Review.advance(edit self, past: History, end: Int, edit findings: List<Findin
     }
   }
 
+  claim @walk.lead == old @walk.lead and @has_cleared(findings[old findings.size..])
+
   start = replace(edit @done_before, end)
   for contact in past.points(:foot(@foot), start, end) { @gait.observe(contact) }
 
@@ -176,6 +196,7 @@ fn Review.advance(edit self, past: History, end: Int, edit findings: List<Findin
   for index, tilt in tilts {
     invariant @balance.seen == old @balance.seen + tilts[..index]
     invariant adds_only_strides(old findings, findings)
+    invariant @walk.lead == old @walk.lead and @has_cleared(findings[old findings.size..])
     invariant every at in @open_falls { (old @open_falls).has(at) or at >= start }
 
     if @balance.is_interrupted_by(tilt) { @teach(past, edit findings, can_wait: false) }
@@ -230,6 +251,7 @@ fn Review.cut_fall(self, past: History, at: Time) -> Fall {
 // teaches when the walk says that it's due.
 fn Review.teach(edit self, past: History, edit findings: List<Finding>, can_wait: Bool) {
   claim adds_only_strides(old findings, findings)
+  claim @walk.lead == old @walk.lead and @has_cleared(findings[old findings.size..])
 
   // A good stride only stops waiting by teaching.
   claim findings.size + @good_strides.size + @walk.waiting.size
@@ -249,6 +271,9 @@ fn Review.teach(edit self, past: History, edit findings: List<Finding>, can_wait
 fn hand_over(take strides: List<GoodStride>, edit findings: List<Finding>) {
   claim adds_only_strides(old findings, findings)
   claim findings.size == old findings.size + old strides.size
+  claim every i in old findings.size..findings.size {
+    findings[i] is :good_stride(good) and identical(good, (old strides)[i - old findings.size])
+  }
 
   for good in take strides { findings.push(:good_stride(good)) }
 }
@@ -292,6 +317,23 @@ pub proof fn clear_means_no_fall(run: Run, start: Int, end: Int) {
   claim every sample in run.heard {
     if sample.channel is :tilt and start <= sample.point.at <= end {
       not balance.is_tipped(sample.point, run.review.balance.limit)
+    }
+  }
+}
+
+spec fn Run.leads_into_fall(self, good: GoodStride) -> Bool {
+  any sample in @heard {
+    sample.channel is :tilt
+      and balance.is_tipped(sample.point, @review.balance.limit)
+      and good.span.start <= sample.point.at <= good.suspect_through(@review.walk.lead)
+  }
+}
+
+// Each of these strides has been followed for as long as it has to be, with no tip.
+spec fn Review.has_cleared(self, findings: [Finding]) -> Bool {
+  every finding in findings {
+    if finding is :good_stride(good) {
+      @balance.is_clear(good.span.start, good.suspect_through(@walk.lead))
     }
   }
 }

@@ -13,6 +13,11 @@ pub type Lead = Int where 5 <= it <= 120
 // `place` counts the good strides of its walk, from 1.
 pub data GoodStride { span: Span, place: Int, stride: Stride }
 
+// A fall from the stride's start through this time would be one that it led into.
+pub spec fn GoodStride.suspect_through(self, lead: Int) -> Int {
+  @span.end + if @place <= 5 { 5_000 } else { lead * 1_000 }
+}
+
 // A walk begins with each run, and again after any tilt sample that reaches the limit.
 pub type Walk {
   pub readonly lead: Lead,
@@ -31,6 +36,13 @@ pub fn Walk.add(edit self, span: Span, take stride: Stride) {
 // Returns the strides that have no more to wait for, given the time of the latest tilt sample.
 pub fn Walk.take_due(edit self, latest: Time) -> List<GoodStride> {
   claim result.size + @waiting.size == old @waiting.size
+  claim every good in result {
+    (old @waiting).has(good) and (good.place <= 5 or latest >= good.span.end + @lead * 1_000)
+  }
+
+  claim every good in @waiting {
+    (old @waiting).has(good) and good.place > 5 and latest < good.span.end + @lead * 1_000
+  }
 
   lead = @lead
   due = @waiting.filter(good => good.is_due(lead, latest))
