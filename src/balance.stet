@@ -139,6 +139,15 @@ pub spec fn Balance.has_tipped_since(self, start: Int) -> Bool {
   @last_tipped is some(at) and at >= start
 }
 
+// The robot tipped over from `start` on, before any upright sample had reached `end`.
+pub spec fn Balance.tipped_before_reaching(self, start: Int, end: Int) -> Bool {
+  any tipped in @seen {
+    is_tipped(tipped, @limit)
+      and tipped.at >= start
+      and every point in @seen { point.at >= tipped.at or point.at < end }
+  }
+}
+
 // The tilt samples cover `start` through `end`, and show the robot upright from then until now.
 pub spec fn Balance.was_seen_upright(self, start: Int, end: Int) -> Bool {
   (@seen.last() is some(last) and last.at >= end) and any first in 0..@seen.size {

@@ -41,6 +41,7 @@ pub type Run {
   claim @review.done_before == @history.settled_before()
   claim every at in @review.open_falls { at + 2_000 >= @review.done_before }
   claim if @review.balance.latest is some(latest) { latest < @review.done_before }
+  claim @review.has_none_due()
 
   // Each tilt sample is judged as soon as it has settled.
   claim every sample in @heard {
@@ -77,6 +78,8 @@ type Review {
   // These are waiting for the samples just after them to be cleared.
   good_strides: List<Span> = [],
   closed_falls: ProofOnly<List<Time>> = proof_only([]),  // These have been handed over.
+  cut_strides: ProofOnly<List<Span>> = proof_only([]),   // These have been given to a walk.
+  taught: ProofOnly<List<Span>> = proof_only([]),
 }
   claim @balance.falls == @closed_falls + @open_falls
   claim every span in @good_strides { @balance.stayed_upright(span.start, span.end + 5_000) }
@@ -86,7 +89,24 @@ type Review {
       and latest >= good.span.end + 5_000
   }
 
+  // The walk has counted just the good strides since the robot last tipped over.
+  claim 0 <= @walk.stride_count <= @cut_strides.size
+  claim every i, span in @cut_strides {
+    (i < @cut_strides.size - @walk.stride_count) == @balance.has_tipped_since(span.start)
+      and @balance.latest is some(latest)
+      and latest >= span.end
+  }
+
+  // Only tipping over within its lead costs a stride.
+  claim every span in @cut_strides {
+    @taught.has(span)
+      or @walk.holds(span)
+      or @balance.tipped_before_reaching(span.end, span.end + @walk.lead * 1_000)
+  }
+
 pub fn Run.new(settings: Settings, start: Time) -> Run {
+  claim result.review.walk.lead == settings.lead
+
   empty = History(start)
   review = Review {
     foot: settings.foot,
@@ -121,6 +141,8 @@ pub fn Run.add(edit self, sample: Sample, edit findings: List<Finding>) fails Re
     }
   }
 
+  claim @review.has_taught(old @review.taught, findings[old findings.size..])
+
   @history.add(sample)
   @heard = proof_only(@heard + [sample])
   settled = @history.settled_before()
@@ -149,6 +171,15 @@ pub fn Run.finish(take self, edit findings: List<Finding>) -> History {
     if finding is :good_stride(good) { not (old self).leads_into_fall(good) }
   }
 
+  // Each stride that was waiting teaches, unless the robot tipped over after it.
+  claim every span in old @review.cut_strides {
+    (old @review.taught).has(span)
+      or teaches(findings[old findings.size..], span)
+      or any tilt in tilts_in(old @heard) {
+        tilt.at >= span.end and balance.is_tipped(tilt, old @review.balance.limit)
+      }
+  }
+
   // No fall is left behind: each that began has now been handed over once, and there's no other.
   claim balance.are_the_falls(
     old @review.closed_falls + fall_times(findings[old findings.size..]),
@@ -159,7 +190,9 @@ pub fn Run.finish(take self, edit findings: List<Finding>) -> History {
   var last_review = take @review
   last_review.advance(@history, @history.newest + aftermath_ms + 1, edit findings)
   spec reviewed = findings
+  spec last_walk = last_review.walk
   hand_over(last_review.walk.take_all(), edit findings)
+  prove every good in last_walk.waiting { teaches(findings[old findings.size..], good.span) }
   prove fall_times(findings[reviewed.size..]).size == 0
   prove findings[old findings.size..] == reviewed[old findings.size..] + findings[reviewed.size..]
   proof balance.order_is_ignored(last_review.balance, tilts_in(old @heard))
@@ -169,6 +202,7 @@ pub fn Run.finish(take self, edit findings: List<Finding>) -> History {
 // Reviews the history up to `end`.
 fn Review.advance(edit self, past: History, end: Int, edit findings: List<Finding>) {
   proved require @done_before <= end
+  claim (old @cut_strides).is_prefix_of(@cut_strides)
   claim @done_before == end and @balance.limit == old @balance.limit
   claim every tilt: Point {
     @balance.seen.has(tilt)
@@ -179,6 +213,7 @@ fn Review.advance(edit self, past: History, end: Int, edit findings: List<Findin
   claim (old findings).is_prefix_of(findings)
   claim @closed_falls == old @closed_falls + fall_times(findings[old findings.size..])
   claim every at in @open_falls { at + 2_000 >= end }
+  claim @has_none_due()
   claim every finding in findings[old findings.size..] {
     if finding is :fall(fall) {
       is_cut_from(fall, past)
@@ -188,6 +223,7 @@ fn Review.advance(edit self, past: History, end: Int, edit findings: List<Findin
   }
 
   claim @walk.lead == old @walk.lead and @has_cleared(findings[old findings.size..])
+  claim @has_taught(old @taught, findings[old findings.size..])
 
   start = replace(edit @done_before, end)
   for contact in past.points(:foot(@foot), start, end) { @gait.observe(contact) }
@@ -197,6 +233,7 @@ fn Review.advance(edit self, past: History, end: Int, edit findings: List<Findin
     invariant @balance.seen == old @balance.seen + tilts[..index]
     invariant adds_only_strides(old findings, findings)
     invariant @walk.lead == old @walk.lead and @has_cleared(findings[old findings.size..])
+    invariant @has_taught(old @taught, findings[old findings.size..])
     invariant every at in @open_falls { (old @open_falls).has(at) or at >= start }
 
     if @balance.is_interrupted_by(tilt) { @teach(past, edit findings, can_wait: false) }
@@ -252,20 +289,26 @@ fn Review.cut_fall(self, past: History, at: Time) -> Fall {
 fn Review.teach(edit self, past: History, edit findings: List<Finding>, can_wait: Bool) {
   claim adds_only_strides(old findings, findings)
   claim @walk.lead == old @walk.lead and @has_cleared(findings[old findings.size..])
+  claim @has_taught(old @taught, findings[old findings.size..])
+  claim @has_none_due()
 
   // A good stride only stops waiting by teaching.
   claim findings.size + @good_strides.size + @walk.waiting.size
     == old findings.size + old @good_strides.size + old @walk.waiting.size
+  claim (old @cut_strides).is_prefix_of(@cut_strides)
   claim can_wait or @good_strides.is_empty()
 
   while @good_strides.first() is some(span) {
     last = span.end + stride.max_gap_ms(span)
     if can_wait and not @balance.stayed_upright(span.start, last + run_up_ms) { break }
     @walk.add(span, @cut_stride(past, span))
+    @cut_strides = proof_only(@cut_strides + [span])
     _ = @good_strides.remove(0)
   }
 
-  if @balance.latest is some(latest) { hand_over(@walk.take_due(latest), edit findings) }
+  due = @walk.take_due(@balance.latest else return)
+  @taught = proof_only(@taught + due.map(good => good.span))
+  hand_over(due, edit findings)
 }
 
 fn hand_over(take strides: List<GoodStride>, edit findings: List<Finding>) {
@@ -336,6 +379,25 @@ spec fn Review.has_cleared(self, findings: [Finding]) -> Bool {
       @balance.is_clear(good.span.start, good.suspect_through(@walk.lead))
     }
   }
+}
+
+// A stride only waits if it's not among the first five, and no tilt sample is the lead past its
+// end.
+spec fn Review.has_none_due(self) -> Bool {
+  every good in @walk.waiting {
+    good.place > 5
+      and @balance.latest is some(latest)
+      and latest < good.span.end + @walk.lead * 1_000
+  }
+}
+
+spec fn teaches(findings: [Finding], span: Span) -> Bool {
+  any finding in findings { finding is :good_stride(good) and good.span == span }
+}
+
+// Each stride that counts as having taught did so earlier, or is among these findings.
+spec fn Review.has_taught(self, earlier: [Span], findings: [Finding]) -> Bool {
+  every span in @taught { earlier.has(span) or teaches(findings, span) }
 }
 
 spec fn tilts_in(samples: [Sample]) -> [Point] {

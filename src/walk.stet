@@ -27,8 +27,15 @@ pub type Walk {
 
 pub fn Walk.new(lead: Lead) -> Walk { Walk { lead } }
 
+pub spec fn Walk.holds(self, span: Span) -> Bool {
+  any good in @waiting { good.span == span }
+}
+
 // Takes the walk's next good stride.
 pub fn Walk.add(edit self, span: Span, take stride: Stride) {
+  claim @waiting.size == old @waiting.size + 1
+  claim @waiting.last() is some(good) and good.span == span and good.place == old @stride_count + 1
+
   @stride_count += 1
   @waiting.push(GoodStride { span, place: @stride_count, stride })
 }
@@ -36,6 +43,7 @@ pub fn Walk.add(edit self, span: Span, take stride: Stride) {
 // Returns the strides that have no more to wait for, given the time of the latest tilt sample.
 pub fn Walk.take_due(edit self, latest: Time) -> List<GoodStride> {
   claim result.size + @waiting.size == old @waiting.size
+  claim every good in old @waiting { result.has(good) or @waiting.has(good) }
   claim every good in result {
     (old @waiting).has(good) and (good.place <= 5 or latest >= good.span.end + @lead * 1_000)
   }
