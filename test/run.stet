@@ -28,6 +28,15 @@ fn datagram(at: Int) -> Text {
   text
 }
 
+// These are 10 ms apart, and six of them make a stride.
+fn scurrying_datagram(index: Int) -> Text {
+  at = index * 10
+  var text = "{at} tilt 1\n{at} foot left {if index % 6 == 0 { "down" } else { "up" }}\n"
+  for joint in 0..joints { text.add("{at} joint {joint_name(joint)} {index % 6}\n") }
+
+  text
+}
+
 // Calls `on_line` with each line of the reply.
 fn ask(edit builder: Connection, command: Str, on_line: fn(Str)) {
   builder.send("{command}\n")
@@ -51,10 +60,10 @@ fn wait_for_status(edit builder: Connection, expected: Str) {
 }
 
 // Waiting for each batch to be counted means that none is dropped, however slow the machine is.
-fn stream(robot: net.Socket, edit builder: Connection) {
-  for start in 0..ends_at by 10 {
-    for at in start..start + 10 {
-      if Udp.write(robot, datagram(at)) is not :sent { panic("a datagram wasn't sent") }
+fn stream(robot: net.Socket, edit builder: Connection, count: Int, make: fn(Int) -> Text) {
+  for start in 0..count by 10 {
+    for index in start..start + 10 {
+      if Udp.write(robot, make(index)) is not :sent { panic("a datagram wasn't sent") }
     }
 
     wait_for_status(edit builder, "samples {(start + 10) * channels}")
@@ -75,11 +84,13 @@ fn check_capture(edit builder: Connection) {
   if samples != 7_001 * channels { panic("the capture doesn't have every sample") }
 }
 
-fn main() {
+// Starts the server on the same data each time, and stops it after the scene.
+fn with_server(scene: fn(net.Socket, edit Connection) fails listener.EndReason) {
   program = Env.get("PROGRAM") else panic("PROGRAM isn't set")
   port = settings.port("PORT") else panic("PORT isn't set")
+  address = "127.0.0.1:{port}"
   command =
-    exec.any_program(program, ["--telemetry", "127.0.0.1:{port}", "--listen", "127.0.0.1:{port}"])
+    exec.any_program(program, ["--telemetry", address, "--listen", address, "--lead", "120"])
   :started(server) = exec.start(command, exec.Start { output: :pipe, error: :inherit })
     else panic("the server didn't start")
   if Exec.stream(server, :output)?.next() is none { panic("the server didn't start") }
@@ -87,13 +98,27 @@ fn main() {
   :ok(robot) = Udp.connect("127.0.0.1", port) else panic("there's no socket for the robot")
   socket = net.connect("127.0.0.1", port)
   var builder = listener.wrap_outgoing(socket.id(), 30s)
-  stream(robot, edit builder)
-  wait_for_status(edit builder, "captures 1")
-  check_capture(edit builder)
+  scene(robot, edit builder)
 
   // On Windows, :term is a kill.
   stopped = exec.stop(server, :term, 10s)
   if stopped is not :exited(0) and Process.system() is not :windows {
     panic("the server didn't stop cleanly")
   }
+}
+
+fn main() {
+  with_server((robot, builder) => {
+    stream(robot, edit builder, ends_at, datagram)
+    wait_for_status(edit builder, "captures 1")
+    check_capture(edit builder)
+  })
+
+  // A shutdown has time for all the strides that the longest lead holds back.
+  with_server((robot, builder) => {
+    stream(robot, edit builder, 13_000, scurrying_datagram)
+    wait_for_status(edit builder, "waiting_strides 1917")  // They end from 9 to 123.96 seconds.
+  })
+
+  with_server((_, builder) => wait_for_status(edit builder, "good_strides 50"))
 }
