@@ -17,7 +17,7 @@
 - The robot sends no run number, so a restart is told from its samples. A copy of a datagram begins a new run if it comes after 5 seconds of silence. So does one that the history doesn't hold, if it's over a second late and comes after a second's pause.
 - A time that's up to 10 seconds ahead is believed, since it may follow a gap. Times aren't checked against the server's clock.
 - A new run begins with the samples from its last 10 seconds that were refused since the old run took one, but for copies that would replay a fall. They no longer count as dropped.
-- While the disk is full or failing, 32 falls can wait in memory. Later ones are lost, logged and counted. Stopping with any still unsaved exits with 1.
+- While the disk is full or failing, 32 falls can wait in memory. Later ones are lost, logged and counted. Stopping with any still unsaved exits with 1. The latest 50 strides before each fall wait too, as do the latest 50 since. Stopping with only strides unsaved loses them, and exits with 0.
 - Of two samples from one sensor in the same millisecond, the first to arrive is kept. Angles are rounded to 0.01°, and may be up to a million degrees either way.
 - A touchdown counts only if the foot was up for 50 ms.
 - A good stride takes 10 seconds at most, and is within a quarter of the one before. A gap of over a second in the tilt, during it or its 5 seconds, disqualifies it.

@@ -24,7 +24,7 @@ Then fetch the capture. Any TCP client will do.
 
 The reply is:
 
-    capture 1 recorded=2027-01-07T20:33:11.695183Z clock=16000 good_strides=8 first=knee
+    capture 1 recorded=2027-01-07T20:33:11.695183Z clock=16000 good_strides=5 first=knee
     departed knee at=-800 interval=20 angle=43.78 range=20.78..27.17
     departed hip at=-440 interval=20 angle=29.21 range=6.20..13.63 tied=ankle
     departed ankle at=-400 interval=100 angle=20.00 range=-3.00..3.00 tied=hip
@@ -40,6 +40,7 @@ For a real robot, use `--telemetry 0.0.0.0:9000`, on a network that you trust: t
 | `--tilt-limit DEGREES` | 45 | the tilt that counts as a fall |
 | `--foot NAME` | `left` | the foot whose touchdown begins each stride |
 | `--margin DEGREES` | 3 | the room added to each side of the normal range |
+| `--lead SECONDS` | 30 | how long a stride waits to teach, after a walk's first five. A whole number from 5 to 120 |
 
 ## What the robot sends
 A datagram has one or more whole lines of text, and gets no reply.
@@ -55,7 +56,18 @@ A datagram has one or more whole lines of text, and gets no reply.
 - Each sensor has its own rate, up to 1,000 a second. To learn, the server needs tilt at least once a second, and each joint at least four times a stride. A foot can be sent just when it changes, but sending it regularly makes a lost datagram matter less.
 - Samples can be repeated or out of order, but are dropped if they're over a second behind the newest.
 
-A joint has a normal range after five good strides. A stride is good if it took about as long as the one before, and the robot then stayed upright for 5 seconds.
+The robot sends no run number, so the server guesses when it has restarted. A copy of a datagram that comes after 5 seconds of silence, or a very late first delivery, can begin a new run. That can cut a capture short, or save its fall again. And a simulated robot that repeats a short run exactly needs 5 seconds of silence first to get a second capture.
+
+A time up to 10 seconds ahead is believed. If it was wrong, real samples are dropped until the clock catches up, or after a second they begin a new run. A fall soon after then lacks the seconds before the wrong time, and is lost if the robot goes dead within that second.
+
+Either mistake can end a run early, and then the strides that were waiting teach, limp and all.
+
+## What teaches the normal range
+A stride is good if it took about as long as the one before, and the robot then stayed upright for 5 seconds. The range comes from the latest 50 good strides that taught, and a joint needs five to have one.
+
+A walk begins with each run, and again after any tilt sample that reaches the limit. Its first five good strides teach at once, so a robot that falls often still learns. Each later one waits for a tilt sample 30 seconds (the lead) or more past its end, and never teaches if that sample or any between reaches the limit. When a run ends, by a restart or 5 seconds of silence, or the server is told to stop, the strides that are still waiting teach. A crash may lose them.
+
+No recording can tell a limp from a new gait. So a limp can still teach if it outlasts the lead, is there in a walk's first strides, or is in a run that ends upright.
 
 ## What the builder asks
 A command is a line, over TCP. Its reply finishes with the line `end`, or with one that begins with `error`.
@@ -65,7 +77,7 @@ A command is a line, over TCP. Its reply finishes with the line `end`, or with o
 | `list` | each capture's heading, where `first` is the earliest joint and any that are tied with it |
 | `show N` | that heading, and a line for each joint |
 | `samples N` | every sample, one sensor after another. A joint's is followed by the low and high ends of its range at that moment, if it had one |
-| `status` | counts of captures, falls that are unsaved or were lost, good strides, samples, and lines that were dropped for each reason |
+| `status` | counts of captures, falls that are unsaved or were lost, good strides that taught, strides that are waiting for the lead, samples, and lines that were dropped for each reason |
 | `quit` | none, and the connection closes |
 
 Times in a capture are milliseconds from the trigger, and `clock` is the robot's own time for it. In `show`, the joints that `departed` come first, earliest at the top. A `normal` joint didn't depart, `through` the last of its samples that could be compared. An `unknown` one had nothing to be compared with.
@@ -75,16 +87,17 @@ The proofs cover calls that return. They start from the samples that a run of th
 
 - **Saved captures.** No change to the store overwrites or removes a capture's report or samples, or adds samples to it. That's also checked at each change, and trusts the store itself.
 - **The history.** It takes a sample exactly when that fits the clock, its sensor has a place, and it isn't a repeat. It keeps each sensor's samples in order, for at least 22 seconds and less than 24.
-- **Falls.** A fall begins exactly when the tilt reaches the limit from under it, and hadn't reached it in the second before. Every tilt sample that a run takes is judged. By the time the run ends, it has handed over each fall once, with exactly the samples that it took from 5 seconds before through 2 after. Deciding when a run ends, and getting the fall from there to the disk, are only tested.
-- **What never teaches.** A stride only teaches once tilt has been recorded for 5 seconds past its end, and none from its start until then reached the limit. The same holds for each sample that's cut out to shape it, and no tilt sample for those seconds can still arrive. Working out the normal range from those samples is only tested.
+- **Falls.** A fall begins exactly when the tilt reaches the limit from under it, and hadn't reached it in the second before. Every tilt sample that a run takes is judged. However the call that ends a run returns, the run has by then handed over each fall in those samples once, and no other. Each has exactly the samples that it took from 5 seconds before through 2 after. Deciding when a run ends, and getting the fall from there to the disk, are only tested.
+- **What never teaches.** A stride only teaches once tilt has been recorded for 5 seconds past its end, and none from its start until then reached the limit. The same holds for each sample that's cut out to shape it, and no tilt sample for those seconds can still arrive. After a walk's first five good strides, the same holds of a stride for the whole lead, or until the run ends if that's sooner. Working out the normal range from the strides' samples is only tested.
 - **What does teach.** A touchdown puts a stride on trial exactly when the stride is steady. It stays there until a tilt sample is 5 seconds past its end, and passes exactly when the samples show the robot upright from its start through that one, with no gap of over a second. Those are proved a step at a time. That a run takes all of the steps, and forgets nothing that a good stride needs, is only tested.
+- **Waiting.** A walk counts just the good strides since the robot last tipped over. Once a stride is cut out, it only waits if it's not among the first five, and no tilt sample that's been judged is the lead past its end. While the run lasts, it's only dropped for a sample that reaches the limit during that wait. When the run ends, each stride that was waiting is handed over, unless the robot tipped over after it. That they teach once and in order, that those found in a run's last second teach too, and getting them to the disk, are only tested.
 - **A capture's joints.** A capture keeps all of its fall's samples, and lists each joint that has any exactly once. A joint is listed as departed exactly when it stayed outside the range beside its samples for 30 ms, or through the last that had a range, and from the first sample of the first such time. A `normal` joint was in its range at its `through` time. Departures are in order of time. A range beside a sample is one of that joint's own, but which one it gets, and whether it gets one, is only tested.
 - **Ties.** Two joints are tied exactly when their departures are closer together than the longer of their intervals, and a departure's interval reaches back at least to the joint's previous sample in the capture. A joint is only put behind another, with no tie, if it has a sample between their departures. If each left its range within an interval before it was seen to, an order with no tie is the real one. The median interval is only tested.
 
 That tilt samples are judged in order is checked at run time.
 
 ## What's only tested
-- Whole runs are compared with a plain model, on random walks whose samples are late and repeated. That covers which falls and good strides are found, and the strides' shapes.
-- Examples and simulated robots cover the normal range, the pace that a capture is compared at, restarts of the robot, and the text of the replies. Random robots cover mixed rates, lost touchdowns, jumps of the clock and late copies.
+- Whole runs are compared with a plain model, on random walks whose samples are late and repeated. That covers which falls are found, which strides teach at each lead, their order and their shapes.
+- Examples and simulated robots cover the normal range, the pace that a capture is compared at, restarts of the robot, and the text of the replies. Random robots cover limps, mixed rates, lost touchdowns, jumps of the clock and late copies.
 - A simulated disk and network cover captures surviving a crash, a power failure or a full disk, and being fetched while they're saved. They also check that a save which is tried again keeps no fall or stride twice.
-- test/run.stet runs the largest robot through the built server.
+- test/run.stet runs the largest robot through the built server, and stops it with two minutes of strides waiting.
