@@ -88,7 +88,7 @@ The proofs cover calls that return. They start from the samples that a run of th
 - **Saved captures.** No change to the store overwrites or removes a capture's report or samples, or adds samples to it. That's also checked at each change, and trusts the store itself.
 - **The history.** It takes a sample exactly when that fits the clock, its sensor has a place, and it isn't a repeat. It keeps each sensor's samples in order, for at least 22 seconds and less than 24.
 - **Falls.** A fall begins exactly when the tilt reaches the limit from under it, and hadn't reached it in the second before. Every tilt sample that a run takes is judged. However the call that ends a run returns, the run has by then handed over each fall in those samples once, and no other. Each has exactly the samples that it took from 5 seconds before through 2 after. Deciding when a run ends, and getting the fall from there to the disk, are only tested.
-- **What never teaches.** A stride only teaches once tilt has been recorded for 5 seconds past its end, and none from its start until then reached the limit. The same holds for each sample that's cut out to shape it, and no tilt sample for those seconds can still arrive. After a walk's first five good strides, the same holds of a stride for the whole lead, or until the run ends if that's sooner. Working out the normal range from the strides' samples is only tested.
+- **What never teaches.** A stride only teaches once tilt has been recorded for 5 seconds past its end, and none from its start until then reached the limit. The same holds for each sample that's cut out to shape it, and no tilt sample for those seconds can still arrive. After a walk's first five good strides, none teaches if any tilt sample of its run reaches the limit within the lead of its end. Working out the normal range from the strides' samples is only tested.
 - **What does teach.** A touchdown puts a stride on trial exactly when the stride is steady. It stays there until a tilt sample is 5 seconds past its end, and passes exactly when the samples show the robot upright from its start through that one, with no gap of over a second. Those are proved a step at a time. That a run takes all of the steps, and forgets nothing that a good stride needs, is only tested.
 - **Waiting.** A walk counts just the good strides since the robot last tipped over. Once a stride is cut out, it only waits if it's not among the first five, and no tilt sample that's been judged is the lead past its end. While the run lasts, it's only dropped for a sample that reaches the limit during that wait. When the run ends, each stride that was waiting is handed over, unless the robot tipped over after it. That they teach once and in order, that those found in a run's last second teach too, and getting them to the disk, are only tested.
 - **A capture's joints.** A capture keeps all of its fall's samples, and lists each joint that has any exactly once. A joint is listed as departed exactly when it stayed outside the range beside its samples for 30 ms, or through the last that had a range, and from the first sample of the first such time. A `normal` joint was in its range at its `through` time. Departures are in order of time. A range beside a sample is one of that joint's own, but which one it gets, and whether it gets one, is only tested.

@@ -79,10 +79,12 @@ type Review {
   good_strides: List<Span> = [],
   closed_falls: ProofOnly<List<Time>> = proof_only([]),  // These have been handed over.
   cut_strides: ProofOnly<List<Span>> = proof_only([]),   // These have been given to a walk.
-  taught: ProofOnly<List<Span>> = proof_only([]),
+  taught: ProofOnly<List<Span>> = proof_only([]),        // These have been handed over.
 }
   claim @balance.falls == @closed_falls + @open_falls
   claim every span in @good_strides { @balance.stayed_upright(span.start, span.end + 5_000) }
+
+  // The robot has stayed up ever since each waiting stride began.
   claim every good in @walk.waiting {
     not @balance.has_tipped_since(good.span.start)
       and @balance.latest is some(latest)
@@ -192,6 +194,7 @@ pub fn Run.finish(take self, edit findings: List<Finding>) -> History {
   spec reviewed = findings
   spec last_walk = last_review.walk
   hand_over(last_review.walk.take_all(), edit findings)
+  prove last_review.has_taught(old @review.taught, findings[old findings.size..])
   prove every good in last_walk.waiting { teaches(findings[old findings.size..], good.span) }
   prove fall_times(findings[reviewed.size..]).size == 0
   prove findings[old findings.size..] == reviewed[old findings.size..] + findings[reviewed.size..]
@@ -292,7 +295,7 @@ fn Review.teach(edit self, past: History, edit findings: List<Finding>, can_wait
   claim @has_taught(old @taught, findings[old findings.size..])
   claim @has_none_due()
 
-  // A good stride only stops waiting by teaching.
+  // A good stride only stops waiting here by teaching.
   claim findings.size + @good_strides.size + @walk.waiting.size
     == old findings.size + old @good_strides.size + old @walk.waiting.size
   claim (old @cut_strides).is_prefix_of(@cut_strides)
