@@ -191,11 +191,13 @@ pub fn Run.finish(take self, edit findings: List<Finding>) -> History {
 
   var last_review = take @review
   last_review.advance(@history, @history.newest + aftermath_ms + 1, edit findings)
+  prove every tilt in last_review.balance.seen { tilts_in(old @heard).has(tilt) }
   spec reviewed = findings
   spec last_walk = last_review.walk
   hand_over(last_review.walk.take_all(), edit findings)
   prove last_review.has_taught(old @review.taught, findings[old findings.size..])
   prove every good in last_walk.waiting { teaches(findings[old findings.size..], good.span) }
+  prove every span in old @review.cut_strides { last_review.cut_strides.has(span) }
   prove fall_times(findings[reviewed.size..]).size == 0
   prove findings[old findings.size..] == reviewed[old findings.size..] + findings[reviewed.size..]
   proof balance.order_is_ignored(last_review.balance, tilts_in(old @heard))
