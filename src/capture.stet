@@ -4,7 +4,7 @@ import ./alignment { Reading, Track }
 import ./departure { Departure }
 import ./normal { Normal }
 import ./run { Fall }
-import ./telemetry { Time }
+import ./telemetry { Sample, Time }
 
 // A joint that didn't depart. `last_compared` is none if none of its samples had a normal range.
 pub data OtherJoint { joint: Text, last_compared: Time? }
@@ -17,7 +17,7 @@ pub data Report {
   other_joints: List<OtherJoint>,
 }
 
-pub data Capture { report: Report, tracks: List<Track> }
+pub data Capture { report: Report, tracks: List<Track>, mode_tracks: List<Track> }
 
 spec fn times_listed(name: Text, departures: [Departure], others: [OtherJoint]) -> Int {
   departures.count(departed => departed.joint == name) + others.count(other => other.joint == name)
@@ -129,7 +129,19 @@ pub fn Capture.new(fall: Fall, learned: Normal, recorded: Moment) -> Capture {
     other_joints,
   }
 
-  Capture { report, tracks }
+  Capture { report, tracks, mode_tracks: mode_tracks(fall.mode_lines) }
+}
+
+// A new track begins whenever the name changes, so the lines stay in order of time.
+fn mode_tracks(lines: [Sample]) -> List<Track> {
+  lines.chunks_by(line => line.channel).map(alike => Track {
+    channel: alike[0].channel,
+    readings: alike.map(line => Reading {
+      at: line.point.at,
+      value: line.point.value,
+      normal: none,
+    }),
+  })
 }
 
 // When a capture's first sample was taken.

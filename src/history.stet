@@ -1,5 +1,5 @@
 // The rolling history. It puts each channel's samples in order, however the network delivered them.
-import ./telemetry { Angle, Channel, is_in_order, Point, Refusal, Sample, Time }
+import ./telemetry { Channel, is_in_order, Point, Refusal, Sample, Time }
 
 pub const max_channels = 128
 
@@ -27,14 +27,30 @@ pub spec fn are_distinct(traces: [Trace]) -> Bool {
   }
 }
 
+pub spec fn are_in_order(lines: [Sample]) -> Bool {
+  every j in 0..lines.size {
+    every i in 0..j { lines[i].point.at < lines[j].point.at }
+  }
+}
+
 // A channel has one sample for each millisecond at most, which bounds the memory that it takes.
-pub type History { channels: Map<Channel, List<Point>>, pub readonly newest: Time }
+pub type History {
+  channels: Map<Channel, List<Point>>,
+  pub readonly mode_lines: List<Sample> = [],  // These are one sensor's, whatever they name.
+  pub readonly newest: Time,
+}
+  claim are_in_order(@mode_lines)
+  claim every line in @mode_lines { line.channel is :mode(_) }
   claim every _, points in @channels { is_in_order(points) }
   claim every _, points in @channels {
     every point in points { point.at <= @newest }
   }
 
 pub spec fn History.samples(self, channel: Channel) -> [Point] { @channels.get(channel) else [] }
+
+pub spec fn History.has(self, sample: Sample) -> Bool {
+  @samples(sample.channel).has(sample.point) or @mode_lines.has(sample)
+}
 
 // Tilt has its place from the start, so that other channels can't crowd out the trigger.
 pub fn History.new(start: Time) -> History {
@@ -55,10 +71,15 @@ pub fn History.add(edit self, sample: Sample) fails Refusal {
   claim if succeeds { @newest == max(old @newest, sample.point.at) }
 
   // A sample is taken exactly when it fits the clock, its channel has a place, and it's no repeat.
+  // A mode line needs no place.
   claim succeeds
     == (old @newest - 1_000 <= sample.point.at <= old @newest + 10_000
-      and (old @channels.size < 128 or (old @channels).has(sample.channel))
-      and every point in (old self).samples(sample.channel) { point.at != sample.point.at })
+      and if sample.channel is :mode(_) {
+        every line in old @mode_lines { line.point.at != sample.point.at }
+      } else {
+        (old @channels.size < 128 or (old @channels).has(sample.channel))
+          and every point in (old self).samples(sample.channel) { point.at != sample.point.at }
+      })
 
   // It's added to its own channel, and nothing else changes.
   claim if fails { @newest == old @newest }
@@ -66,25 +87,52 @@ pub fn History.add(edit self, sample: Sample) fails Refusal {
     every point: Point {
       @samples(channel).has(point)
         == ((old self).samples(channel).has(point)
-          or (succeeds and channel == sample.channel and point == sample.point))
+          or (succeeds
+            and channel is not :mode(_)
+            and channel == sample.channel
+            and point == sample.point))
     }
+  }
+
+  claim every line: Sample {
+    @mode_lines.has(line)
+      == ((old @mode_lines).has(line) or (succeeds and line.channel is :mode(_) and line == sample))
   }
 
   Sample { channel, point } = sample
   if not @fits_clock(point.at) { fail :off_clock }
-  if @channels.size >= max_channels and not @channels.has(channel) { fail :too_many_channels }
+  if channel is :mode(_) {
+    index = count_lines_before(@mode_lines, point.at)
+    if @mode_lines.get(index)?.point.at == point.at { fail :repeated }
+    @mode_lines.insert(index, sample)
+  } else {
+    if @channels.size >= max_channels and not @channels.has(channel) { fail :too_many_channels }
 
-  edit points = @channels.get_or_insert(channel, [])
-  index = count_before(points, point.at)
-  if points.get(index)?.at == point.at { fail :repeated }
-  points.insert(index, point)
+    edit points = @channels.get_or_insert(channel, [])
+    index = count_before(points, point.at)
+    if points.get(index)?.at == point.at { fail :repeated }
+    points.insert(index, point)
+  }
+
   @newest = max(@newest, point.at)
 }
 
-// The value that's held for this sample's channel and time.
-pub fn History.value_for(self, sample: Sample) -> Angle? {
-  points = try @channels.get(sample.channel)
-  between(points, sample.point.at, sample.point.at + 1).first()?.value
+// The sample that's held for this one's sensor and time.
+pub fn History.held_for(self, sample: Sample) -> Sample? {
+  Sample { channel, point } = sample
+  if channel is :mode(_) { return @mode_lines_between(point.at, point.at + 1).first() }
+
+  points = try @channels.get(channel)
+  Sample { channel, point: try between(points, point.at, point.at + 1).first() }
+}
+
+pub fn History.mode_lines_between(self, start: Int, end: Int) -> [Sample] {
+  require start <= end
+  claim every line: Sample {
+    result.has(line) == (@mode_lines.has(line) and start <= line.point.at < end)
+  }
+
+  @mode_lines[count_lines_before(@mode_lines, start)..count_lines_before(@mode_lines, end)]
 }
 
 // Returns a channel's samples from `start`, and before `end`.
@@ -129,6 +177,11 @@ pub fn History.forget_before(edit self, time: Int) {
     }
   }
 
+  claim every line: Sample {
+    @mode_lines.has(line) == ((old @mode_lines).has(line) and line.point.at >= time)
+  }
+
+  @mode_lines.remove_range(0, count_lines_before(@mode_lines, time))
   for _, edit points in @channels { drop_before(edit points, time) }
   @channels.retain((channel, points) => channel is :tilt or not points.is_empty())
 }
@@ -157,4 +210,13 @@ fn count_before(points: [Point], time: Int) -> Int {
   }
 
   points.partition_point(point => point.at < time)
+}
+
+fn count_lines_before(lines: [Sample], time: Int) -> Int {
+  claim 0 <= result <= lines.size
+  claim if are_in_order(lines) {
+    every i, line in lines { (i < result) == (line.point.at < time) }
+  }
+
+  lines.partition_point(line => line.point.at < time)
 }

@@ -52,3 +52,27 @@ test "traces are in the order of their names, and leave out silent channels" {
 
   expect history.traces(0, 9).map(trace => trace.channel.label()) == ["joint hip", "joint knee"]
 }
+
+fn mode(name: Str, at: Time) -> Sample {
+  Sample { channel: :mode(name), point: Point { at, value: 0 } }
+}
+
+test "mode lines take no place, and need none" {
+  var history = History(0)
+  history.add(mode("stand", 0))
+  for i in 1..max_channels { history.add(joint("joint{i}", 0)) }
+
+  history.add(mode("turn", 1))
+  expect history.add(joint("extra", 1)) fails :too_many_channels
+}
+
+test "mode lines are one sensor's samples, whatever they name" {
+  var history = History(1_005)
+  for line in [mode("a", 9), mode("b", 5), mode("a", 7)] { history.add(line) }
+
+  expect history.add(mode(each("a", "b"), 5)) fails :repeated
+  expect history.add(mode("a", 4)) fails :off_clock
+  expect history.mode_lines_between(5, 9) == [mode("b", 5), mode("a", 7)]
+  history.forget_before(7)
+  expect history.mode_lines == [mode("a", 7), mode("a", 9)]
+}

@@ -454,3 +454,14 @@ test "a lead that isn't a whole number from 5 to 120 is refused" {
     expect ran.exit_code == 2 and ran.stderr.contains("--lead")
   })
 }
+
+test "a capture's samples have the mode lines from its seconds, in order of time" {
+  with_server(() => {
+    transmit("999 mode a\n1000 mode turn\n2000 mode turn\n3100 mode turn\n3000 mode stand")
+    transmit("5900 tilt 2\n6000 tilt 80\n8000 mode walk\n8001 mode b")
+    wait(6s)
+    expect ask("samples 1")
+      == "-100 tilt 2.00\n0 tilt 80.00\n-5000 mode turn\n-4000 mode turn\n-3000 mode stand\n"
+        + "-2900 mode turn\n2000 mode walk\nend\n"
+  })
+}

@@ -62,13 +62,13 @@ fn Recorder.record(edit self, line: [u8], now: MonotonicTime, is_resent: Bool) f
 }
 
 fn Recorder.is_copy(self, sample: Sample) -> Bool {
-  (@run?.history.value_for(sample) else @ended?.value_for(sample)) == sample.point.value
+  (@run?.history.held_for(sample) else @ended?.held_for(sample)) == sample
 }
 
 fn Recorder.fits_run(self, sample: Sample) -> Bool {
   @run is some(current)
     and current.history.fits_clock(sample.point.at)
-    and current.history.value_for(sample) is none
+    and current.history.held_for(sample) is none
 }
 
 fn Recorder.add(edit self, sample: Sample, now: MonotonicTime) fails Refusal {

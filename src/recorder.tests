@@ -112,6 +112,15 @@ test "nor is a late copy of an earlier one, so the fall is found once and whole"
   expect recorder.take_falls().map(extent) == [(1_000, 6_000, 8_000)]
 }
 
+test "after a pause, another mode for the same millisecond is a restart, but a copy isn't" {
+  var recorder = new_recorder()
+  now = Clock.monotonic()
+  (name, falls_ended) = each(("stand", 0), ("turn", 1))
+  recorder.receive("900 mode stand\n900 tilt 0\n1000 tilt 90", now)
+  recorder.receive("900 mode {name}", now + 1s)
+  expect recorder.take_falls().size == falls_ended
+}
+
 test "a robot that hangs, and keeps sending its last datagram, has fallen once" {
   var recorder = new_recorder()
   now = Clock.monotonic()

@@ -45,11 +45,12 @@ pub fn sample_lines(report: Report, track: Track) -> Text {
   var text = ""
   for reading in track.readings {
     value: Text = match track.channel {
-      :joint(_) | :tilt => degrees(reading.value)
-      :foot(_) => if reading.value == telemetry.foot_down { "down" } else { "up" }
+      :joint(_) | :tilt => " {degrees(reading.value)}"
+      :foot(_) => if reading.value == telemetry.foot_down { " down" } else { " up" }
+      :mode(_) => ""
     }
 
-    text.add("{reading.at - report.fell_at} {label} {value}")
+    text.add("{reading.at - report.fell_at} {label}{value}")
     if reading.normal is some(band) { text.add(" {degrees(band.low)} {degrees(band.high)}") }
     text.push('\n')
   }

@@ -22,13 +22,23 @@ pub type Fall {
   pub readonly at: Time,
   pub readonly traces: List<Trace>,
   pub readonly touchdowns: List<Time>,
+  pub readonly mode_lines: List<Sample>,
 }
   claim history.are_distinct(@traces)
 
-pub fn Fall.new(at: Time, take traces: List<Trace>, take touchdowns: List<Time>) -> Fall {
+pub fn Fall.new(
+  at: Time,
+  take traces: List<Trace>,
+  take touchdowns: List<Time>,
+  take mode_lines: List<Sample> = [],
+) -> Fall {
   proved require history.are_distinct(traces)
 
-  Fall { at, traces, touchdowns }
+  Fall { at, traces, touchdowns, mode_lines }
+}
+
+spec fn Fall.has(self, sample: Sample) -> Bool {
+  history.holds(@traces, sample.channel, sample.point) or @mode_lines.has(sample)
 }
 
 pub type Finding = fall(Fall) | good_stride(GoodStride)
@@ -54,14 +64,12 @@ pub type Run {
 
   // The history holds all that a fall or a stride can still need.
   claim every sample in @heard {
-    if sample.point.at >= @history.settled_before() - 21_000 {
-      @history.samples(sample.channel).has(sample.point)
-    }
+    if sample.point.at >= @history.settled_before() - 21_000 { @history.has(sample) }
   }
 
   // It holds nothing that wasn't heard, and it rolls on.
   claim every sample: Sample {
-    if @history.samples(sample.channel).has(sample.point) {
+    if @history.has(sample) {
       @heard.has(sample) and sample.point.at >= @history.settled_before() / 1_000 * 1_000 - 22_000
     }
   }
@@ -285,7 +293,7 @@ fn Review.cut_fall(self, past: History, at: Time) -> Fall {
 
   // The first samples belong to a stride that began before them.
   touchdowns = @gait.touchdowns.filter(touchdown => start - max_stride_ms <= touchdown < end)
-  Fall(at, past.traces(start, end), touchdowns)
+  Fall(at, past.traces(start, end), touchdowns, past.mode_lines_between(start, end))
 }
 
 // A stride's ends are interpolated from samples that lie outside it, and those mustn't lead into a
@@ -428,7 +436,7 @@ spec fn adds_only_strides(before: [Finding], after: [Finding]) -> Bool {
 // The fall has each of these samples from 5 seconds before it through 2 after, and no other.
 spec fn shows(fall: Fall, samples: [Sample]) -> Bool {
   every sample: Sample {
-    history.holds(fall.traces, sample.channel, sample.point)
+    fall.has(sample)
       == (samples.has(sample) and fall.at - 5_000 <= sample.point.at <= fall.at + 2_000)
   }
 }
@@ -436,8 +444,6 @@ spec fn shows(fall: Fall, samples: [Sample]) -> Bool {
 // The same, for the samples in a history.
 spec fn is_cut_from(fall: Fall, past: History) -> Bool {
   every sample: Sample {
-    history.holds(fall.traces, sample.channel, sample.point)
-      == (past.samples(sample.channel).has(sample.point)
-        and fall.at - 5_000 <= sample.point.at <= fall.at + 2_000)
+    fall.has(sample) == (past.has(sample) and fall.at - 5_000 <= sample.point.at <= fall.at + 2_000)
   }
 }

@@ -53,6 +53,9 @@ pub fn State.add_capture(edit self, added: Capture) -> Int {
   number = latest + 1
   @reports.insert(number, added.report)
   for index, track in added.tracks { @tracks.insert((number, index), track) }
+  for index, track in added.mode_tracks {
+    @tracks.insert((number, added.tracks.size + index), track)
+  }
 
   number
 }

@@ -13,13 +13,15 @@ pub type Angle = Int where -max_angle <= it <= max_angle
 pub type Name = Text
   where is_name(it), "must be 1 to 32 letters, digits, dots, dashes or underscores"
 
-pub type Channel = joint(Text) | tilt | foot(Text)
+// A mode line has all that it says in its channel, and its value is 0.
+pub type Channel = joint(Text) | tilt | foot(Text) | mode(Text)
 
 pub fn Channel.label(self) -> Text {
   match self {
     :joint(name) => "joint {name}"
     :tilt => "tilt"
     :foot(name) => "foot {name}"
+    :mode(name) => "mode {name}"
   }
 }
 
@@ -45,6 +47,7 @@ pub fn parse_sample(line: [u8]) -> Sample? {
     [at, "tilt", angle] => sample(at, :tilt, try parse_angle(angle))
     [at, "foot", name, "up"] => sample(at, :foot(try parse_name(name)), foot_up)
     [at, "foot", name, "down"] => sample(at, :foot(try parse_name(name)), foot_down)
+    [at, "mode", name] => sample(at, :mode(try parse_name(name)), 0)
     else => none
   }
 }

@@ -8,6 +8,7 @@ test "each kind of sample is read" {
   expect parsed("0 tilt 3\r") == (Channel.tilt, 0, 300)
   expect parsed("7 foot left down") == (Channel.foot("left"), 7, foot_down)
   expect parsed("1800000000000 foot left up") == (Channel.foot("left"), 1800000000000, foot_up)
+  expect parsed("5 mode stand") == (Channel.mode("stand"), 5, 0)
 }
 
 test "a name is 1 to 32 letters, digits, dots, dashes or underscores" {
@@ -32,6 +33,10 @@ test "a malformed line is refused" {
     "1 tilt 3 4",
     "1 joint a,b 3",
     "1 foot left 1",
+    "5 mode",
+    "5 mode a b",
+    "5 mode a,b",
+    "5 mode a_name_that_is_just_one_too_long_",
     "1 joint a_name_that_is_just_one_too_long_ 3",
   )
   expect parse_sample(line) is none
