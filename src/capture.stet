@@ -12,6 +12,7 @@ pub data OtherJoint { joint: Text, last_compared: Time? }
 pub data Report {
   recorded: Moment,  // by the server's clock
   fell_at: Time,
+  mode: Text? = none,  // the mode then, if the run had named one
   good_strides: Size,
   departures: List<Departure>,
   other_joints: List<OtherJoint>,
@@ -114,7 +115,7 @@ pub fn Capture.new(fall: Fall, learned: Normal, recorded: Moment) -> Capture {
 
     :joint(joint) = track.channel else continue
     if departure.find(joint, track.readings, began) is some(found) {
-      departures.push(found)
+      departures.push(Departure { ..found, mode: fall.timeline.named_at(found.at) })
     } else {
       last_compared = track.readings.last_where(reading => reading.normal is not none)?.at
       other_joints.push(OtherJoint { joint, last_compared })
@@ -124,6 +125,7 @@ pub fn Capture.new(fall: Fall, learned: Normal, recorded: Moment) -> Capture {
   report = Report {
     recorded,
     fell_at: fall.at,
+    mode: fall.timeline.named_at(fall.at),
     good_strides: learned.lengths_ms.size,
     departures: departure.in_order(departures),
     other_joints,

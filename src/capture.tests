@@ -82,7 +82,8 @@ type Event =
 test "however a robot behaves, each capture has its trigger and only the seconds around it" (
   events: List<Event>,
 ) {
-  var recording = Recorder(Settings { tilt_limit: 45, foot: "left", margin: 3, lead: 30 })
+  var recording =
+    Recorder(Settings { tilt_limit: 45, foot: "left", margin: 3, lead: 30, settle_ms: 500 })
   var at = 0, now = Clock.monotonic()
   for event in events {
     at += 60

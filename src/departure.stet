@@ -12,6 +12,7 @@ pub data Departure {
   interval_ms: Size,  // its sampling interval, or the gap before that sample if that's longer
   angle: Angle,
   normal: Band,
+  mode: Text? = none,  // the mode then, if the run had named one
 }
 
 spec fn is_beyond_range(reading: Reading) -> Bool {

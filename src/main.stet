@@ -11,6 +11,7 @@ import server/saved_state_disk
 import ./backlog { Backlog, Unsaved }
 import ./balance { TiltLimit }
 import ./collector { Live }
+import ./modes { Settle }
 import ./normal { Margin }
 import ./run { Settings }
 import ./saver
@@ -29,6 +30,7 @@ data Options is cli.Cli {
   foot: Name = "left",  // the foot whose touchdown begins each stride
   margin: Margin = 3,  // the degrees added to each side of the normal range
   lead: Lead = 30,  // the seconds that a stride waits to teach, after a walk's first five
+  settle: Settle = 500,  // the milliseconds after a change of mode in which nothing is compared
 }
 
 fn serve(options: Options) {
@@ -39,6 +41,7 @@ fn serve(options: Options) {
     foot: options.foot,
     margin: options.margin,
     lead: options.lead,
+    settle_ms: options.settle,
   }
 
   has_listened = listener.serve(

@@ -465,3 +465,34 @@ test "a capture's samples have the mode lines from its seconds, in order of time
         + "-2900 mode turn\n2000 mode walk\nend\n"
   })
 }
+
+test "a heading or a departure has a mode only if one had been named by its time" {
+  (named_at, in_heading, in_departure) = each(
+    (15_200, " mode=walk", " mode=walk"),
+    (15_201, " mode=walk", ""),
+    (16_000, " mode=walk", ""),
+    (16_001, "", ""),
+  )
+  with_server(() => {
+    walker = Robot {
+      joints: [Joint { name: "knee", interval: 20, breaks_at: 15_200 }],
+      falls_at: 16_000,
+    }
+
+    walk(walker, 0, 16_000)
+    transmit("{named_at} mode walk")
+    walk(walker, 16_000, 20_000)
+    expect ask("show 1").ends_with(
+      " clock=16000{in_heading} good_strides=5 first=knee\n"
+        + "departed knee at=-800 interval=20 angle=43.78 range=20.78..27.17{in_departure}\nend\n"
+    )
+  })
+}
+
+test "a settling time that isn't a whole number from 0 to 5000 is refused" {
+  settle = each("-1", "5001", "0.5")
+  scenarios.run(main, autostart: false, () => {
+    ran = scenarios.run_command("{addresses.join(" ")} --settle {settle}")
+    expect ran.exit_code == 2 and ran.stderr.contains("--settle")
+  })
+}

@@ -4,7 +4,7 @@ import ./run { Fall }
 import ./stride { Stride }
 
 fn new_recorder() -> Recorder {
-  Recorder(Settings { tilt_limit: 45, foot: "left", margin: 3, lead: 30 })
+  Recorder(Settings { tilt_limit: 45, foot: "left", margin: 3, lead: 30, settle_ms: 500 })
 }
 
 // Sends the same tilt every 100 ms, from `start` and before `end`, with the knee beside it.

@@ -7,6 +7,7 @@ import ./telemetry
 
 pub fn heading(number: Int, report: Report) -> Text {
   var line = "capture {number} recorded={report.recorded} clock={report.fell_at}"
+  if report.mode is some(mode) { line.add(" mode={mode}") }
   line.add(" good_strides={report.good_strides}")
   if report.departures.first() is some(first) {
     line.add(" first={first.joint}")
@@ -31,11 +32,12 @@ pub fn joint_lines(report: Report) -> Text {
 }
 
 fn departure_line(departed: Departure, report: Report) -> Text {
-  Departure { joint, at, interval_ms, angle, normal } = departed
+  Departure { joint, at, interval_ms, angle, normal, mode } = departed
   var line = "departed {joint} at={at - report.fell_at} interval={interval_ms}"
   line.add(" angle={degrees(angle)} range={degrees(normal.low)}..{degrees(normal.high)}")
   ties = departed.ties(report.departures)
   if not ties.is_empty() { line.add(" tied={ties.map(other => other.joint).join(",")}") }
+  if mode is some(name) { line.add(" mode={name}") }
   line + "\n"
 }
 

@@ -58,6 +58,14 @@ test "each joint's line has its time from the trigger, and all of its ties" {
   ]
 }
 
+test "a departure's mode ends its line, after any ties" {
+  report = report_of([departed("a", 100, 20), Departure { ..departed("b", 115, 20), mode: "turn" }])
+  expect joint_lines(report).lines() == [
+    "departed a at=-900 interval=20 angle=12.05 range=-1.50..0.25 tied=b",
+    "departed b at=-885 interval=20 angle=12.05 range=-1.50..0.25 tied=a mode=turn",
+  ]
+}
+
 // When a joint really left its range, and how often it's sampled.
 data Slip { at: u8, interval: u8 } where interval > 0
 

@@ -61,7 +61,8 @@ pub fn has_come(event: Int?, now: Int) -> Bool { event is some(at) and at <= now
 
 // Records these lines, and returns the first fall with what had been learned by then.
 pub fn replay(lines: [Text]) -> (Fall, Normal) {
-  var recording = Recorder(Settings { tilt_limit: 45, foot: "left", margin: 3, lead: 30 })
+  var recording =
+    Recorder(Settings { tilt_limit: 45, foot: "left", margin: 3, lead: 30, settle_ms: 500 })
   var strides = List<Stride>()
   recording.receive(lines.join("\n"), Clock.monotonic())
   recording.end_run()

@@ -3,6 +3,7 @@
 import ./balance { Balance, TiltLimit }
 import ./gait { Gait, run_up_ms, max_stride_ms, Span }
 import ./history { History, Trace }
+import ./modes { Modes, Settle, Timeline }
 import ./normal { Margin }
 import ./stride { Stride }
 import ./telemetry { Channel, Point, Refusal, Sample, Time }
@@ -15,7 +16,13 @@ const aftermath_ms = 2_000
 // Those may be a quarter of a stride to each side, and the tilt that clears them a second late.
 const history_ms = max_stride_ms + max_stride_ms / 2 + run_up_ms + 1_000
 
-pub data Settings { tilt_limit: TiltLimit, foot: Text, margin: Margin, lead: Lead }
+pub data Settings {
+  tilt_limit: TiltLimit,
+  foot: Text,
+  margin: Margin,
+  lead: Lead,
+  settle_ms: Settle,
+}
 
 // A fall has its own copy of the samples, so the history can roll on.
 pub type Fall {
@@ -23,6 +30,7 @@ pub type Fall {
   pub readonly traces: List<Trace>,
   pub readonly touchdowns: List<Time>,
   pub readonly mode_lines: List<Sample>,
+  pub readonly timeline: Timeline,
 }
   claim history.are_distinct(@traces)
 
@@ -31,10 +39,11 @@ pub fn Fall.new(
   take traces: List<Trace>,
   take touchdowns: List<Time>,
   take mode_lines: List<Sample> = [],
+  take timeline: Timeline = Timeline {},
 ) -> Fall {
   proved require history.are_distinct(traces)
 
-  Fall { at, traces, touchdowns, mode_lines }
+  Fall { at, traces, touchdowns, mode_lines, timeline }
 }
 
 spec fn Fall.has(self, sample: Sample) -> Bool {
@@ -79,6 +88,7 @@ type Review {
   foot: Text,
   balance: Balance,
   gait: Gait = Gait(),
+  modes: Modes,
   walk: Walk,
   done_before: Int,
   open_falls: List<Time> = [],  // These are waiting for their aftermath.
@@ -121,6 +131,7 @@ pub fn Run.new(settings: Settings, start: Time) -> Run {
   review = Review {
     foot: settings.foot,
     balance: Balance(settings.tilt_limit),
+    modes: Modes(settings.settle_ms),
     walk: Walk(settings.lead),
     done_before: empty.settled_before(),
   }
@@ -164,6 +175,7 @@ pub fn Run.add(edit self, sample: Sample, edit findings: List<Finding>) fails Re
   if is_new_second {
     @history.forget_before(settled - history_ms)
     @review.gait.forget_before(settled - history_ms)
+    @review.modes.forget_before(settled - history_ms)
   }
 }
 
@@ -240,6 +252,9 @@ fn Review.advance(edit self, past: History, end: Int, edit findings: List<Findin
 
   start = replace(edit @done_before, end)
   for contact in past.points(:foot(@foot), start, end) { @gait.observe(contact) }
+  for line in past.mode_lines_between(start, end) {
+    if line.channel is :mode(name) { @modes.observe(name, line.point.at) }
+  }
 
   tilts = past.points(:tilt, start, end)
   for index, tilt in tilts {
@@ -293,7 +308,13 @@ fn Review.cut_fall(self, past: History, at: Time) -> Fall {
 
   // The first samples belong to a stride that began before them.
   touchdowns = @gait.touchdowns.filter(touchdown => start - max_stride_ms <= touchdown < end)
-  Fall(at, past.traces(start, end), touchdowns, past.mode_lines_between(start, end))
+  Fall(
+    at,
+    past.traces(start, end),
+    touchdowns,
+    past.mode_lines_between(start, end),
+    @modes.between(start, end),
+  )
 }
 
 // A stride's ends are interpolated from samples that lie outside it, and those mustn't lead into a

@@ -54,7 +54,7 @@ fn findings_from(samples: [Sample], lead: Lead, edit rng: Rng) -> List<Finding> 
   }
 
   arrivals.sort_by_int(arrival => arrival.0)
-  var run = Run(Settings { tilt_limit: 45, foot: "left", margin: 3, lead }, 0)
+  var run = Run(Settings { tilt_limit: 45, foot: "left", margin: 3, lead, settle_ms: 500 }, 0)
   for (_, sample) in arrivals {
     run.add(sample, edit findings) catch :repeated {}
   }
