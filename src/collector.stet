@@ -8,14 +8,21 @@ import ./saver
 const max_datagram_size = 65_536
 const silence_check_interval = 500ms
 
-// What the builder sees in `status`.
-pub data Status { counts: Counts = Counts {}, waiting_strides: Int = 0 }
+// What the builder sees in `status` and `modes`.
+pub data Status {
+  counts: Counts = Counts {},
+  waiting_modes: List<Text> = [],  // one for each stride that's waiting
+}
 
-pub shared port Live = Status { snapshot, publish }
+pub shared port Live = Status { snapshot, waiting_strides, publish_counts, publish_waiting }
 
 fn Status.snapshot(self) -> Status { self }
 
-fn Status.publish(edit self, take latest: Status) { self = latest }
+fn Status.waiting_strides(self) -> Int { @waiting_modes.size }
+
+fn Status.publish_counts(edit self, take counts: Counts) { @counts = counts }
+
+fn Status.publish_waiting(edit self, take modes: List<Text>) { @waiting_modes = modes }
 
 // Runs until it's canceled.
 pub fn collect(socket: net.Socket, settings: Settings) {
@@ -39,6 +46,14 @@ pub fn collect(socket: net.Socket, settings: Settings) {
 }
 
 fn pass_on(edit recording: Recorder) {
-  Live.publish(Status { counts: recording.counts, waiting_strides: recording.waiting_strides() })
-  for finding in recording.take_findings() { saver.submit(finding) }
+  findings = recording.take_findings()
+  Live.publish_counts(recording.counts)
+
+  // Thousands of strides can be waiting, which is too many to list after every datagram. Others
+  // can only have taken their place if some taught, or the robot fell.
+  if not findings.is_empty() or recording.waiting_strides() != Live.waiting_strides() {
+    Live.publish_waiting(recording.waiting_modes())
+  }
+
+  for finding in take findings { saver.submit(finding) }
 }

@@ -496,3 +496,82 @@ test "a settling time that isn't a whole number from 0 to 5000 is refused" {
     expect ran.exit_code == 2 and ran.stderr.contains("--settle")
   })
 }
+
+// README.md's robot again, which now names these modes. While it turns, its hip is higher.
+data Routine {
+  modes: List<(Int, Text)>,
+  falls_at: Int? = none,
+  knee_slips: Int? = none,
+  hip_slips: Int? = none,
+  ankle_twitch: (Int, Int)? = none,  // the first and last time that it's 20 degrees off
+  turning_hip: F64 = 15.0,
+  mode_delays: List<Int> = [0],  // Each mode line is sent this many milliseconds late.
+}
+
+fn Routine.lines_at(self, at: Int) -> List<Text> {
+  var lines = List<Text>()
+  for delay in @mode_delays {
+    for (named_at, name) in @modes {
+      if named_at + delay == at { lines.push("{named_at} mode {name}") }
+    }
+  }
+
+  mode = @modes.last_where(named => named.0 <= at)?.1 else "walk"
+  swing = if mode == "stand" { 10.0 } else { 25.0 * (F64(at) * 6.2832 / 1_000.0).sin() }
+  rise = if mode == "turn" { @turning_hip } else { 0.0 }
+  is_twitching = @ankle_twitch is some((first, last)) and first <= at <= last
+  lines.push("{at} foot left {if at % 1_000 < 600 or mode == "stand" { "down" } else { "up" }}")
+  lines.push("{at} tilt {if robot.has_come(@falls_at, at) { 80 } else { 2 }}")
+  lines.push("{at} joint knee {swing + slip(@knee_slips, at)}")
+  lines.push("{at} joint hip {rise - swing + slip(@hip_slips, at)}")
+  if at % 100 == 0 {
+    lines.push("{at} joint ankle {if is_twitching { 20 } else { 0 }}")
+  }
+
+  lines
+}
+
+fn Routine.send(self, first: Int, last: Int) {
+  var lines = List<Text>()
+  for at in first..=last by 20 { lines.append(@lines_at(at)) }
+
+  transmit_all(lines)
+}
+
+// Makes a whole run, and then restarts the server.
+fn Routine.perform(self, last: Int) {
+  @send(0, last)
+  stop_and_start()
+}
+
+test "each gait learns its own strides, even if its mode lines come late and twice" {
+  mode_delays: List<Int> = if each(false, true) { [900, 900] } else { [0] }
+  with_server(() => {
+    expect ask("modes") == "end\n"
+    Routine { modes: [(10_000, "turn"), (15_500, "turn"), (20_500, "walk")], mode_delays }.send(
+      0,
+      30_000,
+    )
+    expect ask("modes")
+      == "mode turn good_strides=0 waiting_strides=9\nmode walk good_strides=5 waiting_strides=4\nend\n"
+    expect ask("status").contains("\ngood_strides 5\nwaiting_strides 13\n")
+
+    stop_and_start()
+    expect ask("modes")
+      == "mode turn good_strides=9 waiting_strides=0\nmode walk good_strides=11 waiting_strides=0\nend\n"
+    expect ask("status").contains("\ngood_strides 20\nwaiting_strides 0\n")
+  })
+}
+
+test "modes follows the strides that are waiting, even when their number stays the same" {
+  with_server(() => {
+    walker = Robot { joints: [] }
+    walk(walker, 0, 41_000)
+    expect ask("modes") == "mode walk good_strides=7 waiting_strides=25\nend\n"
+    transmit("41000 mode turn")
+    walk(walker, 41_000, 50_000)
+    expect ask("modes").starts_with("mode turn good_strides=0 waiting_strides=1\n")
+    walk(walker, 50_000, 51_000)
+    expect ask("modes").starts_with("mode turn good_strides=0 waiting_strides=2\n")
+  })
+}

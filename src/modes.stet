@@ -1,4 +1,5 @@
 // Follows a run's mode lines, to tell what the robot was doing at each time.
+import ./gait { Span }
 import ./telemetry { Time }
 
 // Each run begins in this gait.
@@ -14,6 +15,8 @@ const end_of_time = 1 << 48
 
 // The robot was in this mode from `start`, and before `end`. Only a change ends a stint.
 pub data Stint { mode: Text, start: Time, settled_at: Int, end: Int = end_of_time }
+
+fn Stint.can_teach(self, span: Span) -> Bool { @settled_at <= span.start and span.end < @end }
 
 const first_stint = Stint { mode: walking, start: 0, settled_at: 0 }
 
@@ -32,6 +35,11 @@ pub fn Timeline.stint_at(self, at: Int) -> read Stint? { @stints[try @find(at)] 
 // The mode at this time, if the run had named one by then.
 pub fn Timeline.named_at(self, at: Time) -> Text? {
   if at < try @first_named { none } else { @stint_at(at)?.mode }
+}
+
+// Whether the span begins once settling is over, and is in one gait from its start through its end.
+pub fn Timeline.is_in_one_gait(self, span: Span) -> Bool {
+  @stint_at(span.start) is some(stint) and stint.mode != standing and stint.can_teach(span)
 }
 
 pub type Modes { settle_ms: Settle, pub readonly timeline: Timeline = Timeline {} }

@@ -119,5 +119,8 @@ pub fn Recorder.end_run(edit self) {
 
 pub fn Recorder.waiting_strides(self) -> Int { @run?.waiting_strides() else 0 }
 
+// The mode of each stride that's waiting.
+pub fn Recorder.waiting_modes(self) -> List<Text> { @run?.waiting_modes() else [] }
+
 // Returns what has been found since the last call, oldest first.
 pub fn Recorder.take_findings(edit self) -> List<Finding> { replace(edit @findings, []) }

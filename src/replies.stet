@@ -1,4 +1,5 @@
-// The lines that the builder is sent about a capture. Times in them count from its trigger.
+// The lines that the builder is sent about captures and modes. A capture's times count from its
+// trigger.
 import decimal
 import ./alignment { Track }
 import ./capture { Report }
@@ -55,6 +56,18 @@ pub fn sample_lines(report: Report, track: Track) -> Text {
     text.add("{reading.at - report.fell_at} {label}{value}")
     if reading.normal is some(band) { text.add(" {degrees(band.low)} {degrees(band.high)}") }
     text.push('\n')
+  }
+
+  text
+}
+
+// Each list has a mode once for each of its strides.
+pub fn mode_lines(taught: [Text], waiting: [Text]) -> Text {
+  var modes = Set.of(taught), text = ""
+  modes.extend(waiting)
+  for mode in modes.keys().sorted() {
+    text.add("mode {mode} good_strides={taught.count(other => other == mode)}")
+    text.add(" waiting_strides={waiting.count(other => other == mode)}\n")
   }
 
   text

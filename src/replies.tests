@@ -113,3 +113,11 @@ test "a foot's samples are down or up" {
   expect sample_lines(report_of([]), Track { channel: :foot("left"), readings })
     == "-100 foot left down\n0 foot left up\n"
 }
+
+test "a mode is listed if it has either kind of stride, in byte order" {
+  expect mode_lines(["walk", "_a", "walk"], ["walk", "Z"]).lines() == [
+    "mode Z good_strides=0 waiting_strides=1",
+    "mode _a good_strides=1 waiting_strides=0",
+    "mode walk good_strides=2 waiting_strides=1",
+  ]
+}

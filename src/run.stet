@@ -181,6 +181,8 @@ pub fn Run.add(edit self, sample: Sample, edit findings: List<Finding>) fails Re
 
 pub fn Run.waiting_strides(self) -> Int { @review.walk.waiting.size }
 
+pub fn Run.waiting_modes(self) -> List<Text> { @review.walk.waiting.map(good => good.stride.mode) }
+
 // No more samples will come, so a fall makes do with as much of its aftermath as there is.
 // The strides that are still waiting teach. Returns the run's history.
 pub fn Run.finish(take self, edit findings: List<Finding>) -> History {
@@ -270,7 +272,8 @@ fn Review.advance(edit self, past: History, end: Int, edit findings: List<Findin
 
     // Any stride that's still to be cut out is still good, since this sample didn't interrupt it.
     prove every span in @good_strides { @balance.stayed_upright(span.start, span.end + 5_000) }
-    @good_strides.append(@gait.take_good_strides(@balance))
+    passed = @gait.take_good_strides(@balance)
+    @good_strides.append(passed.filter(span => @modes.timeline.is_in_one_gait(span)))
   }
 
   @teach(past, edit findings, can_wait: not @balance.is_overdue(end))
@@ -360,14 +363,14 @@ fn Review.cut_stride(self, past: History, span: Span) -> Stride {
   proved require @balance.is_clear(span.start, span.end + 5_000)
 
   // Nor does any sample that leads into one.
-  claim before Stride.new(_, cut, traces) {
+  claim before Stride.new(_, cut, traces, _) {
     cut == span and every trace in traces {
       every point in trace.points { @balance.is_clear(point.at, point.at + 5_000) }
     }
   }
 
   // Every other sample within a quarter of the stride's length is there to shape it.
-  claim before Stride.new(_, _, traces) {
+  claim before Stride.new(_, _, traces, _) {
     every channel: Channel {
       every point in past.samples(channel) {
         if 4 * (span.start - point.at) <= span.end - span.start
@@ -384,7 +387,7 @@ fn Review.cut_stride(self, past: History, span: Span) -> Stride {
   reach = stride.max_gap_ms(span)
   first = max(span.start - reach, since)
   last = min(span.end + reach, latest - run_up_ms)
-  Stride(@foot, span, past.traces(first, last + 1))
+  Stride(@foot, span, past.traces(first, last + 1), @modes.timeline)
 }
 
 // What the balance calls clear is clear of every tilt sample that the run accepted, or ever will.

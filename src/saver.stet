@@ -4,6 +4,7 @@ import tasks
 import server/rules
 import ./backlog { Entry, Unsaved }
 import ./capture { Capture }
+import ./modes
 import ./normal { Normal }
 import ./run { Finding, Settings }
 import ./state { database }
@@ -54,7 +55,7 @@ fn save(entry: Entry, settings: Settings) {
       })
     }
     :fall(fall, recorded) => {
-      strides = database.state().good_strides(settings.foot)
+      strides = database.state().good_strides(settings.foot, modes.walking)
 
       // Comparing a large capture takes long enough for the socket to overflow, if it's done here.
       added = cores.compute(() => Capture(fall, Normal(strides, settings.margin), recorded))

@@ -3,6 +3,7 @@ import server/saved_state
 import server/store
 import ./alignment { Track }
 import ./capture { Capture, Report }
+import ./modes
 import ./stride { Stride }
 
 // Only the latest strides teach, so the normal range follows the builder's changes to the gait.
@@ -13,12 +14,16 @@ pub type State {
   pub readonly reports: store.Table<Int, Report> = store.Table(),
   pub readonly tracks: store.Table<(Int, Int), Track, store.OnDisk> = store.Table(),
 
-  // These are kept apart by foot, since a stride of one foot is out of phase with the other's.
-  strides: store.Table<(Text, Int), Stride> = store.Table(),
+  // These are kept apart by foot, since a stride of one foot is out of phase with the other's, and
+  // then by mode.
+  strides: store.Table<(Text, Text, Int), Stride> = store.Table(),
   pub readonly strides_learned: Int = 0,
 }
 
-pub State is store.Tables
+pub State is store.Tables { strides as store.key_version(2, by: into_walking) }
+
+// Strides that were saved before there were modes had just a foot and a number.
+fn into_walking(key: (Text, Int)) -> (Text, Text, Int)? { (key.0, modes.walking, key.1) }
 
 pub const database = saved_state.Database<State>.new()
 
@@ -65,11 +70,18 @@ pub fn State.add_stride(edit self, number: Int, good: Stride) {
   if number <= @strides_learned { return }
 
   @strides_learned = number
-  @strides.insert((good.foot, @strides_learned), good)
-  keys = @strides.all().under(good.foot).keys()
+  @strides.insert((good.foot, good.mode, @strides_learned), good)
+  keys = @strides.all().under((good.foot, good.mode)).keys()
   if keys.size > max_strides { @strides.remove(keys[0]) }
 }
 
-pub fn State.good_strides(self, foot: Str) -> List<Stride> { @strides.all().under(foot).values() }
+pub fn State.good_strides(self, foot: Text, mode: Text) -> List<Stride> {
+  @strides.all().under((foot, mode)).values()
+}
+
+// The mode of each stride that's kept.
+pub fn State.taught_modes(self, foot: Str) -> List<Text> {
+  @strides.all().under(foot).keys().map(key => key.1)
+}
 
 pub fn State.good_stride_count(self, foot: Str) -> Int { @strides.count_under(foot) }

@@ -55,6 +55,19 @@ test "each foot keeps its latest fifty strides" {
     state.add_stride(1 + length_ms, Stride { foot: "left", length_ms, shapes: Map() })
   }
 
-  expect state.good_strides("left").map(good => good.length_ms) == List.filled_by(50, i => i + 11)
+  expect state.good_strides("left", "walk").map(good => good.length_ms)
+    == List.filled_by(50, i => i + 11)
   expect state.good_stride_count("right") == 1
+}
+
+test "so does each mode" {
+  var state = State {}
+  for number in 1..=90 {
+    mode = if number % 3 == 0 { "walk" } else { "walk2" }
+    state.add_stride(number, Stride { foot: "left", mode, length_ms: number, shapes: Map() })
+  }
+
+  expect state.good_strides("left", "walk").size == 30
+  expect state.good_strides("left", "walk2").size == 50
+  expect state.good_strides("left", "walk2")[0].length_ms == 16
 }

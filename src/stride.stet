@@ -1,6 +1,7 @@
 // Stretches a stride to a common length, so that quick and slow ones can be compared.
 import ./gait { Span }
 import ./history { Trace }
+import ./modes { Timeline }
 import ./telemetry { Angle, Point }
 
 pub const steps = 100
@@ -10,6 +11,7 @@ pub type Shape = List<Angle> where it.size == steps + 1
 
 pub data Stride {
   foot: Text,  // whose touchdowns it runs between
+  mode: Text = modes.walking,
   length_ms: Int,
   shapes: Map<Text, Shape>,
 }
@@ -18,15 +20,29 @@ pub data Stride {
 pub fn max_gap_ms(span: Span) -> Int { span.length() / 4 }
 
 // A joint is left out if its samples don't cover the stride. That can take one from up to
-// `max_gap_ms` past each end of the span.
-pub fn Stride.new(foot: Str, span: Span, traces: [Trace]) -> Stride {
+// `max_gap_ms` past each end of the span, which has to be from the stride's own mode.
+pub fn Stride.new(foot: Str, span: Span, traces: [Trace], timeline: Timeline) -> Stride {
+  stint = timeline.stint_at(span.start) else panic("the timeline reaches back to a good stride")
   var shapes = Map<Text, Shape>()
   for trace in traces {
     :joint(name) = trace.channel else continue
-    shapes[name] = stretch(trace.points, span) else continue
+    points = needed_for(span, trace.points)
+    if not points.all(
+      point => timeline.stint_at(point.at) is some(own) and own.mode == stint.mode
+    ) {
+      continue
+    }
+
+    shapes[name] = stretch(points, span) else continue
   }
 
-  Stride { foot, length_ms: span.length(), shapes }
+  Stride { foot, mode: stint.mode, length_ms: span.length(), shapes }
+}
+
+// The samples in the span, and the nearest one past each end that has none of its own.
+fn needed_for(span: Span, points: [Point]) -> [Point] {
+  from_start = points[max(points.partition_point(point => point.at <= span.start) - 1, 0)..]
+  from_start.first_items(from_start.partition_point(point => point.at < span.end) + 1)
 }
 
 fn stretch(points: [Point], span: Span) -> Shape? {

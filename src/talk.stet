@@ -14,12 +14,13 @@ const max_line_size = 256
 
 pub const options: listener.Options = listener.Options { idle_timeout: 10m, shutdown_timeout: 4s }
 
-type Command = status | list | show(Int) | samples(Int) | quit
+type Command = status | modes | list | show(Int) | samples(Int) | quit
 type NoSuchCapture {}
 
 fn parse_command(line: [u8]) -> Command? {
   match (try line.utf8()).words().list() {
     ["status"] => :status
+    ["modes"] => :modes
     ["list"] => :list
     ["show", number] => :show(try number.to_int())
     ["samples", number] => :samples(try number.to_int())
@@ -52,6 +53,9 @@ pub fn handle_connection(edit connection: listener.Connection, foot: Str) {
 fn reply(edit connection: listener.Connection, command: Command, foot: Str) {
   match command {
     :status => connection.send(status_lines(foot))
+    :modes => connection.send(
+      replies.mode_lines(database.state().taught_modes(foot), Live.snapshot().waiting_modes)
+    )
     :list => {
       for number in 1..=database.state().reports.size() {
         connection.send(replies.heading(number, find_report(number)))
@@ -73,11 +77,11 @@ fn find_report(number: Int) -> Report {
 }
 
 fn status_lines(foot: Str) -> Text {
-  Status { counts, waiting_strides } = Live.snapshot()
+  Status { counts, waiting_modes } = Live.snapshot()
   var text = "captures {database.state().reports.size()}\n"
   text.add("unsaved_falls {Unsaved.waiting_falls()}\nlost_falls {Unsaved.lost_falls()}\n")
   text.add("good_strides {database.state().good_stride_count(foot)}\n")
-  text.add("waiting_strides {waiting_strides}\n")
+  text.add("waiting_strides {waiting_modes.size}\n")
   text.add("samples {counts.samples}\n")
   for reason in Refusal.all {
     text.add("{reason.name} {counts.refused.get(reason) else 0}\n")
