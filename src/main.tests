@@ -575,3 +575,21 @@ test "modes follows the strides that are waiting, even when their number stays t
     expect ask("modes").starts_with("mode turn good_strides=0 waiting_strides=2\n")
   })
 }
+
+const stander = Routine { modes: [(0, "stand")] }
+
+test "once it has settled, each second of standing is a stride" {
+  (options, taught) = each(("", 6), ("--settle 0", 7), ("--settle 2000", 5), ("--settle 5000", 2))
+  with_server(() => {
+    stander.perform(12_000)
+    expect ask("modes") == "mode stand good_strides={taught} waiting_strides=0\nend\n"
+  }, options: options.words().list())
+}
+
+test "standing always waits for the lead, and isn't one of a walk's first five" {
+  with_server(() => {
+    Routine { modes: [(0, "stand"), (8_000, "walk")], falls_at: 22_000 }.perform(26_000)
+    expect ask("list").ends_with(" mode=walk good_strides=5\nend\n")
+    expect ask("modes") == "mode walk good_strides=5 waiting_strides=0\nend\n"
+  })
+}

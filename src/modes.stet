@@ -11,6 +11,9 @@ pub const standing = "stand"
 // How many milliseconds the robot takes to settle after a change of mode.
 pub type Settle = Int where 0 <= it <= 5_000
 
+// Standing is cut into strides of this length.
+pub const second_ms = 1_000
+
 const end_of_time = 1 << 48
 
 // The robot was in this mode from `start`, and before `end`. Only a change ends a stint.
@@ -40,6 +43,14 @@ pub fn Timeline.named_at(self, at: Time) -> Text? {
 // Whether the span begins once settling is over, and is in one gait from its start through its end.
 pub fn Timeline.is_in_one_gait(self, span: Span) -> Bool {
   @stint_at(span.start) is some(stint) and stint.mode != standing and stint.can_teach(span)
+}
+
+// The second of standing that this time is in, if the robot stood through its end.
+pub fn Timeline.second_stood(self, at: Int) -> Span? {
+  stint = try @stint_at(at)
+  start = at - (at - stint.settled_at).floor_mod(second_ms)
+  second = Span { start: try Time.of(start), end: try Time.of(start + second_ms) }
+  if stint.mode == standing and stint.can_teach(second) { second } else { none }
 }
 
 pub type Modes { settle_ms: Settle, pub readonly timeline: Timeline = Timeline {} }

@@ -31,3 +31,9 @@ test "a part of the timeline doesn't depend on the lines after it" {
     == modes_of([(100, "a")]).between(150, 200)
   expect modes_of([(200, "b")]).between(150, 200) == Timeline {}
 }
+
+test "once settled, standing is cut into seconds, which have to end before it does" {
+  timeline = modes_of([(1_200, "stand"), (4_700, "walk")]).timeline
+  expect [100, 1_699, 1_700, 2_699, 2_700, 3_700, 6_000].map(at => timeline.second_stood(at)?.end)
+    == [none, none, 2_700, 2_700, 3_700, none, none]
+}

@@ -266,14 +266,16 @@ fn Review.advance(edit self, past: History, end: Int, edit findings: List<Findin
     invariant @has_taught(old @taught, findings[old findings.size..])
     invariant every at in @open_falls { (old @open_falls).has(at) or at >= start }
 
-    if @balance.is_interrupted_by(tilt) { @teach(past, edit findings, can_wait: false) }
+    // A stride can teach ahead of standing that came before it. Teaching between any two samples
+    // keeps that order the same however they arrived.
+    @teach(past, edit findings, can_wait: not @balance.is_interrupted_by(tilt))
+    previous = @balance.latest
     if balance.reaches_limit(tilt, @balance.limit) { @walk = Walk(@walk.lead) }
     if @balance.observe(tilt) { @open_falls.push(tilt.at) }
 
     // Any stride that's still to be cut out is still good, since this sample didn't interrupt it.
     prove every span in @good_strides { @balance.stayed_upright(span.start, span.end + 5_000) }
-    passed = @gait.take_good_strides(@balance)
-    @good_strides.append(passed.filter(span => @modes.timeline.is_in_one_gait(span)))
+    @good_strides.append(@newly_good(previous))
   }
 
   @teach(past, edit findings, can_wait: not @balance.is_overdue(end))
@@ -284,6 +286,19 @@ fn Review.advance(edit self, past: History, end: Int, edit findings: List<Findin
   prove fall_times(added) == falls.map(fall => fall.at) by { times_of_falls(falls) }
   findings.append(falls.map(fall => Finding.fall(fall)))
   prove findings[old findings.size..] == strides + added
+}
+
+// Returns the strides that the latest tilt sample has shown to be good, in order, given the time of
+// the one before. That's a second earlier at most if any is good, so only one can be of standing.
+fn Review.newly_good(edit self, previous: Time?) -> List<Span> {
+  var good = @gait.take_good_strides(@balance).filter(span => @modes.timeline.is_in_one_gait(span))
+  if previous is some(at)
+      and @modes.timeline.second_stood(at - run_up_ms) is some(second)
+      and @balance.stayed_upright(second.start, second.end + run_up_ms) {
+    good.insert(0, second)
+  }
+
+  good
 }
 
 // Returns the falls whose aftermath has been reviewed.
@@ -422,7 +437,7 @@ spec fn Review.has_cleared(self, findings: [Finding]) -> Bool {
 // end.
 spec fn Review.has_none_due(self) -> Bool {
   every good in @walk.waiting {
-    good.place > 5
+    good.has_to_wait()
       and @balance.latest is some(latest)
       and latest < good.span.end + @walk.lead * 1_000
   }

@@ -1,21 +1,26 @@
 // Holds good strides back until the robot has stayed up for long after them, so that a limp which
 // ends in a fall doesn't become normal.
 import ./gait { Span }
+import ./modes
 import ./stride { Stride }
 import ./telemetry { Time }
 
 // A walk's first strides don't wait, so that a robot which falls often still learns.
 const trusted_strides = 5
 
-// How many seconds the later ones wait.
+// How many seconds the later ones wait, as does all standing.
 pub type Lead = Int where 5 <= it <= 120
 
-// `place` counts the good strides of its walk, from 1.
-pub data GoodStride { span: Span, place: Int, stride: Stride }
+// `place` counts the good strides of its walk, from 1. Standing isn't counted, and has none.
+pub data GoodStride { span: Span, place: Int?, stride: Stride }
+
+pub spec fn GoodStride.has_to_wait(self) -> Bool {
+  if @place is some(place) { place > 5 }
+}
 
 // A fall from the stride's start through this time would be one that it led into.
 pub spec fn GoodStride.suspect_through(self, lead: Int) -> Int {
-  @span.end + if @place <= 5 { 5_000 } else { lead * 1_000 }
+  @span.end + if @has_to_wait() { lead * 1_000 } else { 5_000 }
 }
 
 // A walk begins with each run, and again after any tilt sample that reaches the limit.
@@ -34,10 +39,13 @@ pub spec fn Walk.holds(self, span: Span) -> Bool {
 // Takes the walk's next good stride.
 pub fn Walk.add(edit self, span: Span, take stride: Stride) {
   claim @waiting.size == old @waiting.size + 1
-  claim @waiting.last() is some(good) and good.span == span and good.place == old @stride_count + 1
+  claim @waiting.last() is some(good)
+    and good.span == span
+    and good.place == if good.stride.mode == "stand" { none } else { some(old @stride_count + 1) }
 
-  @stride_count += 1
-  @waiting.push(GoodStride { span, place: @stride_count, stride })
+  is_counted = stride.mode != modes.standing
+  if is_counted { @stride_count += 1 }
+  @waiting.push(GoodStride { span, place: if is_counted { @stride_count } else { none }, stride })
 }
 
 // Returns the strides that have no more to wait for, given the time of the latest tilt sample.
@@ -45,11 +53,11 @@ pub fn Walk.take_due(edit self, latest: Time) -> List<GoodStride> {
   claim result.size + @waiting.size == old @waiting.size
   claim every good in old @waiting { result.has(good) or @waiting.has(good) }
   claim every good in result {
-    (old @waiting).has(good) and (good.place <= 5 or latest >= good.span.end + @lead * 1_000)
+    (old @waiting).has(good) and (not good.has_to_wait() or latest >= good.span.end + @lead * 1_000)
   }
 
   claim every good in @waiting {
-    (old @waiting).has(good) and good.place > 5 and latest < good.span.end + @lead * 1_000
+    (old @waiting).has(good) and good.has_to_wait() and latest < good.span.end + @lead * 1_000
   }
 
   lead = @lead
@@ -59,7 +67,7 @@ pub fn Walk.take_due(edit self, latest: Time) -> List<GoodStride> {
 }
 
 fn GoodStride.is_due(self, lead: Lead, latest: Time) -> Bool {
-  @place <= trusted_strides or latest >= @span.end + lead * 1_000
+  (@place is some(place) and place <= trusted_strides) or latest >= @span.end + lead * 1_000
 }
 
 pub fn Walk.take_all(edit self) -> List<GoodStride> { @waiting.take() }
