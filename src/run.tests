@@ -46,15 +46,26 @@ fn random_walk(tips_one_in: Int, edit rng: Rng) -> List<Sample> {
   samples
 }
 
+// Some of these name the current mode again, and some changes are undone at once.
+fn random_mode_lines(edit rng: Rng) -> List<Sample> {
+  var lines = List<Sample>(), at = pick(edit rng, [0, 50, 9_000])
+  while at < walk_ms {
+    lines.push(sample_of(:mode(["walk", "turn", "stand"][rng.below(3)]), at, 0))
+    at += pick(edit rng, [50, 50, 500, 1_500, 2_000, 4_000, 4_000, 30_000])
+  }
+
+  lines
+}
+
 // Sends each sample once or twice, and up to a second late.
-fn findings_from(samples: [Sample], lead: Lead, edit rng: Rng) -> List<Finding> {
+fn findings_from(samples: [Sample], lead: Lead, settle_ms: Settle, edit rng: Rng) -> List<Finding> {
   var arrivals = List<(Int, Sample)>(), findings = List<Finding>()
   for sample in samples {
     for _ in 0..=rng.below(2) { arrivals.push((sample.point.at + rng.below(1_001), sample)) }
   }
 
   arrivals.sort_by_int(arrival => arrival.0)
-  var run = Run(Settings { tilt_limit: 45, foot: "left", margin: 3, lead, settle_ms: 500 }, 0)
+  var run = Run(Settings { tilt_limit: 45, foot: "left", margin: 3, lead, settle_ms }, 0)
   for (_, sample) in arrivals {
     run.add(sample, edit findings) catch :repeated {}
   }
@@ -136,25 +147,64 @@ fn model_shape(points: [Point], start: Int, length: Int) -> List<Int>? {
   shape
 }
 
-// Whether the good stride that ends at this time teaches, given when each one before it ended.
-fn model_teaches(end: Int, earlier_ends: [Int], tilts: [Point], lead: Int) -> Bool {
+// When the mode changed, and to what.
+fn model_changes(samples: [Sample]) -> List<(Int, Text)> {
+  var changes = List<(Int, Text)>()
+  for sample in samples {
+    if sample.channel is :mode(name) and name != model_mode(changes, sample.point.at) {
+      changes.push((sample.point.at, name))
+    }
+  }
+
+  changes
+}
+
+fn model_mode(changes: [(Int, Text)], at: Int) -> Text {
+  changes.last_where(change => change.0 <= at)?.1 else "walk"
+}
+
+// The start and end of each stride that's good if the robot stays upright, in order.
+fn model_spans(samples: [Sample], changes: [(Int, Text)], settle_ms: Int) -> List<(Int, Int)> {
+  touchdowns = model_touchdowns(points_of(samples, :foot("left")))
+  var spans = List<(Int, Int)>()
+  for i in 2..touchdowns.size {
+    (start, end) = (touchdowns[i - 1], touchdowns[i])
+    (length, previous) = (end - start, start - touchdowns[i - 2])
+    if length > 10_000 or not (3 * previous <= 4 * length <= 5 * previous) { continue }
+    if model_mode(changes, start) != "stand" { spans.push((start, end)) }
+  }
+
+  for (at, mode) in changes {
+    if mode != "stand" { continue }
+    until = changes.first_where(change => change.0 > at)?.0 else walk_ms
+    for start in at + settle_ms..until by 1_000 { spans.push((start, start + 1_000)) }
+  }
+
+  spans
+    .filter(((start, end)) => changes.all(((at, _)) => at + settle_ms <= start or at > end))
+    .sorted()
+}
+
+// Whether the good stride that ends at this time teaches, given when each of a gait before it
+// ended.
+fn model_teaches(mode: Str, end: Int, earlier_ends: [Int], tilts: [Point], lead: Int) -> Bool {
   walk_began = tilts.last_where(tilt => tips(tilt) and tilt.at < end)?.at else -1
-  if earlier_ends.count(earlier => earlier > walk_began) < 5 { return true }
+  if mode != "stand" and earlier_ends.count(earlier => earlier > walk_began) < 5 { return true }
 
   waits_until = tilts.first_where(tilt => tilt.at >= end + lead * 1_000)?.at else walk_ms
   not tilts.any(tilt => tips(tilt) and end <= tilt.at <= waits_until)
 }
 
-// The length of each stride that teaches, and its shapes for the hip and the knee.
-fn model_strides(samples: [Sample], lead: Int) -> List<(Int, List<List<Int>?>)> {
-  touchdowns = model_touchdowns(points_of(samples, :foot("left")))
+// A stride that teaches, with its shapes for the hip and the knee.
+data Taught { mode: Text, length: Int, shapes: List<List<Int>?> }
+
+fn model_strides(samples: [Sample], lead: Int, settle_ms: Int) -> List<Taught> {
+  changes = model_changes(samples)
   tilts = points_of(samples, :tilt)
   upright = model_upright(tilts)
-  var strides = List<(Int, List<List<Int>?>)>(), good_ends = List<Int>()
-  for i in 2..touchdowns.size {
-    (start, end) = (touchdowns[i - 1], touchdowns[i])
-    (length, previous) = (end - start, start - touchdowns[i - 2])
-    if length > 10_000 or not (3 * previous <= 4 * length <= 5 * previous) { continue }
+  var strides = List<Taught>(), good_ends = List<Int>()
+  for (start, end) in model_spans(samples, changes, settle_ms) {
+    (mode, length) = (model_mode(changes, start), end - start)
     (first, last) =
       upright.first_where(each => each.0 <= start and end + 5_000 <= each.1) else continue
     shapes = ["hip", "knee"].map(joint => {
@@ -164,11 +214,17 @@ fn model_strides(samples: [Sample], lead: Int) -> List<(Int, List<List<Int>?>)> 
         max(first, start - length),
         min(last - 5_000, end + length),
       )
+      before = try usable.last_where(point => point.at <= start)
+      after = try usable.first_where(point => point.at >= end)
+      if [before, after].any(point => model_mode(changes, point.at) != mode) { return none }
       model_shape(usable, start, length)
     })
 
-    if model_teaches(end, good_ends, tilts, lead) { strides.push((length, shapes)) }
-    good_ends.push(end)
+    if model_teaches(mode, end, good_ends, tilts, lead) {
+      strides.push(Taught { mode, length, shapes })
+    }
+
+    if mode != "stand" { good_ends.push(end) }
   }
 
   strides
@@ -176,26 +232,47 @@ fn model_strides(samples: [Sample], lead: Int) -> List<(Int, List<List<Int>?>)> 
 
 // Returns how many falls and good strides there were.
 fn compare_with_model(seed: u64, lead: Lead, tips_one_in: Int = 60) -> (Int, Int) {
-  var rng = random.new(seed), falls = List<Fall>(), strides = List<(Int, List<List<Int>?>)>()
+  var rng = random.new(seed)
   samples = random_walk(tips_one_in, edit rng)
-  for finding in findings_from(samples, lead, edit rng) {
+  (falls, strides) = check_run(samples, lead, 500, edit rng)
+  (falls, strides.size)
+}
+
+// The same for a robot that names modes. Returns the mode of each good stride.
+fn compare_modes_with_model(seed: u64, lead: Lead, settle_ms: Settle) -> List<Text> {
+  var rng = random.new(seed)
+  samples = random_walk(200, edit rng) + random_mode_lines(edit rng)
+  check_run(samples, lead, settle_ms, edit rng).1.map(taught => taught.mode)
+}
+
+fn check_run(
+  samples: [Sample],
+  lead: Lead,
+  settle_ms: Settle,
+  edit rng: Rng,
+) -> (Int, List<Taught>) {
+  var falls = List<Fall>(), strides = List<Taught>()
+  for finding in findings_from(samples, lead, settle_ms, edit rng) {
     match finding {
       :fall(fall) => falls.push(fall)
-      :good_stride(good) => strides.push(
-        (
-          good.stride.length_ms,
-          ["hip", "knee"].map(
-            joint => good.stride.shapes.get(joint).map(shape => shape.map(angle => Int(angle)))
-          ),
-        )
-      )
+      :good_stride(good) => strides.push(Taught {
+        mode: good.stride.mode,
+        length: good.stride.length_ms,
+        shapes: ["hip", "knee"].map(
+          joint => good.stride.shapes.get(joint).map(shape => shape.map(angle => Int(angle)))
+        ),
+      })
     }
   }
 
-  expect strides == model_strides(samples, lead)
+  // Sorting keeps the order of each mode's own strides.
+  expect strides.sorted_by(each => each.mode)
+    == model_strides(samples, lead, settle_ms).sorted_by(each => each.mode)
   expect falls.map(fall => Int(fall.at)) == model_fall_times(points_of(samples, :tilt))
   channels: List<Channel> = [:foot("left"), :joint("hip"), :joint("knee"), :tilt]
   touchdowns = model_touchdowns(points_of(samples, :foot("left")))
+  changes = model_changes(samples)
+  mode_lines = samples.filter(sample => sample.channel is :mode(_))
   for fall in falls {
     expected =
       channels.map(each => (each, points_of(samples, each, fall.at - 5_000, fall.at + 2_000)))
@@ -203,9 +280,17 @@ fn compare_with_model(seed: u64, lead: Lead, tips_one_in: Int = 60) -> (Int, Int
       == expected.filter(each => not each.1.is_empty())
     expect fall.touchdowns.map(at => Int(at))
       == touchdowns.filter(at => fall.at - 15_000 <= at <= fall.at + 2_000)
+    expect fall.mode_lines
+      == mode_lines.filter(line => fall.at - 5_000 <= line.point.at <= fall.at + 2_000)
+    for at in max(fall.at - 5_000, 0)..=fall.at + 2_000 by 50 {
+      stint = fall.timeline.stint_at(at) else panic("a fall's timeline covers its seconds")
+      expect stint.mode == model_mode(changes, at)
+      expect (at < stint.settled_at) == changes.any(each => each.0 <= at < each.0 + settle_ms)
+      expect (fall.timeline.named_at(at) is none) == mode_lines.all(line => line.point.at > at)
+    }
   }
 
-  (falls.size, strides.size)
+  (falls.size, strides)
 }
 
 test "a run finds just the falls and good strides that the model does" (
@@ -229,4 +314,22 @@ test "each longer lead keeps more of their strides from teaching" {
       .sum()
   )
   for i in 1..leads.size { expect taught[i] < taught[i - 1] }
+}
+
+test "a run that names modes agrees with the model too" (seed: u64, lead: Lead, settle_ms: Settle) {
+  _ = compare_modes_with_model(seed, lead, settle_ms / 50 * 50)
+}
+
+test "every mode teaches plenty in those runs" {
+  settle_ms: Settle = each(0, 500)
+  taught = List
+    .filled_by(40, seed => u64(seed))
+    .flat_map(seed => compare_modes_with_model(seed, 10, settle_ms))
+  for mode in ["walk", "turn", "stand"] { expect taught.count(each => each == mode) >= 50 }
+}
+
+test "modes teach in the same order, however the samples arrive" (seed: u64) {
+  var rng = random.new(seed)
+  samples = random_walk(200, edit rng) + random_mode_lines(edit rng)
+  expect findings_from(samples, 8, 0, edit rng) == findings_from(samples, 8, 0, edit rng)
 }
