@@ -5,7 +5,8 @@
 // matched at whichever likely pace fits its joints best.
 import ./gait { max_stride_ms }
 import ./history { Trace }
-import ./normal { Band, Normal }
+import ./modes { Stint, Timeline }
+import ./normal { Band, Normal, Normals }
 import ./run { Fall }
 import ./stride { steps }
 import ./telemetry { Angle, Channel, Time }
@@ -27,15 +28,22 @@ pub spec fn is_in_order(readings: [Reading]) -> Bool {
   }
 }
 
-// The track has the trace's samples, unchanged, and any range beside one is that joint's own.
-pub spec fn Track.is_made_from(self, trace: Trace, learned: Normal) -> Bool {
+// The track has the trace's samples, unchanged, and any range beside one is that joint's own, in
+// the mode that the robot had settled into by then.
+pub spec fn Track.is_made_from(self, trace: Trace, timeline: Timeline, learned: Normals) -> Bool {
   @channel == trace.channel
     and @readings.size == trace.points.size
     and every i, reading in @readings {
       reading.at == trace.points[i].at
         and reading.value == trace.points[i].value
         and if reading.normal is some(band) {
-          @channel is :joint(name) and learned.bands.get(name) is some(bands) and bands.has(band)
+          any stint in timeline.stints {
+            stint.settled_at <= reading.at < stint.end
+              and @channel is :joint(name)
+              and learned.get(stint.mode) is some(own)
+              and own.bands.get(name) is some(bands)
+              and bands.has(band)
+          }
         }
     }
 }
@@ -59,50 +67,75 @@ fn Rhythm.next_start(self, at: Int) -> Int { at + @length - (at - @start).floor_
 // The samples from `start`, and before `end`, follow one rhythm.
 data Segment { start: Int, end: Int, rhythm: Rhythm }
 
-pub fn align(fall: Fall, learned: Normal) -> List<Track> {
+pub fn align(fall: Fall, learned: Normals) -> List<Track> {
   claim result.size == fall.traces.size
   claim every i, track in result {
-    track.is_made_from(fall.traces[i], learned) and is_in_order(track.readings)
+    track.is_made_from(fall.traces[i], fall.timeline, learned) and is_in_order(track.readings)
   }
 
-  segments = find_segments(fall, learned)
+  segments = fall.timeline.stints.map(stint => find_segments(stint, fall, learned))
   fall.traces.map(trace => {
-    bands = learned.bands_for(trace.channel)
     readings = trace.points.map(point => Reading {
       at: point.at,
       value: point.value,
-      normal: if bands is some(known) { band_at(point.at, segments, known) } else { none },
+      normal: band_at(point.at, trace.channel, fall.timeline, segments, learned),
     })
 
     Track { channel: trace.channel, readings }
   })
 }
 
-fn band_at(at: Time, segments: [Segment], bands: [Band]) -> Band? {
-  segment = try segments.first_where(each => each.start <= at < each.end)
+// Each of the timeline's stints has its own segments.
+fn band_at(
+  at: Time,
+  channel: Channel,
+  timeline: Timeline,
+  segments: [List<Segment>],
+  learned: Normals,
+) -> Band? {
+  index = try timeline.find(at)
+  stint = timeline.stints[index]
+  if at < stint.settled_at { return none }
+
+  bands = try (try learned.get(stint.mode)).bands_for(channel)
+  segment = try segments[index].first_where(each => each.start <= at < each.end)
   bands[segment.rhythm.step(at)]
 }
 
-fn find_segments(fall: Fall, learned: Normal) -> List<Segment> {
-  if learned.lengths_ms.is_empty() { return [] }
+fn find_segments(stint: Stint, fall: Fall, normals: Normals) -> List<Segment> {
+  learned = normals.get(stint.mode) else return []
+  if learned.lengths_ms.is_empty() or stint.settled_at >= stint.end { return [] }
 
+  // A standing joint has the same range at every step, so there's no pace to find.
+  if stint.mode == modes.standing {
+    rhythm = Rhythm { start: stint.start, length: modes.second_ms }
+    return [Segment { start: stint.start, end: stint.end, rhythm }]
+  }
+
+  // Only the samples that are compared with this gait have a say in its pace.
+  traces = fall.traces.map(trace => trace.during(stint.settled_at, stint.end))
   var segments = List<Segment>()
   for index, start in fall.touchdowns {
+    if start < stint.start or start >= stint.end { continue }
+
     // The likely paces are the stride's own, the one before it, and those of the good strides.
     var lengths = List<Int>(), end = start + max_stride_ms
-    if fall.touchdowns.get(index + 1) is some(next) {
+    if fall.touchdowns.get(index + 1) is some(next) and next <= stint.end {
       lengths.push(next - start)
       end = min(end, next)
     }
 
-    if fall.touchdowns.get(index - 1) is some(previous) { lengths.push_unique(start - previous) }
+    if fall.touchdowns.get(index - 1) is some(previous) and previous >= stint.start {
+      lengths.push_unique(start - previous)
+    }
+
     for length in learned.lengths_ms { lengths.push_unique(length) }
 
     before = segments.last()?.rhythm
-    whole = fit(start, end, lengths, before, fall, learned)
-    strides = divide(whole, before, fall, learned)
-    if not looks_like_pause(fall.touchdowns[index..], fall.at, learned)
-        or shows_walking(strides, fall, learned) {
+    whole = fit(start, end, lengths, before, traces, learned)
+    strides = divide(whole, stint.end, before, traces, learned)
+    if not looks_like_pause(fall.touchdowns[index..], fall, normals)
+        or shows_walking(strides, traces, learned) {
       segments.append(strides)
     }
   }
@@ -116,7 +149,7 @@ fn fit(
   end: Int,
   lengths: [Int],
   before: Rhythm?,
-  fall: Fall,
+  traces: [Trace],
   learned: Normal,
 ) -> Segment {
   var rhythms = lengths.map(length => Rhythm { start, length }), other_starts: List<Int> = [end]
@@ -125,28 +158,35 @@ fn fit(
     other_starts.push(last.next_start(start - last.length / 2))
   }
 
-  plain = best_of(rhythms, start, end, fall, learned)
+  plain = best_of(rhythms, start, end, traces, learned)
 
   // The foot may have landed before it was heard to, so try counting back from the stride's end,
   // and from when it was due. Broken joints can fit those by chance, so a sound one has to agree.
   shifted = other_starts.flat_map(other => lengths.map(length => Rhythm { start: other, length }))
-  best = best_of([plain.rhythm] + shifted, start, end, fall, learned)
-  if shows_walking([best], fall, learned) { best } else { plain }
+  best = best_of([plain.rhythm] + shifted, start, end, traces, learned)
+  if shows_walking([best], traces, learned) { best } else { plain }
 }
 
-fn best_of(rhythms: [Rhythm], start: Int, end: Int, fall: Fall, learned: Normal) -> Segment {
+fn best_of(rhythms: [Rhythm], start: Int, end: Int, traces: [Trace], learned: Normal) -> Segment {
   candidates = rhythms.map(rhythm => Segment { start, end, rhythm })
-  candidates.min_by(each => misfit(each, fall, learned)) else panic("a good stride gives a pace")
+  candidates.min_by(each => misfit(each, traces, learned)) else panic("a good stride gives a pace")
 }
 
 // If a touchdown was lost or heard late, a segment has several strides, each at a pace of its own.
-fn divide(whole: Segment, before: Rhythm?, fall: Fall, learned: Normal) -> List<Segment> {
+// Returns those that begin before `until`.
+fn divide(
+  whole: Segment,
+  until: Int,
+  before: Rhythm?,
+  traces: [Trace],
+  learned: Normal,
+) -> List<Segment> {
   usual = learned.lengths_ms.sorted()[learned.lengths_ms.size / 2]
   var strides = List<Segment>(), start = whole.start
-  while start < whole.end {
+  while start < min(whole.end, until) {
     end = min(start + usual, whole.end)
-    own = fit(start, end, learned.lengths_ms, strides.last()?.rhythm else before, fall, learned)
-    rhythm = best_of([whole.rhythm, own.rhythm], start, end, fall, learned).rhythm
+    own = fit(start, end, learned.lengths_ms, strides.last()?.rhythm else before, traces, learned)
+    rhythm = best_of([whole.rhythm, own.rhythm], start, end, traces, learned).rhythm
     next = min(rhythm.next_start(start + usual / 2), whole.end)
     strides.push(Segment { start, end: next, rhythm })
     start = next
@@ -155,8 +195,8 @@ fn divide(whole: Segment, before: Rhythm?, fall: Fall, learned: Normal) -> List<
   strides
 }
 
-fn shows_walking(strides: [Segment], fall: Fall, learned: Normal) -> Bool {
-  fall.traces.any(trace => keeps_striding(trace, strides, learned))
+fn shows_walking(strides: [Segment], traces: [Trace], learned: Normal) -> Bool {
+  traces.any(trace => keeps_striding(trace, strides, learned))
 }
 
 // Whether a joint stayed in its range through these strides, as it couldn't have by holding still.
@@ -176,24 +216,34 @@ fn keeps_striding(trace: Trace, strides: [Segment], learned: Normal) -> Bool {
 
 // Whether, by its foot, the robot stood after the first of these touchdowns, and then walked on
 // before it fell. Standing still isn't going wrong, but never getting back into stride may be.
-fn looks_like_pause(touchdowns: [Time], fell_at: Time, learned: Normal) -> Bool {
+fn looks_like_pause(touchdowns: [Time], fall: Fall, normals: Normals) -> Bool {
   [start, next, ..] = touchdowns else return false
+  learned = gait_between(start, next, fall.timeline, normals) else return false
   if learned.lengths_ms.any(usual => next - start <= usual * 3 / 2) { return false }
 
   for index in 2..touchdowns.size {
     length = touchdowns[index] - touchdowns[index - 1]
-    is_usual = learned.lengths_ms.any(usual => gait.is_steady(length, usual))
-    if is_usual and touchdowns[index] < fell_at { return true }
+    later =
+      gait_between(touchdowns[index - 1], touchdowns[index], fall.timeline, normals) else continue
+    is_usual = later.lengths_ms.any(usual => gait.is_steady(length, usual))
+    if is_usual and touchdowns[index] < fall.at { return true }
   }
 
   false
 }
 
+// What's normal for a stride between these touchdowns, if it's of a gait and has no change in it.
+fn gait_between(start: Time, end: Time, timeline: Timeline, normals: Normals) -> read Normal? {
+  stint = try timeline.stint_at(start)
+  if stint.mode == modes.standing or end > stint.end { return none }
+  normals.get(stint.mode)
+}
+
 // How far the joints are from the middle of their ranges. Each counts by its average, so that one
 // which is sampled faster can't outvote the others.
-fn misfit(segment: Segment, fall: Fall, learned: Normal) -> F64 {
+fn misfit(segment: Segment, traces: [Trace], learned: Normal) -> F64 {
   var total = 0.0
-  for trace in fall.traces {
+  for trace in traces {
     bands = learned.bands_for(trace.channel) else continue
     points = history.between(trace.points, segment.start, segment.end)
     if points.is_empty() { continue }

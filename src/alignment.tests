@@ -167,7 +167,8 @@ fn steps_matched(touchdowns: [Time], good_lengths: [Int], samples: [(Time, Int)]
   learned = Normal { bands: Map.of_pairs([("knee", bands)]), lengths_ms: good_lengths }
   points = samples.map(((at, degrees)) => Point { at, value: Angle(degrees * 100) })
   fall = Fall(5_000, [Trace(:joint("knee"), points)], touchdowns)
-  align(fall, learned)[0].readings.map(reading => reading.normal.map(band => band.low / 100))
+  align(fall, Map.of_pairs([("walk", learned)]))[0].readings
+    .map(reading => reading.normal.map(band => band.low / 100))
 }
 
 test "samples are compared from the first touchdown, until ten seconds after the latest" {

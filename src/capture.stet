@@ -2,7 +2,8 @@
 // later strides can't change what it says.
 import ./alignment { Reading, Track }
 import ./departure { Departure }
-import ./normal { Normal }
+import ./modes
+import ./normal { Normals }
 import ./run { Fall }
 import ./telemetry { Sample, Time }
 
@@ -13,7 +14,7 @@ pub data Report {
   recorded: Moment,  // by the server's clock
   fell_at: Time,
   mode: Text? = none,  // the mode then, if the run had named one
-  good_strides: Size,
+  good_strides: Size,  // how many that mode had
   departures: List<Departure>,
   other_joints: List<OtherJoint>,
 }
@@ -54,10 +55,12 @@ spec fn OtherJoint.describes(self, readings: [Reading]) -> Bool {
   }
 }
 
-pub fn Capture.new(fall: Fall, learned: Normal, recorded: Moment) -> Capture {
+pub fn Capture.new(fall: Fall, learned: Normals, recorded: Moment) -> Capture {
   // It keeps all of the fall's samples.
   claim result.report.fell_at == fall.at and result.tracks.size == fall.traces.size
-  claim every i, track in result.tracks { track.is_made_from(fall.traces[i], learned) }
+  claim every i, track in result.tracks {
+    track.is_made_from(fall.traces[i], fall.timeline, learned)
+  }
 
   // Each joint that has samples is listed once, and nothing else is.
   claim every name: Text {
@@ -122,11 +125,13 @@ pub fn Capture.new(fall: Fall, learned: Normal, recorded: Moment) -> Capture {
     }
   }
 
+  mode = fall.timeline.named_at(fall.at)
+  good_strides: Size = learned.get(mode else modes.walking)?.lengths_ms.size else 0
   report = Report {
     recorded,
     fell_at: fall.at,
-    mode: fall.timeline.named_at(fall.at),
-    good_strides: learned.lengths_ms.size,
+    mode,
+    good_strides,
     departures: departure.in_order(departures),
     other_joints,
   }

@@ -1,4 +1,5 @@
 import random
+import ./normal { Normal }
 import ./recorder { Recorder }
 import ./robot { Joint, Robot }
 import ./run { Settings }
@@ -104,7 +105,8 @@ test "however a robot behaves, each capture has its trigger and only the seconds
   learned = Normal { bands: Map.of_pairs([("knee", bands)]), lengths_ms: [120, 1_000] }
   for finding in recording.take_findings() {
     :fall(fall) = finding else continue
-    readings = Capture(fall, learned, Moment.epoch()).tracks.flat_map(track => track.readings)
+    readings = Capture(fall, Map.of_pairs([("walk", learned)]), Moment.epoch()).tracks
+      .flat_map(track => track.readings)
     expect readings.any(reading => reading.at == fall.at and reading.value == -9_000)
     expect readings.all(reading => fall.at - 5_000 <= reading.at <= fall.at + 2_000)
   }

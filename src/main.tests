@@ -505,6 +505,7 @@ data Routine {
   hip_slips: Int? = none,
   ankle_twitch: (Int, Int)? = none,  // the first and last time that it's 20 degrees off
   turning_hip: F64 = 15.0,
+  has_foot: Bool = true,
   mode_delays: List<Int> = [0],  // Each mode line is sent this many milliseconds late.
 }
 
@@ -520,7 +521,11 @@ fn Routine.lines_at(self, at: Int) -> List<Text> {
   swing = if mode == "stand" { 10.0 } else { 25.0 * (F64(at) * 6.2832 / 1_000.0).sin() }
   rise = if mode == "turn" { @turning_hip } else { 0.0 }
   is_twitching = @ankle_twitch is some((first, last)) and first <= at <= last
-  lines.push("{at} foot left {if at % 1_000 < 600 or mode == "stand" { "down" } else { "up" }}")
+  is_on_ground = at % 1_000 < 600 or mode == "stand"
+  if @has_foot {
+    lines.push("{at} foot left {if is_on_ground { "down" } else { "up" }}")
+  }
+
   lines.push("{at} tilt {if robot.has_come(@falls_at, at) { 80 } else { 2 }}")
   lines.push("{at} joint knee {swing + slip(@knee_slips, at)}")
   lines.push("{at} joint hip {rise - swing + slip(@hip_slips, at)}")
@@ -591,5 +596,109 @@ test "standing always waits for the lead, and isn't one of a walk's first five" 
     Routine { modes: [(0, "stand"), (8_000, "walk")], falls_at: 22_000 }.perform(26_000)
     expect ask("list").ends_with(" mode=walk good_strides=5\nend\n")
     expect ask("modes") == "mode walk good_strides=5 waiting_strides=0\nend\n"
+  })
+}
+
+// The times of the knee's samples that have no range in the first capture.
+fn uncompared_times() -> List<Int> {
+  reply = ask("samples 1")
+  reply.lines().filter_map(line => {
+    [at, "joint", "knee", _] = line.words().list() else return none
+    at.to_int()
+  })
+}
+
+fn knee_times(first: Int, last: Int) -> List<Int> {
+  List.filled_by((last - first) / 20 + 1, i => first + 20 * i)
+}
+
+test "a robot that stops before it falls is compared with standing, once it has settled" {
+  with_server(() => {
+    stander.perform(12_000)
+    Routine {
+      modes: [(20_500, "stand")],
+      knee_slips: 23_200,
+      hip_slips: 23_560,
+      falls_at: 24_000,
+    }.perform(28_000)
+
+    expect ask("show 1").ends_with(
+      " clock=24000 mode=stand good_strides=6 first=knee\n"
+        + "departed knee at=-800 interval=20 angle=30.00 range=7.00..13.00 mode=stand\n"
+        + "departed hip at=-440 interval=20 angle=10.00 range=-13.00..-7.00 mode=stand\n"
+        + "normal ankle through=2000\nend\n"
+    )
+    expect ask("samples 1").contains("\n-3500 mode stand\n")
+    expect uncompared_times() == knee_times(-3_500, -3_020)
+  })
+}
+
+test "standing is compared though the robot walks on, and the walk from its first touchdown" {
+  with_server(() => {
+    stander.perform(12_000)
+    routine = Routine {
+      modes: [(20_500, "stand"), (23_000, "walk")],
+      ankle_twitch: (22_000, 22_300),
+      hip_slips: 25_560,
+      falls_at: 26_000,
+    }
+
+    routine.perform(30_000)
+    expect ask("show 1").ends_with(
+      " mode=walk good_strides=5 first=ankle\n"
+        + "departed ankle at=-4000 interval=100 angle=20.00 range=-3.00..3.00 mode=stand\n"
+        + "departed hip at=-440 interval=20 angle=29.21 range=6.20..13.63 mode=walk\n"
+        + "normal knee through=2000\nend\n"
+    )
+    expect uncompared_times() == knee_times(-3_000, -2_020)
+  })
+}
+
+test "a knee that buckles in a long stand doesn't become normal, and needs no foot to be seen" {
+  with_server(() => {
+    Routine {
+      ..stander,
+      has_foot: false,
+      knee_slips: 48_000,
+      hip_slips: 59_560,
+      falls_at: 60_000,
+    }.perform(64_000)
+
+    expect ask("show 1").ends_with(
+      " mode=stand good_strides=29 first=knee\n"
+        + "departed knee at=-5000 interval=20 angle=30.00 range=7.00..13.00 mode=stand\n"
+        + "departed hip at=-440 interval=20 angle=10.00 range=-13.00..-7.00 mode=stand\n"
+        + "normal ankle through=2000\nend\n"
+    )
+  })
+}
+
+const turner = Routine {
+  modes: [(20_000, "turn"), (22_000, "walk")],
+  knee_slips: 23_200,
+  falls_at: 24_000,
+}
+
+test "a turn is compared with turning, so the hip is only blamed if it fails to rise" {
+  rises = each(true, false)
+  with_server(() => {
+    Routine { modes: [(0, "turn")] }.perform(15_000)
+    expect ask("modes") == "mode turn good_strides=8 waiting_strides=0\nend\n"
+    Routine { ..turner, turning_hip: if rises { 15.0 } else { 0.0 } }.perform(28_000)
+    capture = ask("show 1")
+    if rises {
+      expect capture.contains(" first=knee\n") and capture.contains("\nnormal hip ")
+    } else {
+      expect capture.contains(" first=hip\ndeparted hip at=-3500 ")
+      expect capture.lines()[1].ends_with(" mode=turn")
+    }
+  })
+}
+
+test "a turn that was never taught is compared with nothing" {
+  with_server(() => {
+    turner.perform(28_000)
+    expect ask("show 1").contains(" first=knee\n")
+    expect uncompared_times() == knee_times(-4_000, -1_520)
   })
 }

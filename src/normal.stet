@@ -1,4 +1,5 @@
 // Works out each joint's normal range at each step of a stride, from the good strides.
+import ./modes
 import ./stride { Shape, steps, Stride }
 import ./telemetry { Channel }
 
@@ -20,7 +21,10 @@ pub data Normal {
   lengths_ms: List<Int>,         // how long the good strides took
 }
 
-pub fn Normal.new(strides: [Stride], margin: Margin) -> Normal {
+// Each mode has its own, by its name.
+pub type Normals = Map<Text, Normal>
+
+pub fn Normal.new(mode: Str, strides: [Stride], margin: Margin) -> Normal {
   var shapes = Map<Text, List<Shape>>()
   for good in strides {
     for joint, shape in good.shapes { shapes.get_or_insert(joint, []).push(shape) }
@@ -28,7 +32,13 @@ pub fn Normal.new(strides: [Stride], margin: Margin) -> Normal {
 
   var bands = Map<Text, List<Band>>()
   for joint, examples in shapes {
-    if examples.size >= min_strides { bands[joint] = learn_bands(examples, margin) }
+    if examples.size < min_strides { continue }
+    by_step = learn_bands(examples, margin)
+    bands[joint] = if mode == modes.standing {
+      List.filled(steps, covering(by_step))
+    } else {
+      by_step
+    }
   }
 
   Normal { bands, lengths_ms: strides.map(good => good.length_ms) }
@@ -46,6 +56,15 @@ fn learn_bands(shapes: [Shape], margin: Margin) -> List<Band> {
     low: min(ends[step].low, ends[step + 1].low) - margin.units,
     high: max(ends[step].high, ends[step + 1].high) + margin.units,
   })
+}
+
+fn covering(bands: [Band]) -> Band {
+  var all = bands[0]
+  for band in bands {
+    all = Band { low: min(all.low, band.low), high: max(all.high, band.high) }
+  }
+
+  all
 }
 
 // Drops the highest and lowest tenth, so that a stumble which the robot survived doesn't become

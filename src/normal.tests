@@ -1,19 +1,23 @@
 import ./telemetry { Angle }
 
 // In each stride the knee starts at one of these angles, and bends a tenth of a degree each step.
-fn knee_bands(offsets: [Int]) -> List<Band>? {
+fn knee_bands(offsets: [Int], mode: Str = "walk") -> List<Band>? {
   strides = offsets.map(offset => {
     shape: Shape = List.filled_by(steps + 1, step => Angle(offset + step * 10))
-    Stride { foot: "left", length_ms: 1_000, shapes: Map.of_pairs([("knee", shape)]) }
+    Stride { foot: "left", mode, length_ms: 1_000, shapes: Map.of_pairs([("knee", shape)]) }
   })
 
-  Normal(strides, 3).bands.get("knee")
+  Normal(mode, strides, 3).bands.get("knee")
 }
 
 test "the range follows the joint through the stride, with the margin on each side" {
   bands = knee_bands([0; 5]) else panic("five strides are enough")
   expect bands[0] == Band { low: -300, high: 310 }
   expect bands[99] == Band { low: 690, high: 1_300 }
+}
+
+test "a standing joint has one range, from the lowest end to the highest" {
+  expect knee_bands([0; 5], "stand") == List.filled(100, Band { low: -300, high: 1_300 })
 }
 
 test "four strides aren't enough" { expect knee_bands([0; 4]) is none }

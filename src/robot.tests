@@ -1,6 +1,6 @@
 // A simulated robot, for the other tests. Its joints swing 25 degrees each way in every stride.
 import math { tau }
-import ./normal { Normal }
+import ./normal { Normal, Normals }
 import ./recorder { Recorder }
 import ./run { Fall, Settings }
 import ./stride { Stride }
@@ -60,16 +60,17 @@ pub fn Robot.lines(self, start: Int, end: Int) -> List<Text> {
 pub fn has_come(event: Int?, now: Int) -> Bool { event is some(at) and at <= now }
 
 // Records these lines, and returns the first fall with what had been learned by then.
-pub fn replay(lines: [Text]) -> (Fall, Normal) {
+pub fn replay(lines: [Text]) -> (Fall, Normals) {
   var recording =
     Recorder(Settings { tilt_limit: 45, foot: "left", margin: 3, lead: 30, settle_ms: 500 })
-  var strides = List<Stride>()
+  var strides = Map<Text, List<Stride>>()
   recording.receive(lines.join("\n"), Clock.monotonic())
   recording.end_run()
   for finding in recording.take_findings() {
     match finding {
-      :good_stride(good) => strides.push(good.stride)
-      :fall(fall) => return (fall, Normal(strides, 3))
+      :good_stride(good) => strides.get_or_insert(good.stride.mode, []).push(good.stride)
+      :fall(fall) =>
+        return (fall, Map.of_pairs(strides.map((mode, own) => (mode, Normal(mode, own, 3)))))
     }
   }
 

@@ -4,9 +4,8 @@ import tasks
 import server/rules
 import ./backlog { Entry, Unsaved }
 import ./capture { Capture }
-import ./modes
-import ./normal { Normal }
-import ./run { Finding, Settings }
+import ./normal { Normal, Normals }
+import ./run { Fall, Finding, Settings }
 import ./state { database }
 
 const retry_delay = 2s
@@ -55,13 +54,25 @@ fn save(entry: Entry, settings: Settings) {
       })
     }
     :fall(fall, recorded) => {
-      strides = database.state().good_strides(settings.foot, modes.walking)
+      learned = normals_for(fall, settings)
 
       // Comparing a large capture takes long enough for the socket to overflow, if it's done here.
-      added = cores.compute(() => Capture(fall, Normal(strides, settings.margin), recorded))
-        else fail Interrupted {}
+      added = cores.compute(() => Capture(fall, learned, recorded)) else fail Interrupted {}
       number = database.change(rules.no_caller(), (state, _) => state.add_capture(added))
       Log.line("saved capture {number}")
     }
   }
+}
+
+// Takes one mode at a time, so that copying their strides doesn't hold up the telemetry for long.
+fn normals_for(fall: Fall, settings: Settings) -> Normals {
+  var learned = Normals()
+  for mode in Set.of(fall.timeline.stints.map(stint => stint.mode)) {
+    strides = database.state().good_strides(settings.foot, mode)
+    if strides.is_empty() { continue }
+    learned[mode] = cores.compute(() => Normal(mode, strides, settings.margin))
+      else fail Interrupted {}
+  }
+
+  learned
 }

@@ -1,11 +1,10 @@
 import ./history { Trace }
-import ./normal { Normal }
 import ./run { Fall }
 import ./telemetry { Point, Time }
 
 fn fall_at(fell_at: Time) -> Capture {
   tilt = Trace(:tilt, [Point { at: fell_at, value: 9_000 }])
-  Capture(Fall(fell_at, [tilt], []), Normal([], 3), Moment.epoch())
+  Capture(Fall(fell_at, [tilt], []), Map(), Moment.epoch())
 }
 
 // Returns whether the rules allow this edit of a State that has one capture.
