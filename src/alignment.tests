@@ -161,14 +161,20 @@ test "with no good strides, the samples are kept and none has a range" {
 }
 
 // The knee normally bends a degree each step. Each sample is a time and an angle in degrees, and
-// this returns the step that each was compared with.
-fn steps_matched(touchdowns: [Time], good_lengths: [Int], samples: [(Time, Int)]) -> List<Int?> {
+// this returns the step that each was compared with. A good stride of `trot` takes 400 ms.
+fn steps_matched(
+  touchdowns: [Time],
+  good_lengths: [Int],
+  samples: [(Time, Int)],
+  timeline: Timeline = Timeline {},
+) -> List<Int?> {
   bands = List.filled_by(steps, step => Band { low: step * 100, high: step * 100 })
-  learned = Normal { bands: Map.of_pairs([("knee", bands)]), lengths_ms: good_lengths }
+  walking = Normal { bands: Map.of_pairs([("knee", bands)]), lengths_ms: good_lengths }
+  learned: Normals =
+    Map.of_pairs([("walk", walking), ("trot", Normal { ..walking, lengths_ms: [400] })])
   points = samples.map(((at, degrees)) => Point { at, value: Angle(degrees * 100) })
-  fall = Fall(5_000, [Trace(:joint("knee"), points)], touchdowns)
-  align(fall, Map.of_pairs([("walk", learned)]))[0].readings
-    .map(reading => reading.normal.map(band => band.low / 100))
+  fall = Fall(5_000, [Trace(:joint("knee"), points)], touchdowns, [], timeline)
+  align(fall, learned)[0].readings.map(reading => reading.normal.map(band => band.low / 100))
 }
 
 test "samples are compared from the first touchdown, until ten seconds after the latest" {
@@ -190,4 +196,53 @@ test "a pause is over half as long again as every good stride, and what follows 
   touchdowns = [0, Time(length), Time(length + 1_000)]
   expect steps_matched(touchdowns, [500, 1_000], [(0, 0), (Time(length + 500), 50)])
     == [expected, 50]
+}
+
+fn changes(lines: [(Time, Str)], settle_ms: modes.Settle = 0) -> Timeline {
+  var named = modes.Modes(settle_ms)
+  for (at, mode) in lines { named.observe(mode, at) }
+
+  named.timeline
+}
+
+test "after a change to a gait, samples are compared from its first touchdown, once settled" {
+  samples: List<(Time, Int)> = [(1_000, 0), (1_100, 25), (1_200, 50), (1_400, 0)]
+  touchdowns: List<Time> = [0, 1_000, 1_400]
+  expect steps_matched(touchdowns, [1_000], samples, changes([(1_000, "trot")], 200))
+    == [none, none, 50, 0]
+  expect steps_matched(touchdowns, [1_000], samples, changes([(1_001, "trot")]))
+    == [0, none, none, 0]
+}
+
+test "a stride that a change cuts short has no pace of its own" {
+  samples: List<(Time, Int)> = [(350, 50), (630, 90)]
+  expect steps_matched([0, 700], [1_000], samples, changes([(699, "trot")])) == [35, 63]
+  expect steps_matched([0, 700], [1_000], samples, changes([(700, "trot")])) == [50, 90]
+}
+
+test "nor is it counted back from the change, as if that were a touchdown" {
+  expect steps_matched([0], [1_000], [(100, 40), (600, 90)], changes([(700, "trot")])) == [10, 60]
+}
+
+test "no pace from before a change is tried after it" {
+  samples: List<(Time, Int)> = [(1_100, 10), (1_300, 30)]
+  expect steps_matched([0, 1_000], [1_000], samples, changes([(1_000, "trot")])) == [25, 75]
+}
+
+test "samples that are settling have no say in the pace" {
+  samples: List<(Time, Int)> = [(200, 25), (320, 40), (400, 50), (600, 60)]
+  timeline = changes([(0, "trot"), (1, "walk")], 499)
+  expect steps_matched([1], [800, 1_000], samples, timeline) == [none, none, none, 59]
+}
+
+test "a stride with a change in it isn't a pause" {
+  (changed_at, expected) = each((1_999, some(0)), (2_000, none))
+  timeline = changes([(Time(changed_at), "trot")])
+  expect steps_matched([0, 2_000, 2_400], [1_000], [(0, 0)], timeline) == [expected]
+}
+
+test "a stride only excuses a pause if it's usual for its own gait, and has no change in it" {
+  (changed_at, mode) = each((2_000, "trot"), (2_000, "stand"), (2_500, "trot"))
+  timeline = changes([(Time(changed_at), mode)])
+  expect steps_matched([0, 2_000, 3_000], [1_000], [(0, 0)], timeline) == [0]
 }
