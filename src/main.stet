@@ -71,7 +71,7 @@ fn main() {
   folder: Path = options.data?.path() else "data"
   with saved_state.Store = saved_state_disk.open_in(database, folder), Live = collector.Status {} {
     database.upkeep().run(() => {
-      with Unsaved = Backlog(database.state().strides_learned) { serve(options) }
+      with Unsaved = Backlog(database.state(), options.foot) { serve(options) }
     })
   }
 }

@@ -702,3 +702,22 @@ test "a turn that was never taught is compared with nothing" {
     expect uncompared_times() == knee_times(-4_000, -1_520)
   })
 }
+
+test "only the 16 modes that taught most recently keep their strides" {
+  with_server(() => {
+    Routine { modes: List.filled_by(17, i => (3_000 * (i + 1), "g{(i + 1).zero_pad(2)}")) }.perform(
+      60_000
+    )
+    lines = List.filled_by(
+      15,
+      i => "mode g{(i + 2).zero_pad(2)} good_strides=1 waiting_strides=0\n",
+    ) + ["mode g17 good_strides=3 waiting_strides=0\n"]
+    expect ask("modes") == "{lines.join("")}end\n"
+
+    stander.perform(12_000)
+    expect ask("modes") == "{lines[1..].join("")}mode stand good_strides=6 waiting_strides=0\nend\n"
+
+    transmit("5 mode\n5 mode a b")
+    expect ask("status").contains("\nsamples 0\nmalformed 2\n")
+  })
+}

@@ -47,11 +47,9 @@ pub fn save_backlog(settings: Settings) {
 
 fn save(entry: Entry, settings: Settings) {
   match entry {
-    :strides(strides) => {
+    :strides(batch) => {
       first = Unsaved.next_stride_number()
-      database.change(rules.no_caller(), (state, _) => {
-        for index, good in strides { state.add_stride(first + index, good) }
-      })
+      database.change(rules.no_caller(), (state, _) => state.add_batch(settings.foot, first, batch))
     }
     :fall(fall, recorded) => {
       learned = normals_for(fall, settings)

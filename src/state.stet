@@ -9,6 +9,9 @@ import ./stride { Stride }
 // Only the latest strides teach, so the normal range follows the builder's changes to the gait.
 pub const max_strides = 50
 
+// Strides that are saved together. Of those that were saved before, only these modes keep theirs.
+pub data Batch { kept_modes: List<Text>, strides: List<Stride> = [] }
+
 // Captures are numbered from 1, in the order they were saved, and each one's tracks from 0.
 pub type State {
   pub readonly reports: store.Table<Int, Report> = store.Table(),
@@ -19,6 +22,8 @@ pub type State {
   strides: store.Table<(Text, Text, Int), Stride> = store.Table(),
   pub readonly strides_learned: Int = 0,
 }
+
+pub fn State.new() -> State { State {} }
 
 pub State is store.Tables { strides as store.key_version(2, by: into_walking) }
 
@@ -65,8 +70,19 @@ pub fn State.add_capture(edit self, added: Capture) -> Int {
   number
 }
 
+// `first` is the number of the batch's first stride. Does nothing if that's already saved.
+pub fn State.add_batch(edit self, foot: Str, first: Int, batch: Batch) {
+  if first <= @strides_learned { return }
+
+  for key in @strides.all().under(foot).keys() {
+    if not batch.kept_modes.has(key.1) { @strides.remove(key) }
+  }
+
+  for index, good in batch.strides { @add_stride(first + index, good) }
+}
+
 // Strides are numbered in order, so that one whose save is tried again doesn't teach twice.
-pub fn State.add_stride(edit self, number: Int, good: Stride) {
+fn State.add_stride(edit self, number: Int, good: Stride) {
   if number <= @strides_learned { return }
 
   @strides_learned = number
@@ -79,9 +95,9 @@ pub fn State.good_strides(self, foot: Text, mode: Text) -> List<Stride> {
   @strides.all().under((foot, mode)).values()
 }
 
-// The mode of each stride that's kept.
+// The mode of each stride that's kept, in the order they taught.
 pub fn State.taught_modes(self, foot: Str) -> List<Text> {
-  @strides.all().under(foot).keys().map(key => key.1)
+  @strides.all().under(foot).keys().sorted_by(key => key.2).map(key => key.1)
 }
 
 pub fn State.good_stride_count(self, foot: Str) -> Int { @strides.count_under(foot) }
