@@ -37,6 +37,19 @@ fn scurrying_datagram(index: Int) -> Text {
   text
 }
 
+fn gait_name(gait: Int) -> Text { "gait_{gait.zero_pad(27)}" }
+
+// The same pace with the largest angles, and a new gait every 5 seconds. Its line takes no place.
+fn changing_datagram(index: Int) -> Text {
+  at = index * 10
+  var text = "{at} tilt 1\n{at} foot left {if index % 6 == 0 { "down" } else { "up" }}\n"
+  for joint in 0..joints {
+    text.add("{at} joint {joint_name(joint)} {index % 6 - 1_000_000}\n")
+  }
+
+  text + "{at} mode {gait_name(at / 5_000)}\n"
+}
+
 // Calls `on_line` with each line of the reply.
 fn ask(edit builder: Connection, command: Str, on_line: fn(Str)) {
   builder.send("{command}\n")
@@ -61,12 +74,13 @@ fn wait_for_status(edit builder: Connection, expected: Str) {
 
 // Waiting for each batch to be counted means that none is dropped, however slow the machine is.
 fn stream(robot: net.Socket, edit builder: Connection, count: Int, make: fn(Int) -> Text) {
+  lines_each = make(0).count("\n")
   for start in 0..count by 10 {
     for index in start..start + 10 {
       if Udp.write(robot, make(index)) is not :sent { panic("a datagram wasn't sent") }
     }
 
-    wait_for_status(edit builder, "samples {(start + 10) * channels}")
+    wait_for_status(edit builder, "samples {(start + 10) * lines_each}")
   }
 }
 
@@ -121,4 +135,13 @@ fn main() {
   })
 
   with_server((_, builder) => wait_for_status(edit builder, "good_strides 50"))
+
+  // It has time even if they're the most that every mode can keep.
+  with_server((robot, builder) => stream(robot, edit builder, 9_000, changing_datagram))
+  with_server((_, builder) => {
+    var lines = List<Text>()
+    ask(edit builder, "modes", line => lines.push(line))
+    expected = List.filled_by(16, i => "mode {gait_name(i + 1)} good_strides=50 waiting_strides=0")
+    if lines != expected { panic("the latest 16 modes don't have their strides") }
+  })
 }
