@@ -97,6 +97,7 @@ type Review {
   good_strides: List<Span> = [],
   closed_falls: ProofOnly<List<Time>> = proof_only([]),  // These have been handed over.
   cut_strides: ProofOnly<List<Span>> = proof_only([]),   // These have been given to a walk.
+  gait_strides: ProofOnly<List<Span>> = proof_only([]),  // Of those, these weren't standing.
   taught: ProofOnly<List<Span>> = proof_only([]),        // These have been handed over.
 }
   claim @balance.falls == @closed_falls + @open_falls
@@ -109,10 +110,10 @@ type Review {
       and latest >= good.span.end + 5_000
   }
 
-  // The walk has counted just the good strides since the robot last tipped over.
-  claim 0 <= @walk.stride_count <= @cut_strides.size
-  claim every i, span in @cut_strides {
-    (i < @cut_strides.size - @walk.stride_count) == @balance.has_tipped_since(span.start)
+  // The walk has counted just the good strides of its gaits since the robot last tipped over.
+  claim 0 <= @walk.stride_count <= @gait_strides.size
+  claim every i, span in @gait_strides {
+    (i < @gait_strides.size - @walk.stride_count) == @balance.has_tipped_since(span.start)
       and @balance.latest is some(latest)
       and latest >= span.end
   }
@@ -353,7 +354,10 @@ fn Review.teach(edit self, past: History, edit findings: List<Finding>, can_wait
   while @good_strides.first() is some(span) {
     last = span.end + stride.max_gap_ms(span)
     if can_wait and not @balance.stayed_upright(span.start, last + run_up_ms) { break }
-    @walk.add(span, @cut_stride(past, span))
+    cut = @cut_stride(past, span)
+    @gait_strides =
+      proof_only(if cut.mode == "stand" { @gait_strides } else { @gait_strides + [span] })
+    @walk.add(span, cut)
     @cut_strides = proof_only(@cut_strides + [span])
     _ = @good_strides.remove(0)
   }

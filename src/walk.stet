@@ -15,7 +15,7 @@ pub type Lead = Int where 5 <= it <= 120
 pub data GoodStride { span: Span, place: Int?, stride: Stride }
 
 pub spec fn GoodStride.has_to_wait(self) -> Bool {
-  if @place is some(place) { place > 5 }
+  @stride.mode == "stand" or if @place is some(place) { place > 5 }
 }
 
 // A fall from the stride's start through this time would be one that it led into.
@@ -29,6 +29,7 @@ pub type Walk {
   pub readonly stride_count: Int = 0,
   pub readonly waiting: List<GoodStride> = [],
 }
+  claim every good in @waiting { (good.place is none) == (good.stride.mode == "stand") }
 
 pub fn Walk.new(lead: Lead) -> Walk { Walk { lead } }
 
