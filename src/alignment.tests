@@ -166,7 +166,7 @@ fn steps_matched(
   touchdowns: [Time],
   good_lengths: [Int],
   samples: [(Time, Int)],
-  timeline: Timeline = Timeline {},
+  timeline: Timeline = Timeline(),
 ) -> List<Int?> {
   bands = List.filled_by(steps, step => Band { low: step * 100, high: step * 100 })
   walking = Normal { bands: Map.of_pairs([("knee", bands)]), lengths_ms: good_lengths }
@@ -199,10 +199,7 @@ test "a pause is over half as long again as every good stride, and what follows 
 }
 
 fn changes(lines: [(Time, Str)], settle_ms: modes.Settle = 0) -> Timeline {
-  var named = modes.Modes(settle_ms)
-  for (at, mode) in lines { named.observe(mode, at) }
-
-  named.timeline
+  robot.modes_of(lines, settle_ms).timeline
 }
 
 test "after a change to a gait, samples are compared from its first touchdown, once settled" {

@@ -44,6 +44,7 @@ pub type History {
   pub readonly newest: Time,
 }
   claim are_in_order(@mode_lines)
+  claim every channel, _ in @channels { channel is not :mode(_) }
   claim every line in @mode_lines { line.channel is :mode(_) }
   claim every _, points in @channels { is_in_order(points) }
   claim every _, points in @channels {

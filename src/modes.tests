@@ -1,9 +1,4 @@
-fn modes_of(lines: [(Time, Str)], settle_ms: Settle = 500) -> Modes {
-  var modes = Modes(settle_ms)
-  for (at, mode) in lines { modes.observe(mode, at) }
-
-  modes
-}
+import ./robot { modes_of }
 
 test "a run begins in walk, and only a change is followed by settling" {
   expect modes_of([(100, "walk"), (200, "turn"), (300, "turn"), (400, "walk")]).timeline.stints == [

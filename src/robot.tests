@@ -1,9 +1,11 @@
 // A simulated robot, for the other tests. Its joints swing 25 degrees each way in every stride.
 import math { tau }
+import ./modes { Modes, Settle }
 import ./normal { Normal, Normals }
 import ./recorder { Recorder }
 import ./run { Fall, Settings }
 import ./stride { Stride }
+import ./telemetry { Point, Sample, Time }
 
 // A joint that slips is 20 degrees off. One that drags moves at 85% of its speed.
 pub type Fault = slips | drags
@@ -75,4 +77,14 @@ pub fn replay(lines: [Text]) -> (Fall, Normals) {
   }
 
   panic("the robot didn't fall")
+}
+
+// What a run makes of these mode lines.
+pub fn modes_of(lines: [(Time, Str)], settle_ms: Settle = 500) -> Modes {
+  var modes = Modes(settle_ms)
+  for (at, mode) in lines {
+    modes.observe(Sample { channel: :mode(mode), point: Point { at, value: 0 } })
+  }
+
+  modes
 }

@@ -39,7 +39,7 @@ pub fn Fall.new(
   take traces: List<Trace>,
   take touchdowns: List<Time>,
   take mode_lines: List<Sample> = [],
-  take timeline: Timeline = Timeline {},
+  take timeline: Timeline = Timeline(),
 ) -> Fall {
   proved require history.are_distinct(traces)
 
@@ -70,6 +70,14 @@ pub type Run {
   }
 
   claim every point in @review.balance.seen { @heard.has(Sample { channel: :tilt, point }) }
+
+  // The timeline comes from just the mode lines that have settled.
+  claim every sample: Sample {
+    @review.modes.seen.has(sample)
+      == (@heard.has(sample)
+        and sample.channel is :mode(_)
+        and sample.point.at < @history.settled_before())
+  }
 
   // The history holds all that a fall or a stride can still need.
   claim every sample in @heard {
@@ -238,6 +246,12 @@ fn Review.advance(edit self, past: History, end: Int, edit findings: List<Findin
         or (past.samples(:tilt).has(tilt) and old @done_before <= tilt.at < end))
   }
 
+  claim every line: Sample {
+    @modes.seen.has(line)
+      == ((old @modes.seen).has(line)
+        or (past.mode_lines.has(line) and old @done_before <= line.point.at < end))
+  }
+
   claim (old findings).is_prefix_of(findings)
   claim @closed_falls == old @closed_falls + fall_times(findings[old findings.size..])
   claim every at in @open_falls { at + 2_000 >= end }
@@ -255,9 +269,7 @@ fn Review.advance(edit self, past: History, end: Int, edit findings: List<Findin
 
   start = replace(edit @done_before, end)
   for contact in past.points(:foot(@foot), start, end) { @gait.observe(contact) }
-  for line in past.mode_lines_between(start, end) {
-    if line.channel is :mode(name) { @modes.observe(name, line.point.at) }
-  }
+  for line in past.mode_lines_between(start, end) { @modes.observe(line) }
 
   tilts = past.points(:tilt, start, end)
   for index, tilt in tilts {
@@ -321,6 +333,9 @@ fn Review.close_falls(edit self, past: History) -> List<Fall> {
 
 fn Review.cut_fall(self, past: History, at: Time) -> Fall {
   claim result.at == at and is_cut_from(result, past)
+  claim every part in result.timeline.stints {
+    any stint in @modes.timeline.stints { part.matches_before(at + 2_001, stint) }
+  }
 
   start = at - run_up_ms
   end = at + aftermath_ms + 1
@@ -387,6 +402,8 @@ fn Review.cut_stride(self, past: History, span: Span) -> Stride {
       every point in trace.points { @balance.is_clear(point.at, point.at + 5_000) }
     }
   }
+
+  claim before Stride.new(_, _, _, timeline) { timeline.stints == @modes.timeline.stints }
 
   // Every other sample within a quarter of the stride's length is there to shape it.
   claim before Stride.new(_, _, traces, _) {

@@ -22,6 +22,15 @@ pub fn max_gap_ms(span: Span) -> Int { span.length() / 4 }
 // A joint is left out if its samples don't cover the stride. That can take one from up to
 // `max_gap_ms` past each end of the span, which has to be from the stride's own mode.
 pub fn Stride.new(foot: Str, span: Span, traces: [Trace], timeline: Timeline) -> Stride {
+  // What the robot does in one mode never teaches another.
+  claim timeline.was_in(result.mode, span.start)
+  claim before stretch(used, _) {
+    any first in timeline.stints {
+      first.start <= span.start < first.end
+        and every point in used { timeline.was_in(first.mode, point.at) }
+    }
+  }
+
   stint = timeline.stint_at(span.start) else panic("the timeline reaches back to a good stride")
   var shapes = Map<Text, Shape>()
   for trace in traces {

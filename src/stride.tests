@@ -1,7 +1,9 @@
+import ./robot
+
 // A knee that bends a tenth of a degree each millisecond.
 fn knee_shape(times: [Int], start: telemetry.Time, end: telemetry.Time) -> Shape? {
   points = times.map(at => Point { at: telemetry.Time(at), value: Angle(at * 10) })
-  stride = Stride("left", Span { start, end }, [Trace(:joint("knee"), points)], Timeline {})
+  stride = Stride("left", Span { start, end }, [Trace(:joint("knee"), points)], Timeline())
   stride.shapes.get("knee")
 }
 
@@ -20,11 +22,7 @@ test "a joint is left out unless its samples cover the stride" {
 }
 
 test "a joint is left out if a sample that fills in an end is from another mode" {
-  var named = modes.Modes(10)
-  for (mode, at) in [("turn", 90), ("walk", 510), ("turn", 520)] {
-    named.observe(mode, telemetry.Time(at))
-  }
-
+  named = robot.modes_of([(90, "turn"), (510, "walk"), (520, "turn")], settle_ms: 10)
   (first, last, is_kept) =
     each((100, 500, true), (90, 509, true), (89, 500, false), (100, 510, false), (100, 520, true))
   times = [80, first, 150, 250, 350, 450, last, 530]
