@@ -70,6 +70,27 @@ test "a joint that limps for up to thirty seconds before a fall is named first" 
   expect first_joints(walker.lines(0, falls_at + 10)) == ["knee"]
 }
 
+test "however the modes alternate, each range is just its own mode's" (seed: u64) {
+  // The knee holds a different angle in each mode, and is never sampled at a touchdown.
+  names: List<Text> = ["walk", "turn", "stand"]
+  var rng = random.new(seed), lines = List<Text>(), mode = 0
+  for at in 0..=80_000 by 50 {
+    // Each mode is first taught for 9 seconds.
+    if at < 27_000 { mode = at / 9_000 } else if rng.below(30) == 0 { mode = rng.below(3) }
+    lines.push("{at} mode {names[mode]}\n{at} tilt {if at < 80_000 { 2 } else { 80 }}")
+    lines.push("{at} foot left {if at % 1_000 < 600 { "down" } else { "up" }}")
+    if at % 200 == 100 { lines.push("{at} joint knee {50 * mode}") }
+  }
+
+  (fall, learned) = robot.replay(lines)
+  for index, name in names {
+    own = normal.Band { low: 5_000 * index - 300, high: 5_000 * index + 300 }
+    expect learned.get(name)?.bands.get("knee") == List.filled(100, own)
+  }
+
+  expect Capture(fall, learned, Moment.epoch()).report.departures.is_empty()
+}
+
 type Event =
   | upright
   | tipped
