@@ -41,6 +41,7 @@ For a real robot, use `--telemetry 0.0.0.0:9000`, on a network that you trust: t
 | `--foot NAME` | `left` | the foot whose touchdown begins each stride |
 | `--margin DEGREES` | 3 | the room added to each side of the normal range |
 | `--lead SECONDS` | 30 | how long a stride waits to teach, after a walk's first five. A whole number from 5 to 120 |
+| `--settle MS` | 500 | how long nothing is compared after a change of mode. A whole number from 0 to 5000 |
 
 ## What the robot sends
 A datagram has one or more whole lines of text, and gets no reply.
@@ -49,9 +50,10 @@ A datagram has one or more whole lines of text, and gets no reply.
     TIME tilt DEGREES
     TIME foot NAME down
     TIME foot NAME up
+    TIME mode NAME
 
 - TIME is whole milliseconds by the robot's own clock, such as `millis()`. The robot may restart.
-- A NAME is up to 32 letters, digits, `_`, `-` or `.`. There can be 127 joints and feet in all.
+- A NAME is up to 32 letters, digits, `_`, `-` or `.`. There can be 127 joints and feet in all, and modes take none of those places.
 - Tilt is the lean from upright, and its sign is ignored. If you have pitch and roll, send the larger.
 - Each sensor has its own rate, up to 1,000 a second. To learn, the server needs tilt at least once a second, and each joint at least four times a stride. A foot can be sent just when it changes, but sending it regularly makes a lost datagram matter less.
 - Samples can be repeated or out of order, but are dropped if they're over a second behind the newest.
@@ -63,11 +65,31 @@ A time up to 10 seconds ahead is believed. If it was wrong, real samples are dro
 Either mistake can end a run early, and then the strides that were waiting teach, limp and all.
 
 ## What teaches the normal range
-A stride is good if it took about as long as the one before, and the robot then stayed upright for 5 seconds. The range comes from the latest 50 good strides that taught, and a joint needs five to have one.
+A stride is good if it took about as long as the one before, and the robot then stayed upright for 5 seconds. Each mode's range comes from its own latest 50 good strides that taught, and a joint needs five in that mode to have one.
 
 A walk begins with each run, and again after any tilt sample that reaches the limit. Its first five good strides teach at once, so a robot that falls often still learns. Each later one waits for a tilt sample 30 seconds (the lead) or more past its end, and never teaches if that sample or any between reaches the limit. When a run ends, by a restart or 5 seconds of silence, or the server is told to stop, the strides that are still waiting teach. A crash may lose them.
 
 No recording can tell a limp from a new gait. So a limp can still teach if it outlasts the lead, is there in a walk's first strides, or is in a run that ends upright.
+
+## Standing, turning and other gaits
+`TIME mode NAME` sets the mode from that time until the run's next one. `stand` means holding still, and any other mode is a gait. Each run begins in `walk`, so a robot that only walks needn't name one. Send the mode at each change, and again several times a second. Naming the current mode isn't a change.
+
+Each change is followed by 500 ms of settling. A stride is only good if it begins once that's over, and is in one gait from its start through its end. It teaches only that gait. A change doesn't begin a walk, whose first five are counted across all gaits. Only the 16 modes that taught most recently keep their strides.
+
+Once settled, each second of standing counts as a stride of `stand`. It needs no touchdown, and always waits for the lead. To teach standing, send `mode stand`, and have the robot hold still for 12 seconds while it sends its joints and tilt. Then switch it off, or keep it upright for 30 seconds more:
+
+    awk 'BEGIN { for (t = 0; t <= 12000; t += 100) {
+      print t, "mode stand"
+      print t, "tilt 2"
+      print t, "joint knee 10"
+      if (t % 1000 == 0) fflush()
+    } }' > /dev/udp/127.0.0.1/9000
+
+Five seconds later, `modes` has `mode stand good_strides=6 waiting_strides=0`. A standing joint has one range, which covers all that it did over the second.
+
+In a capture, each sample is compared with the range of the mode that it was taken in. That has two limits:
+- A lost line leaves the wrong mode in force until the next one, and so does a run that ends by mistake. Healthy joints can then be blamed, and the wrong mode taught.
+- A fault is seen late, or missed, while nothing is compared. That's during settling, from a change to a gait until its first touchdown, and in a mode where the joint has no range.
 
 ## What the builder asks
 A command is a line, over TCP. Its reply finishes with the line `end`, or with one that begins with `error`.
@@ -76,28 +98,33 @@ A command is a line, over TCP. Its reply finishes with the line `end`, or with o
 |-|-|
 | `list` | each capture's heading, where `first` is the earliest joint and any that are tied with it |
 | `show N` | that heading, and a line for each joint |
-| `samples N` | every sample, one sensor after another. A joint's is followed by the low and high ends of its range at that moment, if it had one |
+| `samples N` | every sample, one sensor after another, and then the mode lines. A joint's is followed by the low and high ends of its range at that moment, if it had one |
+| `modes` | `mode NAME good_strides=N waiting_strides=N` for each mode that has either, in byte order of name. `status` has the sums |
 | `status` | counts of captures, falls that are unsaved or were lost, good strides that taught, strides that are waiting for the lead, samples, and lines that were dropped for each reason |
 | `quit` | none, and the connection closes |
 
 Times in a capture are milliseconds from the trigger, and `clock` is the robot's own time for it. In `show`, the joints that `departed` come first, earliest at the top. A `normal` joint didn't depart, `through` the last of its samples that could be compared. An `unknown` one had nothing to be compared with.
 
+If the run had named a mode by the trigger, the heading has `mode=NAME` after `clock`, for the mode then, and `good_strides` counts that mode's. A `departed` line ends with `mode=NAME` if one had been named by its time.
+
 ## What's proved
 The proofs cover calls that return. They start from the samples that a run of the robot is given, and end at the values that are saved. Reading datagrams and printing replies are only tested.
 
 - **Saved captures.** No change to the store overwrites or removes a capture's report or samples, or adds samples to it. That's also checked at each change, and trusts the store itself.
-- **The history.** It takes a sample exactly when that fits the clock, its sensor has a place, and it isn't a repeat. It keeps each sensor's samples in order, for at least 22 seconds and less than 24.
+- **The history.** It takes a sample exactly when that fits the clock, it's a mode line or its sensor has a place, and it isn't a repeat. It keeps each sensor's samples in order, for at least 22 seconds and less than 24.
 - **Falls.** A fall begins exactly when the tilt reaches the limit from under it, and hadn't reached it in the second before. Every tilt sample that a run takes is judged. However the call that ends a run returns, the run has by then handed over each fall in those samples once, and no other. Each has exactly the samples that it took from 5 seconds before through 2 after. Deciding when a run ends, and getting the fall from there to the disk, are only tested.
-- **What never teaches.** A stride only teaches once tilt has been recorded for 5 seconds past its end, and none from its start until then reached the limit. The same holds for each sample that's cut out to shape it, and no tilt sample for those seconds can still arrive. After a walk's first five good strides, none teaches if any tilt sample of its run reaches the limit within the lead of its end. Working out the normal range from the strides' samples is only tested.
-- **What does teach.** A touchdown puts a stride on trial exactly when the stride is steady. It stays there until a tilt sample is 5 seconds past its end, and passes exactly when the samples show the robot upright from its start through that one, with no gap of over a second. Those are proved a step at a time. That a run takes all of the steps, and forgets nothing that a good stride needs, is only tested.
-- **Waiting.** A walk counts just the good strides since the robot last tipped over. Once a stride is cut out, it only waits if it's not among the first five, and no tilt sample that's been judged is the lead past its end. While the run lasts, it's only dropped for a sample that reaches the limit during that wait. When the run ends, each stride that was waiting is handed over, unless the robot tipped over after it. That they teach once and in order, that those found in a run's last second teach too, and getting them to the disk, are only tested.
-- **A capture's joints.** A capture keeps all of its fall's samples, and lists each joint that has any exactly once. A joint is listed as departed exactly when it stayed outside the range beside its samples for 30 ms, or through the last that had a range, and from the first sample of the first such time. A `normal` joint was in its range at its `through` time. Departures are in order of time. A range beside a sample is one of that joint's own, but which one it gets, and whether it gets one, is only tested.
+- **What never teaches.** A stride only teaches once tilt has been recorded for 5 seconds past its end, and none from its start until then reached the limit. The same holds for each sample that's cut out to shape it, and no tilt sample for those seconds can still arrive. No second of standing, and no stride after a walk's first five good ones, teaches if any tilt sample of its run reaches the limit within the lead of its end. Working out the normal range from the strides' samples is only tested.
+- **What does teach.** A touchdown puts a stride on trial exactly when the stride is steady. It stays there until a tilt sample is 5 seconds past its end, and passes exactly when the samples show the robot upright from its start through that one, with no gap of over a second. It also has to be in one gait, once settled. Those are proved a step at a time. That a run takes all of the steps, finds each second of standing, and forgets nothing that a good stride needs, is only tested.
+- **Waiting.** A walk counts just the good strides of its gaits since the robot last tipped over. Once a stride is cut out, it only waits if it's standing or not among the first five, and no tilt sample that's been judged is the lead past its end. While the run lasts, it's only dropped for a sample that reaches the limit during that wait. When the run ends, each stride that was waiting is handed over, unless the robot tipped over after it. That they teach once and in order, that those found in a run's last second teach too, and getting them to the disk, are only tested.
+- **Modes.** A run has at most one mode at each time, which is that of its latest mode line by then, or else `walk`. Each sample that shapes a stride is from the stride's own mode. A range beside a sample is from the mode that it was taken in, and there's none while that's settling. Saving strides by mode, fetching each mode's own for its range, the limit of 16, and the mode lines and names in a saved capture are only tested.
+- **A capture's joints.** A capture keeps all of its fall's joint, tilt and foot samples, and lists each joint that has any exactly once. A joint is listed as departed exactly when it stayed outside the range beside its samples for 30 ms, or through the last that had a range, and from the first sample of the first such time. A `normal` joint was in its range at its `through` time. Departures are in order of time. A range beside a sample is one of that joint's own, but which one it gets, and whether it gets one, is only tested.
 - **Ties.** Two joints are tied exactly when their departures are closer together than the longer of their intervals, and a departure's interval reaches back at least to the joint's previous sample in the capture. A joint is only put behind another, with no tie, if it has a sample between their departures. If each left its range within an interval before it was seen to, an order with no tie is the real one. The median interval is only tested.
 
-That tilt samples are judged in order is checked at run time.
+That tilt samples and mode lines are judged in order is checked at run time.
 
 ## What's only tested
-- Whole runs are compared with a plain model, on random walks whose samples are late and repeated. That covers which falls are found, which strides teach at each lead, their order and their shapes.
+- Whole runs are compared with a plain model, on random walks, with and without modes, whose samples are late and repeated. That covers which falls are found, which strides teach at each lead, their order and their shapes.
 - Examples and simulated robots cover the normal range, the pace that a capture is compared at, restarts of the robot, and the text of the replies. Random robots cover limps, mixed rates, lost touchdowns, jumps of the clock and late copies.
+- The strides that each mode keeps are compared with a plain model, with slow saves and restarts.
 - A simulated disk and network cover captures surviving a crash, a power failure or a full disk, and being fetched while they're saved. They also check that a save which is tried again keeps no fall or stride twice.
-- test/run.stet runs the largest robot through the built server, and stops it with two minutes of strides waiting.
+- test/run.stet runs the largest robot through the built server, and stops it with two minutes of strides waiting, and with all that 16 modes can keep.
