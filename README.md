@@ -116,7 +116,7 @@ The proofs cover calls that return. They start from the samples that a run of th
 - **What never teaches.** A stride only teaches once tilt has been recorded for 5 seconds past its end, and none from its start until then reached the limit. The same holds for each sample that's cut out to shape it, and no tilt sample for those seconds can still arrive. No second of standing, and no stride after a walk's first five good ones, teaches if any tilt sample of its run reaches the limit within the lead of its end. Working out the normal range from the strides' samples is only tested.
 - **What does teach.** A touchdown puts a stride on trial exactly when the stride is steady. It stays there until a tilt sample is 5 seconds past its end, and passes exactly when the samples show the robot upright from its start through that one, with no gap of over a second. It also has to be in one gait, once settled. Those are proved a step at a time. That a run takes all of the steps, finds each second of standing, and forgets nothing that a good stride needs, is only tested.
 - **Waiting.** A walk counts just the good strides of its gaits since the robot last tipped over. Once a stride is cut out, it only waits if it's standing or not among the first five, and no tilt sample that's been judged is the lead past its end. While the run lasts, it's only dropped for a sample that reaches the limit during that wait. When the run ends, each stride that was waiting is handed over, unless the robot tipped over after it. That they teach once and in order, that those found in a run's last second teach too, and getting them to the disk, are only tested.
-- **Modes.** A run has at most one mode at each time, which is that of its latest mode line by then, or else `walk`. Each sample that shapes a stride is from the stride's own mode. A range beside a sample is from the mode that it was taken in, and there's none while that's settling. Saving strides by mode, fetching each mode's own for its range, the limit of 16, and the mode lines and names in a saved capture are only tested.
+- **Modes.** A run has at most one mode at each time, which is that of its latest mode line by then, or else `walk`. Each sample that shapes a stride is from the stride's own mode. A range beside a sample is from the mode that it was taken in, and there's none while that's settling. Those are proved a step at a time. Saving strides by mode, fetching each mode's own for its range, the limit of 16, and the mode lines and names in a saved capture are only tested.
 - **A capture's joints.** A capture keeps all of its fall's joint, tilt and foot samples, and lists each joint that has any exactly once. A joint is listed as departed exactly when it stayed outside the range beside its samples for 30 ms, or through the last that had a range, and from the first sample of the first such time. A `normal` joint was in its range at its `through` time. Departures are in order of time. A range beside a sample is one of that joint's own, but which one it gets, and whether it gets one, is only tested.
 - **Ties.** Two joints are tied exactly when their departures are closer together than the longer of their intervals, and a departure's interval reaches back at least to the joint's previous sample in the capture. A joint is only put behind another, with no tie, if it has a sample between their departures. If each left its range within an interval before it was seen to, an order with no tie is the real one. The median interval is only tested.
 

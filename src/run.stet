@@ -304,6 +304,11 @@ fn Review.advance(edit self, past: History, end: Int, edit findings: List<Findin
 // Returns the strides that the latest tilt sample has shown to be good, in order, given the time of
 // the one before. That's a second earlier at most if any is good, so only one can be of standing.
 fn Review.newly_good(edit self, previous: Time?) -> List<Span> {
+  // Each begins once settling is over, and is in one mode from its start through its end.
+  claim every span in result {
+    any stint in @modes.timeline.stints { stint.settled_at <= span.start and span.end < stint.end }
+  }
+
   var good = @gait.take_good_strides(@balance).filter(span => @modes.timeline.is_in_one_gait(span))
   if previous is some(at)
       and @modes.timeline.second_stood(at - run_up_ms) is some(second)
