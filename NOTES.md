@@ -1,47 +1,50 @@
 # Notes
 
 ## Open questions
-- Should standing, and the limit of 16 modes, be shared between feet? For now each `--foot` has its own, so trying the other foot loses nothing, but standing has to be taught again for it.
-- In a capture, is a change at the very millisecond of a touchdown in either stride? For now it's in neither. The stride that ends then is finished, so it has its own pace and can be a pause, though it can't teach.
-- Can a stride in another gait excuse a pause? For now it can, if it has no change in it and is usual for its own gait.
+- Should a `fall` line keep strides from teaching, as tipping over does? The ticket only speaks of captures. For now every one does, even if it makes no capture, since strides that lead into a fall never teach. So rule 7 no longer covers a run that has one.
+- Does a `fall` line begin a walk? For now it does, so that a robot which often drops into its harness still learns.
+- When is a robot that hangs upright back on its feet? For now, just after its last `fall` line. So hanging can teach, most likely as `stand`, unless the firmware keeps sending the line with the current time.
 
 ## Rules that must always hold
 1. Once a capture is saved, nothing overwrites or removes it.
-2. Strides that lead into a fall never teach the normal range. After a walk's first five good strides, none that ends within the lead before a fall ever teaches. No stride within 5 seconds of one does, and no sample from those seconds, even to fill in the end of a stride that's clear of them.
+2. Strides that lead into a fall never teach the normal range, whether the robot tips over or reports it. After a walk's first five good strides, none that ends within the lead before a fall ever teaches. No stride within 5 seconds of one does, and no sample from those seconds, even to fill in the end of a stride that's clear of them.
 3. Joints whose departures are closer together than their sampling intervals are reported as tied.
 4. A capture lists the joints in the order they went wrong.
-5. A fall is saved once, with the seconds around it, even if the robot goes dead as it lands.
+5. A fall is saved once, with the seconds around it, even if the robot goes dead as it lands. One that the robot reports is saved once whatever order its lines arrive in, if none is over a second late.
 6. Datagrams that come twice, or a little out of order, don't change what's recorded.
-7. Waiting costs no stride in a run that ends without tipping over.
+7. Waiting costs no stride in a run that ends without tipping over or reporting a fall.
 8. What the robot does in one mode never teaches another, and is never compared with another's range.
 9. Standing that leads into a fall never teaches.
 10. A robot that names no mode is always in `walk`, with no settling, and its captures name no mode. Nor do those that were saved before there were modes.
+11. A robot that sends no `fall` line is judged by its tilt alone.
 
 ## Other rules
 - A server records one robot, and has no sign-in. Nothing deletes a capture.
-- Tipping again within a second is the same fall. A robot that's already down when it's first heard makes no capture.
+- A `fall` line makes a capture whatever the tilt, even as a run's first sample. A tilt sample makes one if it reaches the limit and the one before didn't, so a robot that's already down when it's first heard makes none by its tilt.
+- Neither makes one if its run had a `fall` line, or a tilt sample that reached the limit, in the 1000 ms before, even one that made no capture. One of each in the same millisecond make one at most.
+- `fall` lines are one sensor's samples, which takes none of the 127 places. They never stand in for a tilt sample.
 - A capture is saved once the robot's clock is 3 seconds past the trigger, or its run ends, or the server is told to stop. A crash before then loses it.
 - A run ends after 5 seconds with no new sample. It ends after 1 if the next is over 1 second behind the clock or 10 ahead, or has another value for a millisecond that has one. A copy of a sample, or of the latest datagram, never counts for that. The run's history, and the strides that hadn't yet proved good, are discarded.
 - The robot sends no run number, so a restart is told from its samples. A copy of a datagram begins a new run if it comes after 5 seconds of silence. So does one that the history doesn't hold, if it's over a second late and comes after a second's pause.
 - A time that's up to 10 seconds ahead is believed, since it may follow a gap. Times aren't checked against the server's clock.
-- A new run begins with the samples from its last 10 seconds that were refused since the old run took one, but for copies that would replay a fall. They no longer count as dropped.
+- A new run begins with the samples from its last 10 seconds that were refused since the old run took one, but for copies that would replay a fall. They no longer count as dropped. If a `fall` line is left out as a copy, the new run makes no capture through the 1000 ms after it.
 - While the disk is full or failing, 32 falls can wait in memory. Later ones are lost, logged and counted. Stopping with any still unsaved exits with 1. Each mode's latest 50 strides before each fall wait too, as do its latest 50 since, unless it has lost its place among the 16. Stopping with only strides unsaved loses them, and exits with 0.
 - Of two samples from one sensor in the same millisecond, the first to arrive is kept. Angles are rounded to 0.01°, and may be up to a million degrees either way.
 - A mode line sets the mode from its time until the run's next one. Each run begins in `walk`, and naming the current mode isn't a change. A change is followed by `--settle` ms of settling. All mode lines count as one sensor's samples, which takes none of the 127 places.
 - A touchdown counts only if the foot was up for 50 ms.
-- A good stride takes 10 seconds at most, and is within a quarter of the one before. A gap of over a second in the tilt, during it or its 5 seconds, disqualifies it. It begins once settling is over, and is in one gait from its start through its end. The one before it may be in any mode.
+- A good stride takes 10 seconds at most, and is within a quarter of the one before. A gap of over a second in the tilt, during it or its 5 seconds, disqualifies it, and so does a `fall` line. It begins once settling is over, and is in one gait from its start through its end. The one before it may be in any mode.
 - Once settled, standing is cut into seconds. Each is a stride of `stand` under the same rules, but needs no touchdown and no stride before it.
 - A joint is left out of a good stride if it has a gap of over a quarter of the stride. It's also left out if its sample just before or after the stride is needed, and is from another mode or wasn't itself followed by 5 seconds upright. One from its own mode's settling will do.
-- A walk begins with each run, and again after any tilt sample that reaches the limit, even one that makes no capture. A change of mode doesn't begin one. Its first five good strides, counted across all gaits, teach without waiting for the lead. Standing is never among them.
-- Each other one waits for a tilt sample that's the lead or more past its end, and then teaches. If that sample or any between reaches the limit, it never teaches. A gap in the tilt neither begins a walk nor drops a stride that's waiting.
+- A walk begins with each run, and again after any `fall` line or tilt sample that reaches the limit, even one that makes no capture. A change of mode doesn't begin one. Its first five good strides, counted across all gaits, teach without waiting for the lead. Standing is never among them.
+- Each other one waits for a tilt sample that's the lead or more past its end, and then teaches. If that sample or any between reaches the limit, or there's a `fall` line by that sample's time, it never teaches. A gap in the tilt neither begins a walk nor drops a stride that's waiting.
 - When a run ends, or the server is told to stop, the strides that are still waiting teach. A crash may lose them.
 - `waiting_strides` counts those that would have taught by now but for the lead. So it leaves out a stride whose own 5 seconds, or those of the samples that fill in its ends, aren't over.
 - A mode's strides teach in the order they were walked. Its normal range comes from its latest 50 of the chosen foot that taught, and `good_strides` counts only those. At each hundredth of a stride, the highest and lowest tenth are dropped, the width of the rest is doubled, and the margin is added. A standing joint has one range, from the lowest of those ends to the highest.
-- Only the 16 modes that taught most recently keep their strides, and one that lost them starts again from none. Strides that were saved before there were modes are `walk`'s.
-- A sample is compared with the range of the mode that it was taken in, and with none while settling. Standing is compared however long it lasts. After a change to a gait, nothing is compared before the first touchdown at or after the change, and no pace from before the change is tried. A stride that a change cuts short is compared up to the change, as an unfinished one.
+- Only the 16 modes that taught most recently keep their strides, and one that lost them starts again from none. Each `--foot` has its own 16, and its own standing. Strides that were saved before there were modes are `walk`'s.
+- A sample is compared with the range of the mode that it was taken in, and with none while settling. Standing is compared however long it lasts. After a change to a gait, nothing is compared before the first touchdown at or after the change, and no pace from before the change is tried. A stride that a change cuts short is compared up to the change, as an unfinished one. In a capture, a change at the millisecond of a touchdown is in neither stride.
 - In a capture, each stride is compared at the pace that fits best: its own, the previous one's or a good stride's. Each joint has the same say in that, whatever its rate. If they all break early in a stride, its pace is a guess, and can make them depart a little early. Nothing is compared before the first touchdown, or once 10 seconds have passed since the latest.
 - If a touchdown is lost, the next stride begins when it was due. If one is heard late, the stride's start is moved, as long as a moving joint then stays in its range.
-- A pause is a stride with no change in it, over half as long again as every good one of its gait, through which no moving joint stayed in its range. It isn't compared if the robot made a usual stride between it and the fall, so a stumble in one is missed. Otherwise, standing still counts as departing. A lost touchdown passes for a pause if every moving joint is out of range by the next one.
+- A pause is a stride with no change in it, over half as long again as every good one of its gait, through which no moving joint stayed in its range. It isn't compared if the robot made a usual stride between it and the fall, so a stumble in one is missed. That stride may be of another gait, if it has no change in it and is usual for its own. Otherwise, standing still counts as departing. A lost touchdown passes for a pause if every moving joint is out of range by the next one.
 - A joint departs at the start of its first 30 ms out of range in the capture, even if it comes back, or that's after the trigger. A shorter time counts if it reaches the last of the joint's samples that could be compared.
 - A joint's sampling interval is its median one in the capture, or the gap just before it departed if that's longer. Before its first sample, that gap reaches back to the capture's first.
 - The longer of two joints' intervals decides whether they're tied. Ties aren't passed along: if A is tied with B, and B with C, A can still be ahead of C.
