@@ -1,7 +1,9 @@
 // The rolling history. It puts each channel's samples in order, however the network delivered them.
 import ./telemetry { Channel, is_in_order, Point, Refusal, Sample, Time }
 
-pub const max_channels = 128
+// Joints and feet share these places. Tilt and fall lines have one more each.
+const shared_places = 127
+const max_channels = shared_places + 2
 
 // How far a sample may be behind the newest one, and how far ahead.
 pub const max_lag_ms = 1_000
@@ -43,6 +45,7 @@ pub type History {
   pub readonly mode_lines: List<Sample> = [],  // These are one sensor's, whatever they name.
   pub readonly newest: Time,
 }
+  claim @channels.has(:tilt) and @channels.has(:fall)
   claim are_in_order(@mode_lines)
   claim every channel, _ in @channels { channel is not :mode(_) }
   claim every line in @mode_lines { line.channel is :mode(_) }
@@ -57,9 +60,12 @@ pub spec fn History.has(self, sample: Sample) -> Bool {
   @samples(sample.channel).has(sample.point) or @mode_lines.has(sample)
 }
 
-// Tilt has its place from the start, so that other channels can't crowd out the trigger.
+// The triggers have their places from the start, so that other channels can't crowd them out.
 pub fn History.new(start: Time) -> History {
-  History { channels: Map.of_pairs([(Channel.tilt, List<Point>())]), newest: start }
+  History {
+    channels: Map.of_pairs([(Channel.tilt, List<Point>()), (Channel.fall, List<Point>())]),
+    newest: start,
+  }
 }
 
 // The history before this time is final, since a sample that old is refused.
@@ -76,13 +82,13 @@ pub fn History.add(edit self, sample: Sample) fails Refusal {
   claim if succeeds { @newest == max(old @newest, sample.point.at) }
 
   // A sample is taken exactly when it fits the clock, its channel has a place, and it's no repeat.
-  // A mode line needs no place.
+  // A mode line needs no place, and the two triggers take none of the 127.
   claim succeeds
     == (old @newest - 1_000 <= sample.point.at <= old @newest + 10_000
       and if sample.channel is :mode(_) {
         every line in old @mode_lines { line.point.at != sample.point.at }
       } else {
-        (old @channels.size < 128 or (old @channels).has(sample.channel))
+        (old @channels.size - 2 < 127 or (old @channels).has(sample.channel))
           and every point in (old self).samples(sample.channel) { point.at != sample.point.at }
       })
 
@@ -188,7 +194,7 @@ pub fn History.forget_before(edit self, time: Int) {
 
   @mode_lines.remove_range(0, count_lines_before(@mode_lines, time))
   for _, edit points in @channels { drop_before(edit points, time) }
-  @channels.retain((channel, points) => channel is :tilt or not points.is_empty())
+  @channels.retain((channel, points) => channel is :tilt | :fall or not points.is_empty())
 }
 
 fn drop_before(edit points: List<Point>, time: Int) {

@@ -36,7 +36,7 @@ test "a sample may be a second behind the newest, or ten ahead" {
 
 test "a full history still takes tilt, and has room again once a channel is forgotten" {
   var history = History(0)
-  for i in 1..max_channels { history.add(joint("joint{i}", Time(i))) }
+  for i in 1..=shared_places { history.add(joint("joint{i}", Time(i))) }
 
   expect history.add(joint("extra", 200)) fails :too_many_channels
   history.add(Sample { channel: :tilt, point: Point { at: 200, value: 0 } })
@@ -60,7 +60,7 @@ fn mode(name: Str, at: Time) -> Sample {
 test "mode lines take no place, and need none" {
   var history = History(0)
   history.add(mode("stand", 0))
-  for i in 1..max_channels { history.add(joint("joint{i}", 0)) }
+  for i in 1..=shared_places { history.add(joint("joint{i}", 0)) }
 
   history.add(mode("turn", 1))
   expect history.add(joint("extra", 1)) fails :too_many_channels
@@ -75,4 +75,14 @@ test "mode lines are one sensor's samples, whatever they name" {
   expect history.mode_lines_between(5, 9) == [mode("b", 5), mode("a", 7)]
   history.forget_before(7)
   expect history.mode_lines == [mode("a", 7), mode("a", 9)]
+}
+
+test "fall lines take none of the 127 places, and need none, even once they've been forgotten" {
+  var history = History(0)
+  history.add(Sample { channel: :fall, point: Point { at: 0, value: 0 } })
+  history.forget_before(each(0, 1))
+  for i in 0..127 { history.add(joint("joint{i}", 1)) }
+
+  expect history.add(joint("extra", 1)) fails :too_many_channels
+  history.add(Sample { channel: :fall, point: Point { at: 1, value: 0 } })
 }

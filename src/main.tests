@@ -721,3 +721,14 @@ test "only the 16 modes that taught most recently keep their strides" {
     expect ask("status").contains("\nsamples 0\nmalformed 2\n")
   })
 }
+
+test "a capture's samples end with the fall lines from its seconds, in order of time" {
+  with_server(() => {
+    transmit(
+      "5900 tilt 2\n6000 tilt 80\n7000 fall\n6500 fall\n7500 mode turn\n8001 fall\n8000 fall"
+    )
+    wait(6s)
+    expect ask("samples 1")
+      == "-100 tilt 2.00\n0 tilt 80.00\n1500 mode turn\n500 fall\n1000 fall\n2000 fall\nend\n"
+  })
+}

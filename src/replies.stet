@@ -50,7 +50,7 @@ pub fn sample_lines(report: Report, track: Track) -> Text {
     value: Text = match track.channel {
       :joint(_) | :tilt => " {degrees(reading.value)}"
       :foot(_) => if reading.value == telemetry.foot_down { " down" } else { " up" }
-      :mode(_) => ""
+      :mode(_) | :fall => ""
     }
 
     text.add("{reading.at - report.fell_at} {label}{value}")

@@ -13,8 +13,8 @@ pub type Angle = Int where -max_angle <= it <= max_angle
 pub type Name = Text
   where is_name(it), "must be 1 to 32 letters, digits, dots, dashes or underscores"
 
-// A mode line has all that it says in its channel, and its value is 0.
-pub type Channel = joint(Text) | tilt | foot(Text) | mode(Text)
+// A mode line or a fall line has all that it says in its channel, and its value is 0.
+pub type Channel = joint(Text) | tilt | foot(Text) | mode(Text) | fall
 
 pub fn Channel.label(self) -> Text {
   match self {
@@ -22,6 +22,7 @@ pub fn Channel.label(self) -> Text {
     :tilt => "tilt"
     :foot(name) => "foot {name}"
     :mode(name) => "mode {name}"
+    :fall => "fall"
   }
 }
 
@@ -48,6 +49,7 @@ pub fn parse_sample(line: [u8]) -> Sample? {
     [at, "foot", name, "up"] => sample(at, :foot(try parse_name(name)), foot_up)
     [at, "foot", name, "down"] => sample(at, :foot(try parse_name(name)), foot_down)
     [at, "mode", name] => sample(at, :mode(try parse_name(name)), 0)
+    [at, "fall"] => sample(at, :fall, 0)
     else => none
   }
 }

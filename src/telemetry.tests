@@ -9,6 +9,7 @@ test "each kind of sample is read" {
   expect parsed("7 foot left down") == (Channel.foot("left"), 7, foot_down)
   expect parsed("1800000000000 foot left up") == (Channel.foot("left"), 1800000000000, foot_up)
   expect parsed("5 mode stand") == (Channel.mode("stand"), 5, 0)
+  expect parsed("5 fall") == (Channel.fall, 5, 0)
 }
 
 test "a name is 1 to 32 letters, digits, dots, dashes or underscores" {
@@ -33,6 +34,8 @@ test "a malformed line is refused" {
     "1 tilt 3 4",
     "1 joint a,b 3",
     "1 foot left 1",
+    "fall",
+    "5 fall now",
     "5 mode",
     "5 mode a b",
     "5 mode a,b",
