@@ -1,10 +1,11 @@
-// Follows the robot's tilt, to tell when it falls and when it was certainly upright.
+// Follows the robot's tilt and its fall lines, to tell when it falls and when it was certainly
+// upright.
 must not panic
 
 import ./telemetry { is_in_order, Point, Time }
 
-// Tipping again this soon is a bounce, and part of the same fall.
-const bounce_ms = 1_000
+// Tipping or reporting a fall this soon after either is part of the same fall.
+const same_fall_ms = 1_000
 
 // A longer gap between tilt samples could hide a fall.
 const max_gap_ms = 1_000
@@ -16,7 +17,8 @@ pub type Balance {
   pub readonly limit: TiltLimit,
   pub readonly latest: Time? = none,
   last_tipped: Time? = none,
-  pub readonly upright_since: Time? = none,
+  pub readonly last_report: Time? = none,
+  pub readonly upright_since: Time? = none,  // by its tilt alone
   pub readonly seen: ProofOnly<List<Point>> = proof_only([]),
   pub readonly falls: ProofOnly<List<Time>> = proof_only([]),  // when each one began
 }
@@ -87,6 +89,7 @@ pub fn Balance.new(limit: TiltLimit) -> Balance { Balance { limit } }
 // Takes the next tilt sample, and returns true if a fall begins with it.
 pub fn Balance.observe(edit self, tilt: Point) -> Bool {
   require if @latest is some(latest) { tilt.at > latest }
+  require if @last_report is some(last) { tilt.at >= last }
   claim @seen == old @seen + [tilt]
   claim @latest == tilt.at and @limit == old @limit
 
@@ -100,6 +103,7 @@ pub fn Balance.observe(edit self, tilt: Point) -> Bool {
   claim @falls == if result { old @falls + [tilt.at] } else { old @falls }
 
   follows_gap = @is_overdue(tilt.at)
+  is_same_fall = @is_still_falling(tilt.at)
   @seen = proof_only(@seen + [tilt])
   @latest = tilt.at
   was_upright = @upright_since is not none
@@ -108,12 +112,28 @@ pub fn Balance.observe(edit self, tilt: Point) -> Bool {
     return false
   }
 
-  is_bounce = @last_tipped is some(at) and tilt.at - at <= bounce_ms
   @last_tipped = tilt.at
   @upright_since = none
-  is_fall = was_upright and not is_bounce
+  is_fall = was_upright and not is_same_fall
   if is_fall { @falls = proof_only(@falls + [tilt.at]) }
   is_fall
+}
+
+// Takes the next fall line, and returns true if a fall begins with it. It goes ahead of a tilt
+// sample in the same millisecond.
+pub fn Balance.observe_report(edit self, at: Time) -> Bool {
+  require if @latest is some(latest) { at > latest }
+  require if @last_report is some(last) { at > last }
+
+  is_fall = not @is_still_falling(at)
+  @last_report = at
+  if is_fall { @falls = proof_only(@falls + [at]) }
+  is_fall
+}
+
+fn Balance.is_still_falling(self, at: Time) -> Bool {
+  (@last_tipped is some(tipped) and at - tipped <= same_fall_ms)
+    or (@last_report is some(reported) and at - reported <= same_fall_ms)
 }
 
 // Whether a tilt sample at this time would be too late to show that the robot stayed upright.

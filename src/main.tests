@@ -501,6 +501,8 @@ test "a settling time that isn't a whole number from 0 to 5000 is refused" {
 data Routine {
   modes: List<(Int, Text)>,
   falls_at: Int? = none,
+  reports: List<Int> = [],  // the times of its fall lines
+  report_delays: List<Int> = [0],
   knee_slips: Int? = none,
   hip_slips: Int? = none,
   ankle_twitch: (Int, Int)? = none,  // the first and last time that it's 20 degrees off
@@ -531,6 +533,10 @@ fn Routine.lines_at(self, at: Int) -> List<Text> {
   lines.push("{at} joint hip {rise - swing + slip(@hip_slips, at)}")
   if at % 100 == 0 {
     lines.push("{at} joint ankle {if is_twitching { 20 } else { 0 }}")
+  }
+
+  for delay in @report_delays {
+    if @reports.has(at - delay) { lines.push("{at - delay} fall") }
   }
 
   lines
@@ -730,5 +736,107 @@ test "a capture's samples end with the fall lines from its seconds, in order of 
     wait(6s)
     expect ask("samples 1")
       == "-100 tilt 2.00\n0 tilt 80.00\n1500 mode turn\n500 fall\n1000 fall\n2000 fall\nend\n"
+  })
+}
+
+const harnessed = Routine { modes: [], knee_slips: 3_200, hip_slips: 3_560, reports: [4_000] }
+
+const harnessed_departures = " clock=4000 good_strides=8 first=knee\n"
+  + "departed knee at=-800 interval=20 angle=43.78 range=20.78..27.17\n"
+  + "departed hip at=-440 interval=20 angle=29.20 range=6.20..13.63\n"
+
+test "a fall that the robot reports is saved, even if its line comes late and twice" {
+  report_delays: List<Int> = if each(false, true) { [900, 900] } else { [0] }
+  with_server(() => {
+    Routine { modes: [] }.perform(15_000)
+    Routine { ..harnessed, report_delays }.send(0, 7_000)
+    expect ask("status").contains("\nrepeated {report_delays.size - 1}\noff_clock 0\n")
+    stop_and_start()
+    expect clocks() == [4_000]
+    expect ask("show 1").ends_with("{harnessed_departures}normal ankle through=2000\nend\n")
+    expect ask("samples 1").ends_with("\n2000 tilt 2.00\n0 fall\nend\n")
+  })
+}
+
+// The trigger of each capture.
+fn clocks() -> List<Int> {
+  reply = ask("list")
+  reply.words().filter_map(word => word.strip_prefix("clock=")?.to_int())
+}
+
+test "a fall line that's over a second late makes no capture" {
+  with_server(() => {
+    Routine { modes: [] }.perform(15_000)
+    Routine { ..harnessed, report_delays: [1_100] }.send(0, 7_000)
+    expect ask("status").contains("\nrepeated 0\noff_clock 1\n")
+    stop_and_start()
+    expect ask("list") == "end\n"
+  })
+}
+
+test "a fall is saved though its line is the robot's last" {
+  with_server(() => {
+    Routine { modes: [] }.perform(15_000)
+    harnessed.perform(4_000)
+    expect ask("show 1").ends_with("{harnessed_departures}normal ankle through=0\nend\n")
+  })
+}
+
+// Makes a run of just the tilt and these fall lines, and then restarts the server.
+fn report_falls(reports: [Int], tips_at: Int? = none) {
+  var lines = List<Text>()
+  for at in 0..=10_000 {
+    if at % 20 == 0 {
+      lines.push("{at} tilt {if robot.has_come(tips_at, at) { 80 } else { 2 }}")
+    }
+
+    if reports.has(at) { lines.push("{at} fall") }
+  }
+
+  transmit_all(lines)
+  stop_and_start()
+}
+
+test "a fall line makes no capture within a second of another, even one that made none" {
+  with_server(() => {
+    report_falls([3_000, 3_900, 4_900, 5_901])
+    expect clocks() == [3_000, 5_901]
+    expect ask("samples 1").ends_with(" tilt 2.00\n0 fall\n900 fall\n1900 fall\nend\n")
+    expect ask("samples 2").ends_with("\n-2901 fall\n-2001 fall\n-1001 fall\n0 fall\nend\n")
+  })
+}
+
+test "reporting a fall and tipping over make one capture, unless they're over a second apart" {
+  (reported_at, expected) =
+    each((3_000, "[3000]"), (4_000, "[4000]"), (6_000, "[4000]"), (2_999, "[2999, 4000]"))
+  with_server(() => {
+    report_falls([reported_at], tips_at: 4_000)
+    expect "{clocks()}" == expected
+  })
+}
+
+test "a standing robot can report a fall" {
+  with_server(() => {
+    stander.perform(12_000)
+    Routine { ..stander, knee_slips: 3_200, reports: [4_000] }.perform(6_000)
+    expect ask("list").ends_with(" clock=4000 mode=stand good_strides=6 first=knee\nend\n")
+    expect ask("samples 1").ends_with("\n-4000 mode stand\n0 fall\nend\n")
+  })
+}
+
+test "so can one with 127 joints, but not by a malformed line" {
+  with_server(() => {
+    transmit_all(List.filled_by(127, i => "0 joint j{i} 0") + ["5 fall now", "fall"])
+    expect ask("status").contains("\nsamples 127\nmalformed 2\n")
+    report_falls([4_000])
+    expect clocks() == [4_000]
+  })
+}
+
+test "so can one that sends nothing else" {
+  with_server(() => {
+    transmit("0 fall")
+    wait(6s)
+    expect ask("show 1\nsamples 1").ends_with(" clock=0 good_strides=0\nend\n0 fall\nend\n")
   })
 }

@@ -271,6 +271,32 @@ fn Review.advance(edit self, past: History, end: Int, edit findings: List<Findin
   for contact in past.points(:foot(@foot), start, end) { @gait.observe(contact) }
   for line in past.mode_lines_between(start, end) { @modes.observe(line) }
 
+  var reached = start
+  for report in past.points(:fall, start, end) {
+    @follow_tilt(past, reached, report.at, edit findings)
+    @take_report(report.at)
+    reached = report.at
+  }
+
+  @follow_tilt(past, reached, end, edit findings)
+  @teach(past, edit findings, can_wait: not @balance.is_overdue(end))
+  spec strides = findings[old findings.size..]
+  falls = @close_falls(past)
+  spec added = falls.map(fall => Finding.fall(fall))
+  prove fall_times(strides).size == 0
+  prove fall_times(added) == falls.map(fall => fall.at) by { times_of_falls(falls) }
+  findings.append(falls.map(fall => Finding.fall(fall)))
+  prove findings[old findings.size..] == strides + added
+}
+
+// Judges the tilt samples from `start`, and before `end`.
+fn Review.follow_tilt(
+  edit self,
+  past: History,
+  start: Int,
+  end: Int,
+  edit findings: List<Finding>,
+) {
   tilts = past.points(:tilt, start, end)
   for index, tilt in tilts {
     invariant @balance.seen == old @balance.seen + tilts[..index]
@@ -290,15 +316,10 @@ fn Review.advance(edit self, past: History, end: Int, edit findings: List<Findin
     prove every span in @good_strides { @balance.stayed_upright(span.start, span.end + 5_000) }
     @good_strides.append(@newly_good(previous))
   }
+}
 
-  @teach(past, edit findings, can_wait: not @balance.is_overdue(end))
-  spec strides = findings[old findings.size..]
-  falls = @close_falls(past)
-  spec added = falls.map(fall => Finding.fall(fall))
-  prove fall_times(strides).size == 0
-  prove fall_times(added) == falls.map(fall => fall.at) by { times_of_falls(falls) }
-  findings.append(falls.map(fall => Finding.fall(fall)))
-  prove findings[old findings.size..] == strides + added
+fn Review.take_report(edit self, at: Time) {
+  if @balance.observe_report(at) { @open_falls.push(at) }
 }
 
 // Returns the strides that the latest tilt sample has shown to be good, in order, given the time of
