@@ -32,7 +32,7 @@
 - Of two samples from one sensor in the same millisecond, the first to arrive is kept. Angles are rounded to 0.01°, and may be up to a million degrees either way.
 - A mode line sets the mode from its time until the run's next one. Each run begins in `walk`, and naming the current mode isn't a change. A change is followed by `--settle` ms of settling. All mode lines count as one sensor's samples, which takes none of the 127 places.
 - A touchdown counts only if the foot was up for 50 ms.
-- A good stride takes 10 seconds at most, and is within a quarter of the one before. A gap of over a second in the tilt, during it or its 5 seconds, disqualifies it, and so does a `fall` line. It begins once settling is over, and is in one gait from its start through its end. The one before it may be in any mode.
+- A good stride takes 10 seconds at most, and is within a quarter of the one before. A gap of over a second in the tilt, during it or its 5 seconds, disqualifies it. So does a `fall` line, from its start through the first tilt sample that's 5 seconds or more past its end. It begins once settling is over, and is in one gait from its start through its end. The one before it may be in any mode.
 - Once settled, standing is cut into seconds. Each is a stride of `stand` under the same rules, but needs no touchdown and no stride before it.
 - A joint is left out of a good stride if it has a gap of over a quarter of the stride. It's also left out if its sample just before or after the stride is needed, and is from another mode or wasn't itself followed by 5 seconds upright. One from its own mode's settling will do.
 - A walk begins with each run, and again after any `fall` line or tilt sample that reaches the limit, even one that makes no capture. A change of mode doesn't begin one. Its first five good strides, counted across all gaits, teach without waiting for the lead. Standing is never among them.

@@ -17,8 +17,8 @@ pub type Balance {
   pub readonly limit: TiltLimit,
   pub readonly latest: Time? = none,
   last_tipped: Time? = none,
-  pub readonly last_report: Time? = none,
-  pub readonly upright_since: Time? = none,  // by its tilt alone
+  last_report: Time? = none,
+  upright_since: Time? = none,  // by its tilt alone
   pub readonly seen: ProofOnly<List<Point>> = proof_only([]),
   pub readonly falls: ProofOnly<List<Time>> = proof_only([]),  // when each one began
 }
@@ -175,10 +175,16 @@ pub spec fn Balance.was_seen_upright(self, start: Int, end: Int) -> Bool {
   }
 }
 
-// Whether the robot was watched from `start` through `end`, and stayed upright.
+// Whether the robot was watched from `start` through `end`, and stayed upright, with no fall line.
 pub fn Balance.stayed_upright(self, start: Int, end: Int) -> Bool {
   claim result == @was_seen_upright(start, end)
   claim if result { @is_clear(start, end) }
 
-  @upright_since is some(since) and since <= start and @latest is some(latest) and latest >= end
+  @on_feet_since() is some(since) and since <= start and @latest is some(latest) and latest >= end
+}
+
+// Since when the robot has been seen upright, and hasn't reported a fall.
+pub fn Balance.on_feet_since(self) -> Int? {
+  since = try @upright_since
+  if @last_report is some(at) and at >= since { at + 1 } else { since }
 }

@@ -840,3 +840,32 @@ test "so can one that sends nothing else" {
     expect ask("show 1\nsamples 1").ends_with(" clock=0 good_strides=0\nend\n0 fall\nend\n")
   })
 }
+
+test "a limp that ends in the harness doesn't become normal" {
+  (reported_at, taught) = each((60_000, 27), (60_020, 28))
+  with_server(() => {
+    Routine { modes: [], knee_slips: 48_000, reports: [reported_at] }.perform(64_000)
+    expect ask("show 1").contains(" good_strides={taught} first=knee\ndeparted knee at=-5000 ")
+    expect ask("modes") == "mode walk good_strides={taught} waiting_strides=0\nend\n"
+  })
+}
+
+test "nor does standing that ends there, or hanging while the robot says that it's down" {
+  with_server(() => {
+    hanging = Routine { ..stander, reports: List.filled_by(21, i => 20_000 + 1_000 * i) }
+    hanging.send(0, 19_980)
+    expect ask("modes") == "mode stand good_strides=0 waiting_strides=13\nend\n"
+    hanging.send(20_000, 40_000)
+    expect ask("modes") == "end\n"
+    stop_and_start()
+    expect ask("modes") == "end\n" and clocks() == [20_000]
+  })
+}
+
+test "a robot that often reports a fall learns five strides from each walk" {
+  with_server(() => {
+    Routine { modes: [], reports: [16_000, 40_000] }.perform(44_000)
+    expect ask("show 1").contains(" clock=16000 good_strides=5\n")
+    expect ask("show 2").contains(" clock=40000 good_strides=10\n")
+  })
+}

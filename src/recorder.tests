@@ -222,12 +222,18 @@ test "a knee that goes wrong five seconds before a fall leaves no mark on the go
 
 // A robot that steps each second, with its knee sampled 100 ms to either side of each touchdown.
 // Returns the knee's highest angle in each good stride, or none if the stride has no shape for it.
-fn highest_knees(end: Int, tilt_at: fn(Int) -> Int?, knee_at: fn(Int) -> Int) -> List<Int?> {
+fn highest_knees(
+  end: Int,
+  tilt_at: fn(Int) -> Int?,
+  knee_at: fn(Int) -> Int,
+  reports_at: Int? = none,
+) -> List<Int?> {
   var lines = List<Text>()
   for at in 0..end by 10 {
     lines.push("{at} foot left {if at % 1_000 < 600 { "down" } else { "up" }}")
     if tilt_at(at) is some(tilt) { lines.push("{at} tilt {tilt}") }
     if at % 200 == 100 { lines.push("{at} joint knee {knee_at(at)}") }
+    if reports_at == at { lines.push("{at} fall") }
   }
 
   strides_from(lines).map(good => good.shapes.get("knee")?.max().map(angle => Int(angle)))
@@ -264,6 +270,16 @@ test "a sample that led into a fall doesn't shape the stride that follows the re
     at => if at <= 2_900 { 40 } else { 0 },
   )
   expect knees == [first, 0]
+}
+
+test "a sample that led into a reported fall shapes neither the stride before nor the one after" {
+  (late, last) = each((12_100, none), (12_110, some(2_000)))
+  expect highest_knees(15_000, _ => 2, at => if at < 7_100 { 0 } else { 40 }, reports_at: late)
+    == [0, 0, 0, 0, last]
+
+  (early, first) = each((2_900, none), (2_890, some(2_000)))
+  expect highest_knees(11_000, _ => 2, at => if at <= 2_900 { 40 } else { 0 }, reports_at: early)
+    == [first, 0]
 }
 
 test "strides don't teach if the tilt after them wasn't heard" {

@@ -274,7 +274,7 @@ fn Review.advance(edit self, past: History, end: Int, edit findings: List<Findin
   var reached = start
   for report in past.points(:fall, start, end) {
     @follow_tilt(past, reached, report.at, edit findings)
-    @take_report(report.at)
+    @take_report(past, report.at, edit findings)
     reached = report.at
   }
 
@@ -318,7 +318,10 @@ fn Review.follow_tilt(
   }
 }
 
-fn Review.take_report(edit self, at: Time) {
+// A fall line ends the walk, as tipping over does.
+fn Review.take_report(edit self, past: History, at: Time, edit findings: List<Finding>) {
+  @teach(past, edit findings, can_wait: false)
+  @walk = Walk(@walk.lead)
   if @balance.observe_report(at) { @open_falls.push(at) }
 }
 
@@ -444,7 +447,7 @@ fn Review.cut_stride(self, past: History, span: Span) -> Stride {
     }
   }
 
-  (some(since), some(latest)) = (@balance.upright_since, @balance.latest)
+  (some(since), some(latest)) = (@balance.on_feet_since(), @balance.latest)
     else panic("a good stride is cut out before the robot stops being upright")
   reach = stride.max_gap_ms(span)
   first = max(span.start - reach, since)

@@ -57,6 +57,25 @@ fn random_mode_lines(edit rng: Rng) -> List<Sample> {
   lines
 }
 
+// Some of these are about a second after the one before, or about a second from tipping over.
+fn random_fall_lines(tilts: [Point], edit rng: Rng) -> List<Sample> {
+  var times = Set<Int>(), at = 50 * rng.below(800)
+  while at < walk_ms {
+    times.add(at)
+    at += pick(edit rng, [50, 1_000, 1_050, 12_000, 30_000, 60_000])
+  }
+
+  for tilt in tilts {
+    if tips(tilt) {
+      times.add(tilt.at + pick(edit rng, [-1_001, -1_000, 0, 0, 1_000, 1_001]))
+    }
+  }
+
+  times
+    .filter_map(time => if 0 <= time < walk_ms { sample_of(:fall, time, 0) } else { none })
+    .sorted_by(line => line.point.at)
+}
+
 // Sends each sample once or twice, and up to a second late.
 fn findings_from(samples: [Sample], lead: Lead, settle_ms: Settle, edit rng: Rng) -> List<Finding> {
   var arrivals = List<(Int, Sample)>(), findings = List<Finding>()
@@ -87,20 +106,23 @@ fn points_of(
 
 fn tips(tilt: Point) -> Bool { tilt.value.abs() >= 4_500 }
 
-fn model_fall_times(tilts: [Point]) -> List<Int> {
-  var times = List<Int>()
-  for index, tilt in tilts {
-    if index == 0 or not tips(tilt) or tips(tilts[index - 1]) { continue }
-    if not tilts[..index].any(other => tips(other) and tilt.at - other.at <= 1_000) {
-      times.push(tilt.at)
-    }
-  }
-
-  times
+// Each time that the robot was down, by its tilt or by its own word.
+fn model_down_times(tilts: [Point], reports: [Point]) -> List<Int> {
+  (tilts.filter(tips) + reports).map(point => Int(point.at)).sorted()
 }
 
-// The first and last time of each unbroken stretch of upright samples.
-fn model_upright(tilts: [Point]) -> List<(Int, Int)> {
+fn model_fall_times(tilts: [Point], reports: [Point]) -> List<Int> {
+  down = model_down_times(tilts, reports)
+  var triggers = reports.map(report => Int(report.at))
+  for index, tilt in tilts {
+    if index > 0 and tips(tilt) and not tips(tilts[index - 1]) { triggers.push_unique(tilt.at) }
+  }
+
+  triggers.filter(at => not down.any(other => at - 1_000 <= other < at)).sorted()
+}
+
+// The first and last time of each unbroken stretch of upright samples. A fall line breaks one too.
+fn model_upright(tilts: [Point], reports: [Point]) -> List<(Int, Int)> {
   var stretches = List<(Int, Int)>()
   for index, tilt in tilts {
     if tips(tilt) { continue }
@@ -111,6 +133,14 @@ fn model_upright(tilts: [Point]) -> List<(Int, Int)> {
     } else {
       stretches.push((tilt.at, tilt.at))
     }
+  }
+
+  for report in reports {
+    index = stretches.find_where(((first, last)) => first <= report.at <= last) else continue
+    stretches.insert(index + 1, (report.at + 1, stretches[index].1))
+
+    // Only a tilt sample can show that the robot was still upright.
+    stretches[index].1 = tilts.last_where(tilt => tilt.at < report.at)?.at else -1
   }
 
   stretches
@@ -187,12 +217,19 @@ fn model_spans(samples: [Sample], changes: [(Int, Text)], settle_ms: Int) -> Lis
 
 // Whether the good stride that ends at this time teaches, given when each of a gait before it
 // ended.
-fn model_teaches(mode: Str, end: Int, earlier_ends: [Int], tilts: [Point], lead: Int) -> Bool {
-  walk_began = tilts.last_where(tilt => tips(tilt) and tilt.at < end)?.at else -1
+fn model_teaches(
+  mode: Str,
+  end: Int,
+  earlier_ends: [Int],
+  tilts: [Point],
+  down: [Int],
+  lead: Int,
+) -> Bool {
+  walk_began = down.last_where(at => at < end) else -1
   if mode != "stand" and earlier_ends.count(earlier => earlier > walk_began) < 5 { return true }
 
   waits_until = tilts.first_where(tilt => tilt.at >= end + lead * 1_000)?.at else walk_ms
-  not tilts.any(tilt => tips(tilt) and end <= tilt.at <= waits_until)
+  not down.any(at => end <= at <= waits_until)
 }
 
 // A stride that teaches, with its shapes for the hip and the knee.
@@ -201,7 +238,8 @@ data Taught { mode: Text, length: Int, shapes: List<List<Int>?> }
 fn model_strides(samples: [Sample], lead: Int, settle_ms: Int) -> List<Taught> {
   changes = model_changes(samples)
   tilts = points_of(samples, :tilt)
-  upright = model_upright(tilts)
+  upright = model_upright(tilts, points_of(samples, :fall))
+  down = model_down_times(tilts, points_of(samples, :fall))
   var strides = List<Taught>(), good_ends = List<Int>()
   for (start, end) in model_spans(samples, changes, settle_ms) {
     (mode, length) = (model_mode(changes, start), end - start)
@@ -220,7 +258,7 @@ fn model_strides(samples: [Sample], lead: Int, settle_ms: Int) -> List<Taught> {
       model_shape(usable, start, length)
     })
 
-    if model_teaches(mode, end, good_ends, tilts, lead) {
+    if model_teaches(mode, end, good_ends, tilts, down, lead) {
       strides.push(Taught { mode, length, shapes })
     }
 
@@ -268,8 +306,9 @@ fn check_run(
   // Sorting keeps the order of each mode's own strides.
   expect strides.sorted_by(each => each.mode)
     == model_strides(samples, lead, settle_ms).sorted_by(each => each.mode)
-  expect falls.map(fall => Int(fall.at)) == model_fall_times(points_of(samples, :tilt))
-  channels: List<Channel> = [:foot("left"), :joint("hip"), :joint("knee"), :tilt]
+  expect falls.map(fall => Int(fall.at))
+    == model_fall_times(points_of(samples, :tilt), points_of(samples, :fall))
+  channels: List<Channel> = [:fall, :foot("left"), :joint("hip"), :joint("knee"), :tilt]
   touchdowns = model_touchdowns(points_of(samples, :foot("left")))
   changes = model_changes(samples)
   mode_lines = samples.filter(sample => sample.channel is :mode(_))
@@ -332,4 +371,25 @@ test "modes teach in the same order, however the samples arrive" (seed: u64) {
   var rng = random.new(seed)
   samples = random_walk(200, edit rng) + random_mode_lines(edit rng)
   expect findings_from(samples, 8, 0, edit rng) == findings_from(samples, 8, 0, edit rng)
+}
+
+// Returns how many more falls there are for the fall lines, and how many fewer good strides.
+fn compare_reports_with_model(seed: u64, lead: Lead, names_modes: Bool) -> (Int, Int) {
+  var rng = random.new(seed)
+  var samples = random_walk(200, edit rng)
+  if names_modes { samples.append(random_mode_lines(edit rng)) }
+  without = check_run(samples, lead, 500, edit rng)
+  samples.append(random_fall_lines(points_of(samples, :tilt), edit rng))
+  (falls, strides) = check_run(samples, lead, 500, edit rng)
+  (falls - without.0, without.1.size - strides.size)
+}
+
+test "a run that reports falls agrees with the model" (seed: u64, lead: Lead, names_modes: Bool) {
+  _ = compare_reports_with_model(seed, lead, names_modes)
+}
+
+test "those fall lines make plenty of captures, and keep plenty of strides from teaching" {
+  names_modes = each(false, true)
+  changes = List.filled_by(40, seed => compare_reports_with_model(u64(seed), 10, names_modes))
+  expect changes.sum(each => each.0) >= 40 and changes.sum(each => each.1) >= 100
 }

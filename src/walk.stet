@@ -23,7 +23,7 @@ pub spec fn GoodStride.suspect_through(self, lead: Int) -> Int {
   @span.end + if @has_to_wait() { lead * 1_000 } else { 5_000 }
 }
 
-// A walk begins with each run, and again after any tilt sample that reaches the limit.
+// A walk begins with each run, and again after any fall line or tilt sample that reaches the limit.
 pub type Walk {
   pub readonly lead: Lead,
   pub readonly stride_count: Int = 0,
