@@ -5,7 +5,7 @@ must not panic
 import ./telemetry { is_in_order, Point, Time }
 
 // Tipping or reporting a fall this soon after either is part of the same fall.
-const same_fall_ms = 1_000
+pub const same_fall_ms = 1_000
 
 // A longer gap between tilt samples could hide a fall.
 const max_gap_ms = 1_000

@@ -1,6 +1,6 @@
 // Turns datagrams into findings. It decides by the server's clock when a run of the robot is over.
 import ./balance
-import ./history { History, max_leap_ms }
+import ./history { History, max_lag_ms, max_leap_ms }
 import ./run { Finding, Run, Settings }
 import ./telemetry { Refusal, Sample, Time }
 
@@ -23,6 +23,7 @@ pub type Recorder {
 
   // These were refused since the run last took a sample, and may be the start of the next run.
   set_aside: Map<Sample, Refusal> = Map(),
+  copied_report: Time? = none,  // the last of the old run's fall lines that this one began without
   findings: List<Finding> = [],
   pub readonly counts: Counts = Counts {},
 }
@@ -73,22 +74,42 @@ fn Recorder.fits_run(self, sample: Sample) -> Bool {
 
 fn Recorder.add(edit self, sample: Sample, now: MonotonicTime) fails Refusal {
   edit current = @run else fail :repeated  // Anything but a copy would have begun a run.
-  current.add(sample, edit @findings)
+  var found = List<Finding>()
+  current.add(sample, edit found)
+  @keep(found)
   @set_aside.clear()
   @last_recorded = now
   @counts.samples += 1
 }
 
+// A fall that the last run was already reporting isn't a new one.
+fn Recorder.keep(edit self, take found: List<Finding>) {
+  for finding in take found {
+    is_replay =
+      finding is :fall(fall) and @copied_report is some(at) and fall.at <= at + balance.same_fall_ms
+    if not is_replay { @findings.push(finding) }
+  }
+}
+
 // Begins a run for a sample at this time, with those that were set aside just before it.
 fn Recorder.start_run(edit self, at: Time, now: MonotonicTime) {
   var earlier = replace(edit @set_aside, Map()).entry_list()
-  earlier.retain(entry => at - max_leap_ms <= entry.key.point.at <= at)
+  earlier.retain(entry => {
+    // A fall line that overtook this sample may be the only word of the fall.
+    is_new_report = entry.key.channel is :fall and not @is_copy(entry.key)
+    at - max_leap_ms <= entry.key.point.at <= if is_new_report { at + max_lag_ms } else { at }
+  })
+
   earlier.sort_by(entry => entry.key.point.at)
 
   // A robot may begin two runs alike, so copies belong here too, unless they'd replay a fall.
   tilts = @ended?.points(:tilt, at - max_leap_ms, at) else []
-  if tilts.last_where(tilt => balance.reaches_limit(tilt, @settings.tilt_limit)) is some(tipped) {
-    earlier.retain(entry => entry.key.point.at > tipped.at or not @is_copy(entry.key))
+  tipped = tilts.last_where(tilt => balance.reaches_limit(tilt, @settings.tilt_limit))?.at
+  @copied_report =
+    earlier.last_where(entry => entry.key.channel is :fall and @is_copy(entry.key))?.key.point.at
+  for down in [tipped, @copied_report] {
+    down_at = down else continue
+    earlier.retain(entry => entry.key.point.at > down_at or not @is_copy(entry.key))
   }
 
   @ended = none
@@ -114,7 +135,10 @@ fn has_passed(duration: Duration, since: MonotonicTime?, now: MonotonicTime) -> 
 }
 
 pub fn Recorder.end_run(edit self) {
-  if @run.take() is some(over) { @ended = over.finish(edit @findings) }
+  over = @run.take() else return
+  var found = List<Finding>()
+  @ended = over.finish(edit found)
+  @keep(found)
 }
 
 pub fn Recorder.waiting_strides(self) -> Int { @run?.waiting_strides() else 0 }

@@ -344,3 +344,82 @@ test "a stride waits through a gap in the tilt, and the next sample decides" {
   expect strides_from(tumbler.lines(0, 20_000) + blind + tumbler.lines(55_000, 71_000)).size
     == taught
 }
+
+fn Recorder.take_fall_times(edit self) -> List<Int> { @take_falls().map(fall => Int(fall.at)) }
+
+test "a reported fall is found once, in whatever order its lines arrive" (seed: u64) {
+  var rng = random.new(seed), recorder = new_recorder(), now = Clock.monotonic()
+  var lines: List<Text> = ["4000 fall", "4000 fall", "4300 fall", "5000 fall", "5000 fall"]
+  lines += ["4000 tilt 2", "4500 tilt 2", "4600 tilt 80"]
+  rng.shuffle(edit lines)
+  for line in lines {
+    now = now + Duration.from_ms(rng.below(1_500))
+    recorder.receive(line, now)
+  }
+
+  recorder.end_run()
+  expect recorder.take_falls().map(extent) == [(4_000, 4_000, 4_600)]
+}
+
+test "a robot that freezes, and keeps sending its fall line, has fallen once" {
+  var recorder = new_recorder()
+  now = Clock.monotonic()
+  for i in 0..100 { recorder.receive("900 tilt 0\n1000 fall", now + 200ms * i) }
+
+  revival = each(
+    "1100 tilt 0",
+    "1000 tilt 0",
+    "1100 tilt 0\n1000 fall",
+    "2000 fall",
+    "1100 tilt 0\n1200 tilt 90",
+  )
+  recorder.receive(revival, now + 20s)
+  recorder.receive("3001 fall", now + 22s)
+  recorder.end_run()
+  expect recorder.take_fall_times() == [1_000, 3_001]
+}
+
+test "copies of the strides that led into a reported fall don't teach in the next run" {
+  var recorder = new_recorder()
+  now = Clock.monotonic()
+  datagram = walker.lines(0, 6_010).join("\n") + "\n6000 fall"
+  for i in 0..4 { recorder.receive(datagram, now + 2s * i) }
+
+  recorder.receive(walker.lines(6_010, 12_000).join("\n"), now + 7s)
+  recorder.end_run()
+  expect recorder.take_findings() is [:fall(_)]
+}
+
+test "a run that begins as the last one did, but for its fall line, keeps those samples" {
+  var recorder = new_recorder()
+  now = Clock.monotonic()
+  recorder.hold(0, 4_000, 2, now)
+  recorder.receive("4000 fall", now)
+  recorder.hold(4_000, 10_000, 2, now)
+  recorder.hold(0, 4_500, 2, now + 2s)
+  recorder.receive("4500 fall", now + 2s)
+  recorder.end_run()
+  expect recorder.take_falls().map(extent) == [(0, 4_000, 6_000), (0, 4_500, 4_400)]
+}
+
+test "a robot that restarts can report a fall at about the time of its last" {
+  var recorder = new_recorder()
+  now = Clock.monotonic()
+  again = each(3_700, 3_800, 3_900)
+  recorder.hold(3_000, 3_800, 0, now)
+  recorder.receive("3800 fall\n3800 fall", now)
+  recorder.hold(3_000, 3_700, 1, now + 3s)
+  recorder.receive("{again} fall", now + 3s)
+  recorder.end_run()
+  expect recorder.take_fall_times() == [3_800, again]
+}
+
+test "a fall line isn't lost for overtaking the sample that shows a restart" {
+  var recorder = new_recorder()
+  now = Clock.monotonic()
+  recorder.hold(50_000, 51_000, 0, now)
+  recorder.hold(0, 700, 0, now + 700ms)
+  recorder.receive("900 fall", now + 900ms)
+  recorder.hold(700, 5_000, 0, now + 1s)
+  expect recorder.take_falls().map(extent) == [(0, 900, 2_900)]
+}
