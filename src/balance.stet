@@ -20,7 +20,8 @@ pub type Balance {
   last_report: Time? = none,
   upright_since: Time? = none,  // by its tilt alone
   pub readonly seen: ProofOnly<List<Point>> = proof_only([]),
-  pub readonly falls: ProofOnly<List<Time>> = proof_only([]),  // when each one began
+  pub readonly reports: ProofOnly<List<Point>> = proof_only([]),  // the fall lines
+  pub readonly falls: ProofOnly<List<Time>> = proof_only([]),     // when each one began
 }
   claim is_in_order(@seen) and @latest == @seen.last()?.at
   claim match @last_tipped {
@@ -28,8 +29,18 @@ pub type Balance {
       and every point in @seen { point.at <= at or not is_tipped(point, @limit) }
     none => every point in @seen { not is_tipped(point, @limit) }
   }
-  claim are_the_falls(@falls, @seen, @limit)
-  claim every at in @falls { @latest is some(latest) and at <= latest }
+  claim match @last_report {
+    some(at) => (any report in @reports { report.at == at })
+      and every report in @reports { report.at <= at }
+    none => @reports.size == 0
+  }
+  claim are_the_falls(@falls, @seen, @reports, @limit)
+  claim every at in @falls {
+    (@latest is some(latest) and at <= latest) or (@last_report is some(last) and at <= last)
+  }
+
+  // However a fall is told of, it doesn't count twice.
+  claim every i in 1..@falls.size { @falls[i] - @falls[i - 1] > 1_000 }
 
   // `upright_since` is as early as the samples allow.
   claim match @upright_since {
@@ -47,31 +58,47 @@ pub spec fn is_tipped(tilt: Point, limit: Int) -> Bool {
   tilt.value >= limit * 100 or tilt.value <= -limit * 100
 }
 
-// The sample reaches the limit from under it, and none in the second before did.
-spec fn begins_fall(tilt: Point, tilts: [Point], limit: Int) -> Bool {
+// In the second before this time, there was no fall line, and no tilt reached the limit.
+spec fn follows_calm(at: Int, tilts: [Point], reports: [Point], limit: Int) -> Bool {
+  (every report in reports { report.at < at - 1_000 or report.at >= at }) and every tilt in tilts {
+    if at - 1_000 <= tilt.at < at { not is_tipped(tilt, limit) }
+  }
+}
+
+// The sample reaches the limit from under it.
+spec fn tips_over(tilt: Point, tilts: [Point], limit: Int) -> Bool {
   is_tipped(tilt, limit) and any upright in tilts {
     upright.at < tilt.at and every point in tilts {
-      if min(upright.at, tilt.at - 1_000) <= point.at < tilt.at { not is_tipped(point, limit) }
+      if upright.at <= point.at < tilt.at { not is_tipped(point, limit) }
     }
   }
 }
 
-// These are the times at which falls began, each once and in order. The tilts may be in any order.
-pub spec fn are_the_falls(times: [Time], tilts: [Point], limit: Int) -> Bool {
+// These are the times at which falls began, each once and in order. The tilts and the fall lines
+// may be in any order.
+pub spec fn are_the_falls(times: [Time], tilts: [Point], reports: [Point], limit: Int) -> Bool {
   (every j in 0..times.size {
     every i in 0..j { times[i] < times[j] }
   })
     and (every tilt in tilts {
-      if begins_fall(tilt, tilts, limit) { times.has(tilt.at) }
+      if tips_over(tilt, tilts, limit) and follows_calm(tilt.at, tilts, reports, limit) {
+        times.has(tilt.at)
+      }
+    })
+    and (every report in reports {
+      if follows_calm(report.at, tilts, reports, limit) { times.has(report.at) }
     })
     and every at in times {
-      any tilt in tilts { tilt.at == at and begins_fall(tilt, tilts, limit) }
+      follows_calm(at, tilts, reports, limit)
+        and ((any tilt in tilts { tilt.at == at and tips_over(tilt, tilts, limit) })
+          or any report in reports { report.at == at })
     }
 }
 
-pub proof fn order_is_ignored(balance: Balance, tilts: [Point]) {
+pub proof fn order_is_ignored(balance: Balance, tilts: [Point], reports: [Point]) {
   require every tilt: Point { tilts.has(tilt) == balance.seen.has(tilt) }
-  claim are_the_falls(balance.falls, tilts, balance.limit)
+  require every report: Point { reports.has(report) == balance.reports.has(report) }
+  claim are_the_falls(balance.falls, tilts, reports, balance.limit)
 }
 
 // From this index on, no sample reaches the limit, or comes over a second after the one before.
@@ -90,14 +117,16 @@ pub fn Balance.new(limit: TiltLimit) -> Balance { Balance { limit } }
 pub fn Balance.observe(edit self, tilt: Point) -> Bool {
   require if @latest is some(latest) { tilt.at > latest }
   require if @last_report is some(last) { tilt.at >= last }
-  claim @seen == old @seen + [tilt]
+  claim @seen == old @seen + [tilt] and @reports == old @reports
   claim @latest == tilt.at and @limit == old @limit
 
-  // A fall begins exactly when the robot tips from upright, and hasn't tipped in the last second.
+  // A fall begins exactly when the robot tips from upright, and hasn't tipped or reported a
+  // fall in the last second.
   claim result
     == (is_tipped(tilt, @limit)
       and (old @seen).last() is some(previous)
       and not is_tipped(previous, @limit)
+      and (every report in @reports { tilt.at - report.at > 1_000 })
       and every point in old @seen { tilt.at - point.at > 1_000 or not is_tipped(point, @limit) })
 
   claim @falls == if result { old @falls + [tilt.at] } else { old @falls }
@@ -121,13 +150,17 @@ pub fn Balance.observe(edit self, tilt: Point) -> Bool {
 
 // Takes the next fall line, and returns true if a fall begins with it. It goes ahead of a tilt
 // sample in the same millisecond.
-pub fn Balance.observe_report(edit self, at: Time) -> Bool {
-  require if @latest is some(latest) { at > latest }
-  require if @last_report is some(last) { at > last }
+pub fn Balance.observe_report(edit self, report: Point) -> Bool {
+  require if @latest is some(latest) { report.at > latest }
+  require if @last_report is some(last) { report.at > last }
+  claim @reports == old @reports + [report] and @seen == old @seen and @limit == old @limit
+  claim result == follows_calm(report.at, @seen, @reports, @limit)
+  claim @falls == if result { old @falls + [report.at] } else { old @falls }
 
-  is_fall = not @is_still_falling(at)
-  @last_report = at
-  if is_fall { @falls = proof_only(@falls + [at]) }
+  is_fall = not @is_still_falling(report.at)
+  @reports = proof_only(@reports + [report])
+  @last_report = report.at
+  if is_fall { @falls = proof_only(@falls + [report.at]) }
   is_fall
 }
 
@@ -146,33 +179,56 @@ pub fn Balance.is_interrupted_by(self, tilt: Point) -> Bool {
   @is_overdue(tilt.at) or reaches_limit(tilt, @limit)
 }
 
-// No tilt sample from `start` through `end` reached the limit, and none can still come.
+// From `start` through `end`, there's no fall line and no tilt sample that reached the limit, and
+// none can still come.
 pub spec fn Balance.is_clear(self, start: Int, end: Int) -> Bool {
-  (@latest is some(latest) and latest >= end) and every point in @seen {
-    if start <= point.at <= end { not is_tipped(point, @limit) }
-  }
+  (@latest is some(latest) and latest >= end)
+    and (every report in @reports { report.at < start or report.at > end })
+    and every point in @seen {
+      if start <= point.at <= end { not is_tipped(point, @limit) }
+    }
 }
 
-pub spec fn Balance.has_tipped_since(self, start: Int) -> Bool {
-  claim result == any point in @seen { point.at >= start and is_tipped(point, @limit) }
-
-  @last_tipped is some(at) and at >= start
+// All that it has taken since comes after the tilt that it had, so what was clear still is.
+pub spec fn Balance.extends(self, earlier: Balance) -> Bool {
+  @limit == earlier.limit
+    and if earlier.latest is some(then) {
+      (@latest is some(now) and now >= then)
+        and (every point in @seen { point.at > then or earlier.seen.has(point) })
+        and every report in @reports { report.at > then or earlier.reports.has(report) }
+    }
 }
 
-// The robot tipped over from `start` on, before any upright sample had reached `end`.
-pub spec fn Balance.tipped_before_reaching(self, start: Int, end: Int) -> Bool {
-  any tipped in @seen {
-    is_tipped(tipped, @limit)
-      and tipped.at >= start
-      and every point in @seen { point.at >= tipped.at or point.at < end }
-  }
+// The robot is down at a fall line, and at a tilt sample that reaches the limit.
+pub spec fn Balance.was_down_since(self, start: Int) -> Bool {
+  claim result
+    == ((any point in @seen { point.at >= start and is_tipped(point, @limit) })
+      or any report in @reports { report.at >= start })
+
+  (@last_tipped is some(tipped) and tipped >= start)
+    or (@last_report is some(reported) and reported >= start)
+}
+
+// The robot went down from `start` on, before any upright sample had reached `end`.
+pub spec fn Balance.went_down_before_reaching(self, start: Int, end: Int) -> Bool {
+  (any report in @reports {
+    report.at >= start and every point in @seen { point.at >= report.at or point.at < end }
+  })
+    or any tipped in @seen {
+      is_tipped(tipped, @limit)
+        and tipped.at >= start
+        and every point in @seen { point.at >= tipped.at or point.at < end }
+    }
 }
 
 // The tilt samples cover `start` through `end`, and show the robot upright from then until now.
+// It has reported no fall since.
 pub spec fn Balance.was_seen_upright(self, start: Int, end: Int) -> Bool {
-  (@seen.last() is some(last) and last.at >= end) and any first in 0..@seen.size {
-    @seen[first].at <= start and is_upright_from(@seen, first, @limit)
-  }
+  (@seen.last() is some(last) and last.at >= end)
+    and (every report in @reports { report.at < start })
+    and any first in 0..@seen.size {
+      @seen[first].at <= start and is_upright_from(@seen, first, @limit)
+    }
 }
 
 // Whether the robot was watched from `start` through `end`, and stayed upright, with no fall line.

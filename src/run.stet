@@ -71,6 +71,12 @@ pub type Run {
 
   claim every point in @review.balance.seen { @heard.has(Sample { channel: :tilt, point }) }
 
+  // So is each fall line.
+  claim every point: Point {
+    @review.balance.reports.has(point)
+      == (@heard.has(Sample { channel: :fall, point }) and point.at < @history.settled_before())
+  }
+
   // The timeline comes from just the mode lines that have settled.
   claim every sample: Sample {
     @review.modes.seen.has(sample)
@@ -113,24 +119,24 @@ type Review {
 
   // The robot has stayed up ever since each waiting stride began.
   claim every good in @walk.waiting {
-    not @balance.has_tipped_since(good.span.start)
+    not @balance.was_down_since(good.span.start)
       and @balance.latest is some(latest)
       and latest >= good.span.end + 5_000
   }
 
-  // The walk has counted just the good strides of its gaits since the robot last tipped over.
+  // The walk has counted just the good strides of its gaits since the robot was last down.
   claim 0 <= @walk.stride_count <= @gait_strides.size
   claim every i, span in @gait_strides {
-    (i < @gait_strides.size - @walk.stride_count) == @balance.has_tipped_since(span.start)
+    (i < @gait_strides.size - @walk.stride_count) == @balance.was_down_since(span.start)
       and @balance.latest is some(latest)
       and latest >= span.end
   }
 
-  // Only tipping over within its lead costs a stride.
+  // Only tipping over or reporting a fall within its lead costs a stride.
   claim every span in @cut_strides {
     @taught.has(span)
       or @walk.holds(span)
-      or @balance.tipped_before_reaching(span.end, span.end + @walk.lead * 1_000)
+      or @balance.went_down_before_reaching(span.end, span.end + @walk.lead * 1_000)
   }
 
 pub fn Run.new(settings: Settings, start: Time) -> Run {
@@ -204,11 +210,12 @@ pub fn Run.finish(take self, edit findings: List<Finding>) -> History {
     if finding is :good_stride(good) { not (old self).leads_into_fall(good) }
   }
 
-  // Each stride that was waiting teaches, unless the robot tipped over after it.
+  // Each stride that was waiting teaches, unless the robot tipped over or reported a fall after it.
   claim every span in old @review.cut_strides {
     (old @review.taught).has(span)
       or teaches(findings[old findings.size..], span)
-      or any tilt in tilts_in(old @heard) {
+      or (any report in points_in(old @heard, :fall) { report.at >= span.end })
+      or any tilt in points_in(old @heard, :tilt) {
         tilt.at >= span.end and balance.is_tipped(tilt, old @review.balance.limit)
       }
   }
@@ -216,13 +223,15 @@ pub fn Run.finish(take self, edit findings: List<Finding>) -> History {
   // No fall is left behind: each that began has now been handed over once, and there's no other.
   claim balance.are_the_falls(
     old @review.closed_falls + fall_times(findings[old findings.size..]),
-    tilts_in(old @heard),
+    points_in(old @heard, :tilt),
+    points_in(old @heard, :fall),
     old @review.balance.limit,
   )
 
   var last_review = take @review
   last_review.advance(@history, @history.newest + aftermath_ms + 1, edit findings)
-  prove every tilt in last_review.balance.seen { tilts_in(old @heard).has(tilt) }
+  prove every tilt in last_review.balance.seen { points_in(old @heard, :tilt).has(tilt) }
+  prove every report in last_review.balance.reports { points_in(old @heard, :fall).has(report) }
   spec reviewed = findings
   spec last_walk = last_review.walk
   hand_over(last_review.walk.take_all(), edit findings)
@@ -231,7 +240,11 @@ pub fn Run.finish(take self, edit findings: List<Finding>) -> History {
   prove every span in old @review.cut_strides { last_review.cut_strides.has(span) }
   prove fall_times(findings[reviewed.size..]).size == 0
   prove findings[old findings.size..] == reviewed[old findings.size..] + findings[reviewed.size..]
-  proof balance.order_is_ignored(last_review.balance, tilts_in(old @heard))
+  proof balance.order_is_ignored(
+    last_review.balance,
+    points_in(old @heard, :tilt),
+    points_in(old @heard, :fall),
+  )
   take @history
 }
 
@@ -240,12 +253,14 @@ fn Review.advance(edit self, past: History, end: Int, edit findings: List<Findin
   proved require @done_before <= end
   claim (old @cut_strides).is_prefix_of(@cut_strides)
   claim @done_before == end and @balance.limit == old @balance.limit
-  claim every tilt: Point {
-    @balance.seen.has(tilt)
-      == ((old @balance.seen).has(tilt)
-        or (past.samples(:tilt).has(tilt) and old @done_before <= tilt.at < end))
-  }
-
+  claim adds_between(old @balance.seen, @balance.seen, past.samples(:tilt), old @done_before, end)
+  claim adds_between(
+    old @balance.reports,
+    @balance.reports,
+    past.samples(:fall),
+    old @done_before,
+    end,
+  )
   claim every line: Sample {
     @modes.seen.has(line)
       == ((old @modes.seen).has(line)
@@ -271,14 +286,7 @@ fn Review.advance(edit self, past: History, end: Int, edit findings: List<Findin
   for contact in past.points(:foot(@foot), start, end) { @gait.observe(contact) }
   for line in past.mode_lines_between(start, end) { @modes.observe(line) }
 
-  var reached = start
-  for report in past.points(:fall, start, end) {
-    @follow_tilt(past, reached, report.at, edit findings)
-    @take_report(past, report.at, edit findings)
-    reached = report.at
-  }
-
-  @follow_tilt(past, reached, end, edit findings)
+  @follow_balance(past, start, end, edit findings)
   @teach(past, edit findings, can_wait: not @balance.is_overdue(end))
   spec strides = findings[old findings.size..]
   falls = @close_falls(past)
@@ -289,7 +297,37 @@ fn Review.advance(edit self, past: History, end: Int, edit findings: List<Findin
   prove findings[old findings.size..] == strides + added
 }
 
-// Judges the tilt samples from `start`, and before `end`.
+// Judges the tilt samples and fall lines from `start`, and before `end`, in order of time.
+fn Review.follow_balance(
+  edit self,
+  past: History,
+  start: Int,
+  end: Int,
+  edit findings: List<Finding>,
+) {
+  proved require start <= end
+  claim adds_between(old @balance.seen, @balance.seen, past.samples(:tilt), start, end)
+  claim adds_between(old @balance.reports, @balance.reports, past.samples(:fall), start, end)
+  claim @has_moved_on(old self, old findings, findings, start)
+
+  var reached = start
+  reports = past.points(:fall, start, end)
+  for index, report in reports {
+    invariant reached == if index == 0 { start } else { reports[index - 1].at }
+    invariant start <= reached <= end
+    invariant @balance.reports == old @balance.reports + reports[..index]
+    invariant adds_between(old @balance.seen, @balance.seen, past.samples(:tilt), start, reached)
+    invariant @has_moved_on(old self, old findings, findings, start)
+
+    @follow_tilt(past, reached, report.at, edit findings)
+    @take_report(past, report, edit findings)
+    reached = report.at
+  }
+
+  @follow_tilt(past, reached, end, edit findings)
+}
+
+// The same, for a time with no fall line.
 fn Review.follow_tilt(
   edit self,
   past: History,
@@ -297,9 +335,14 @@ fn Review.follow_tilt(
   end: Int,
   edit findings: List<Finding>,
 ) {
+  claim @balance.reports == old @balance.reports
+  claim adds_between(old @balance.seen, @balance.seen, past.samples(:tilt), start, end)
+  claim @has_moved_on(old self, old findings, findings, start)
+
   tilts = past.points(:tilt, start, end)
   for index, tilt in tilts {
     invariant @balance.seen == old @balance.seen + tilts[..index]
+    invariant @balance.extends(old @balance)
     invariant adds_only_strides(old findings, findings)
     invariant @walk.lead == old @walk.lead and @has_cleared(findings[old findings.size..])
     invariant @has_taught(old @taught, findings[old findings.size..])
@@ -319,10 +362,13 @@ fn Review.follow_tilt(
 }
 
 // A fall line ends the walk, as tipping over does.
-fn Review.take_report(edit self, past: History, at: Time, edit findings: List<Finding>) {
+fn Review.take_report(edit self, past: History, report: Point, edit findings: List<Finding>) {
+  claim @balance.reports == old @balance.reports + [report] and @balance.seen == old @balance.seen
+  claim @has_moved_on(old self, old findings, findings, report.at)
+
   @teach(past, edit findings, can_wait: false)
   @walk = Walk(@walk.lead)
-  if @balance.observe_report(at) { @open_falls.push(at) }
+  if @balance.observe_report(report) { @open_falls.push(report.at) }
 }
 
 // Returns the strides that the latest tilt sample has shown to be good, in order, given the time of
@@ -455,26 +501,45 @@ fn Review.cut_stride(self, past: History, span: Span) -> Stride {
   Stride(@foot, span, past.traces(first, last + 1), @modes.timeline)
 }
 
-// What the balance calls clear is clear of every tilt sample that the run accepted, or ever will.
+// What the balance calls clear is clear of every sample that the run accepted, or ever will.
 pub proof fn clear_means_no_fall(run: Run, start: Int, end: Int) {
   require run.review.balance.is_clear(start, end)
   claim end < run.history.settled_before()
   claim every sample in run.heard {
-    if sample.channel is :tilt and start <= sample.point.at <= end {
-      not balance.is_tipped(sample.point, run.review.balance.limit)
-    }
+    if start <= sample.point.at <= end { not says_down(sample, run.review.balance.limit) }
   }
+}
+
+spec fn says_down(sample: Sample, limit: Int) -> Bool {
+  sample.channel is :fall or (sample.channel is :tilt and balance.is_tipped(sample.point, limit))
 }
 
 spec fn Run.leads_into_fall(self, good: GoodStride) -> Bool {
   any sample in @heard {
-    sample.channel is :tilt
-      and balance.is_tipped(sample.point, @review.balance.limit)
+    says_down(sample, @review.balance.limit)
       and good.span.start <= sample.point.at <= good.suspect_through(@review.walk.lead)
   }
 }
 
-// Each of these strides has been followed for as long as it has to be, with no tip.
+// Since `earlier`, falls have only been opened from `start` on, and only cleared strides handed
+// over.
+spec fn Review.has_moved_on(
+  self,
+  earlier: Review,
+  before: [Finding],
+  after: [Finding],
+  start: Int,
+) -> Bool {
+  @balance.extends(earlier.balance)
+    and @walk.lead == earlier.walk.lead
+    and earlier.cut_strides.is_prefix_of(@cut_strides)
+    and adds_only_strides(before, after)
+    and @has_cleared(after[before.size..])
+    and @has_taught(earlier.taught, after[before.size..])
+    and every at in @open_falls { earlier.open_falls.has(at) or at >= start }
+}
+
+// Each of these strides has been followed for as long as it has to be, with the robot never down.
 spec fn Review.has_cleared(self, findings: [Finding]) -> Bool {
   every finding in findings {
     if finding is :good_stride(good) {
@@ -502,12 +567,10 @@ spec fn Review.has_taught(self, earlier: [Span], findings: [Finding]) -> Bool {
   every span in @taught { earlier.has(span) or teaches(findings, span) }
 }
 
-spec fn tilts_in(samples: [Sample]) -> [Point] {
-  claim every point: Point {
-    result.has(point) == samples.has(Sample { channel: :tilt, point })
-  }
+spec fn points_in(samples: [Sample], channel: Channel) -> [Point] {
+  claim every point: Point { result.has(point) == samples.has(Sample { channel, point }) }
 
-  samples.filter(sample => sample.channel is :tilt).map(sample => sample.point)
+  samples.filter(sample => sample.channel == channel).map(sample => sample.point)
 }
 
 spec fn fall_times(findings: [Finding]) -> [Time] {
@@ -516,6 +579,19 @@ spec fn fall_times(findings: [Finding]) -> [Time] {
 
 proof fn times_of_falls(falls: [Fall]) {
   claim fall_times(falls.map(fall => Finding.fall(fall))) == falls.map(fall => fall.at)
+}
+
+// `after` has just what `before` had, and the points from `start` and before `end`.
+spec fn adds_between(
+  before: [Point],
+  after: [Point],
+  points: [Point],
+  start: Int,
+  end: Int,
+) -> Bool {
+  every point: Point {
+    after.has(point) == (before.has(point) or (points.has(point) and start <= point.at < end))
+  }
 }
 
 spec fn adds_only_strides(before: [Finding], after: [Finding]) -> Bool {
