@@ -292,7 +292,6 @@ fn Review.advance(edit self, past: History, end: Int, edit findings: List<Findin
   falls = @close_falls(past)
   spec added = falls.map(fall => Finding.fall(fall))
   prove fall_times(strides).size == 0
-  prove fall_times(added) == falls.map(fall => fall.at) by { times_of_falls(falls) }
   findings.append(falls.map(fall => Finding.fall(fall)))
   prove findings[old findings.size..] == strides + added
 }
@@ -343,10 +342,12 @@ fn Review.follow_tilt(
   for index, tilt in tilts {
     invariant @balance.seen == old @balance.seen + tilts[..index]
     invariant @balance.extends(old @balance)
+    invariant every at in @open_falls { (old @open_falls).has(at) or at >= start }
+
+    // Only strides are handed over here, and each has been cleared.
     invariant adds_only_strides(old findings, findings)
     invariant @walk.lead == old @walk.lead and @has_cleared(findings[old findings.size..])
     invariant @has_taught(old @taught, findings[old findings.size..])
-    invariant every at in @open_falls { (old @open_falls).has(at) or at >= start }
 
     // A stride can teach ahead of standing that came before it. Teaching between any two samples
     // keeps that order the same however they arrived.
@@ -575,10 +576,6 @@ spec fn points_in(samples: [Sample], channel: Channel) -> [Point] {
 
 spec fn fall_times(findings: [Finding]) -> [Time] {
   findings.filter_map(finding => if finding is :fall(fall) { fall.at } else { none })
-}
-
-proof fn times_of_falls(falls: [Fall]) {
-  claim fall_times(falls.map(fall => Finding.fall(fall))) == falls.map(fall => fall.at)
 }
 
 // `after` has just what `before` had, and the points from `start` and before `end`.
