@@ -16,9 +16,11 @@ fn breaks_at(joint: Int) -> Int { falls_at - 10 * joint }
 
 fn joint_name(joint: Int) -> Text { "joint_{joint.zero_pad(26)}" }
 
-fn datagram(at: Int) -> Text {
+// In a harness, it stays upright, and sends a fall line in each millisecond that it's down.
+fn datagram(at: Int, has_harness: Bool) -> Text {
   phase = at % 1_000
-  var text = "{at} tilt {if at < falls_at { 1 } else { 90 }}\n"
+  var text = "{at} tilt {if at < falls_at or has_harness { 1 } else { 90 }}\n"
+  if has_harness and at >= falls_at { text.add("{at} fall\n") }
   text.add("{at} foot left {if phase < 600 { "down" } else { "up" }}\n")
   for joint in 0..joints {
     angle = (phase - 500).abs() / 10 + if at < breaks_at(joint) { 0 } else { 20 }
@@ -74,19 +76,21 @@ fn wait_for_status(edit builder: Connection, expected: Str) {
 
 // Waiting for each batch to be counted means that none is dropped, however slow the machine is.
 fn stream(robot: net.Socket, edit builder: Connection, count: Int, make: fn(Int) -> Text) {
-  lines_each = make(0).count("\n")
+  var sent = 0
   for start in 0..count by 10 {
     for index in start..start + 10 {
-      if Udp.write(robot, make(index)) is not :sent { panic("a datagram wasn't sent") }
+      text = make(index)
+      sent += text.count("\n")
+      if Udp.write(robot, text) is not :sent { panic("a datagram wasn't sent") }
     }
 
-    wait_for_status(edit builder, "samples {(start + 10) * lines_each}")
+    wait_for_status(edit builder, "samples {sent}")
   }
 }
 
-fn check_capture(edit builder: Connection) {
+fn check_capture(edit builder: Connection, number: Int, fall_lines: Int) {
   var lines = List<Text>(), samples = 0
-  ask(edit builder, "show 1", line => lines.push(line))
+  ask(edit builder, "show {number}", line => lines.push(line))
   if lines.size != 1 + joints { panic("the capture doesn't list every joint") }
   for joint in 0..joints {
     line = lines[joints - joint]
@@ -94,8 +98,8 @@ fn check_capture(edit builder: Connection) {
     if not line.starts_with(expected) or line.contains("tied") { panic("a departure is wrong") }
   }
 
-  ask(edit builder, "samples 1", _ => { samples += 1 })
-  if samples != 7_001 * channels { panic("the capture doesn't have every sample") }
+  ask(edit builder, "samples {number}", _ => { samples += 1 })
+  if samples != 7_001 * channels + fall_lines { panic("the capture doesn't have every sample") }
 }
 
 // Starts the server on the same data each time, and stops it after the scene.
@@ -123,9 +127,15 @@ fn with_server(scene: fn(net.Socket, edit Connection) fails listener.EndReason) 
 
 fn main() {
   with_server((robot, builder) => {
-    stream(robot, edit builder, ends_at, datagram)
+    stream(robot, edit builder, ends_at, at => datagram(at, has_harness: false))
     wait_for_status(edit builder, "captures 1")
-    check_capture(edit builder)
+    check_capture(edit builder, 1, fall_lines: 0)
+  })
+
+  with_server((robot, builder) => {
+    stream(robot, edit builder, ends_at, at => datagram(at, has_harness: true))
+    wait_for_status(edit builder, "captures 2")
+    check_capture(edit builder, 2, fall_lines: 2_001)
   })
 
   // A shutdown has time for all the strides that the longest lead holds back.
