@@ -118,19 +118,24 @@ Times in a capture are milliseconds from the trigger, and `clock` is the robot's
 If the run had named a mode by the trigger, the heading has `mode=NAME` after `clock`, for the mode then, and `good_strides` counts that mode's. A `departed` line ends with `mode=NAME` if one had been named by its time.
 
 ## What's proved
-The proofs cover calls that return. They start from the samples that a run of the robot is given, and end at the values that are saved. Reading datagrams and printing replies are only tested.
+The proofs are about the samples that one run of the robot is given, and the captures that are made from them. They don't rule out a crash or a hang. Every rule below also relies on these jobs, which are only tested:
+- reading datagrams and options, and printing replies, including `first`
+- deciding when a run ends, which samples the next one begins with, and which of its falls are dropped as copies
+- getting each capture, its samples and the strides to the disk
+- working out the normal range, and which part of a stride each sample is compared with, if any. So it isn't proved that a joint which `departed` was really at fault, or that a `normal` one was sound.
 
+The rules are:
 - **Saved captures.** No change to the store overwrites or removes a capture's report or samples, or adds samples to it. That's also checked at each change, and trusts the store itself.
-- **The history.** It takes a sample exactly when that fits the clock, it's a mode line or its sensor has a place, and it isn't a repeat. Tilt and `fall` lines always have a place, outside the 127. It keeps each sensor's samples in order, for at least 22 seconds and less than 24.
-- **Falls.** A fall begins exactly when there's a `fall` line, or the tilt reaches the limit from under it, and the second before had no `fall` line and no tilt that reached the limit. A run's falls are over a second apart. Every tilt sample and `fall` line that a run takes is judged, whatever order they came in. However the call that ends a run returns, the run has by then handed over each fall in those samples once, and no other. Each has exactly the samples that it took from 5 seconds before through 2 after. Deciding when a run ends, and getting the fall from there to the disk, are only tested.
-- **What never teaches.** A stride only teaches once tilt has been recorded for 5 seconds past its end, and none from its start until then reached the limit, and there was no `fall` line. The same holds for each sample that's cut out to shape it, and no sample for those seconds can still arrive. No second of standing, and no stride after a walk's first five good ones, teaches if its run has a `fall` line, or a tilt sample that reaches the limit, within the lead of its end. Working out the normal range from the strides' samples is only tested.
-- **What does teach.** A touchdown puts a stride on trial exactly when the stride is steady. It stays there until a tilt sample is 5 seconds past its end, and passes exactly when the samples show the robot upright from its start through that one, with no `fall` line and no gap of over a second. It also has to be in one gait, once settled. Those are proved a step at a time. That a run takes all of the steps, finds each second of standing, and forgets nothing that a good stride needs, is only tested.
-- **Waiting.** A walk counts just the good strides of its gaits since the robot last tipped over or reported a fall. Once a stride is cut out, it only waits if it's standing or not among the first five, and no tilt sample that's been judged is the lead past its end. While the run lasts, it's only dropped for a `fall` line, or a sample that reaches the limit, during that wait. When the run ends, each stride that was waiting is handed over, unless the robot tipped over or reported a fall after it. That they teach once and in order, that those found in a run's last second teach too, and getting them to the disk, are only tested.
-- **Modes.** A run has at most one mode at each time, which is that of its latest mode line by then, or else `walk`. Each sample that shapes a stride is from the stride's own mode. A range beside a sample is from the mode that it was taken in, and there's none while that's settling. Those are proved a step at a time. Saving strides by mode, fetching each mode's own for its range, the limit of 16, and the mode lines and names in a saved capture are only tested.
-- **A capture's joints.** A capture keeps all of its fall's joint, tilt and foot samples and `fall` lines, and lists each joint that has any exactly once. A joint is listed as departed exactly when it stayed outside the range beside its samples for 30 ms, or through the last that had a range, and from the first sample of the first such time. A `normal` joint was in its range at its `through` time. Departures are in order of time. A range beside a sample is one of that joint's own, but which one it gets, and whether it gets one, is only tested.
-- **Ties.** Two joints are tied exactly when their departures are closer together than the longer of their intervals, and a departure's interval reaches back at least to the joint's previous sample in the capture. A joint is only put behind another, with no tie, if it has a sample between their departures. If each left its range within an interval before it was seen to, an order with no tie is the real one. The median interval is only tested.
+- **The history.** A run takes a sample unless it's over a second behind the newest, over 10 seconds ahead, in the same millisecond as another from its sensor, or from a joint or foot beyond the 127. It keeps each sensor's samples in order, for at least 22 seconds of the robot's clock and less than 24.
+- **Falls.** A fall begins exactly when there's a `fall` line, or the tilt reaches the limit from under it, after a second with no `fall` line and no tilt that reached the limit. By the time that a run has ended, it has found each fall in the samples that it took once, and no other, whatever order they came in. Each has exactly the run's samples from 5 seconds before through 2 after.
+- **What never teaches.** The robot is *down* at a `fall` line, or a tilt sample that reaches the limit, and only those that a stride's own run took count. A stride only teaches if there's a tilt sample 5 seconds or more past its end, and the robot wasn't down from its start through those 5 seconds. Nor was it down in the 5 seconds after any sample that shapes the stride. Standing, and strides after a walk's first five good ones, never teach if it was down within the lead after their end.
+- **What does teach.** A stride of a gait is considered exactly when it takes 10 seconds at most, and is within a quarter of the one before. It's judged at the first tilt sample that's 5 seconds or more past its end. It passes exactly when the tilt was heard from its start until then, with no gap of over a second, and the robot was never down. It also has to be in one gait, once settled. Each of those steps is proved. That a run takes them all, finds each second of standing, and forgets nothing that a good stride needs, is only tested.
+- **Waiting.** A walk's first five are counted since the robot was last down, and leave out standing. Only standing and later strides wait for the lead, and they stop waiting once a tilt sample that far past their end has been judged. Each is passed on to be saved then, or when its run ends, unless the robot was down first. That they teach once and in order, and that those found in a run's last second teach too, is only tested.
+- **Modes.** A run has at most one mode at each time, which is that of its latest mode line by then, or else `walk`. Each sample that shapes a stride is from the stride's own mode. A range beside a sample is that joint's own, from the mode that it was taken in, and there's none during settling. Each of those steps is proved. Saving strides by mode, fetching each mode's own for its range, the limit of 16, and the mode lines and names in a saved capture are only tested.
+- **A capture's joints.** A capture is made with all of its fall's joint, tilt and foot samples and `fall` lines, and lists each joint that has any exactly once. A joint is `departed` exactly when it stayed outside the range beside its samples for 30 ms, or through the last sample that had a range. Its time is the start of the first such stretch, and departures are in order of time. A `normal` joint was in its range at its `through` time.
+- **Ties.** Two joints are tied exactly when their departures are closer together than the longer of their intervals. A departure's interval reaches back at least to the joint's previous sample in the capture. So a joint is only put behind another, with no tie, if it has a sample between their departures, though that sample may have had no range. If each really left its range within an interval before it was seen to, an order with no tie is the real one. That an interval is the joint's usual one, unless that gap is longer, is only tested.
 
-That tilt samples, `fall` lines and mode lines are judged in order is checked at run time.
+That tilt samples, `fall` lines and mode lines are judged in order of time is checked at run time.
 
 ## What's only tested
 - Whole runs are compared with a plain model, on random walks, with and without modes and `fall` lines, whose samples are late and repeated. That covers which falls are found, which strides teach at each lead, their order and their shapes.
