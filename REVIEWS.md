@@ -64,3 +64,63 @@ A fall can be saved twice:
 The wrong joint can be blamed:
 - If the only `3000 mode stand` is lost, the knee and hip both depart at 3100, though the hip is sound until 3400.
 - If it arrives, those two slips, 300 ms apart, are tied at the end of settling.
+
+## 2027-01-08, at 43d88c4
+This looks where the review above didn't, in the same way and with the same robot. The code hasn't changed since, so that review's bugs still stand.
+
+These held up:
+- 900 random robots with a joint that slips, freezes, lags, slows, weakens or drifts, half of them with lost datagrams. None had a sound joint in `first=` without the faulty one. Another 2,700 had scuffs, lost foot lines, a new speed or several faults. Ten of those had a joint depart before any fault, which led to bug 1.
+- Telemetry in real time while captures were fetched and saved: a datagram for each of 14,000 lines a second, and the largest robot with four callers. No sample was dropped.
+- Writes that fail and then work again, by a limit on file size. All five falls that waited were saved, once each. A disk that's really full still wasn't tried.
+- The data folder removed or replaced while in use, and the UDP port taken. The server says so each time.
+- Data saved by 25b6a9c, from before there were modes; a kill with 1,426 captures saved; and 60 wild runs with the options at their limits.
+
+### Bugs, worst first
+**1. Sound joints are named first when the foot scuffs in a stride that's 4% slow.** Teach 60 seconds. Then one stride takes 1040 ms, the foot brushes the ground for one sample in it, and only the ankle ever slips:
+
+    awk 'BEGIN { for (t = 0; t <= 13100; t += 20) {
+      u = t < 7000 ? t : t < 8040 ? 7000 + (t - 7000) / 1.04 : t - 40
+      swing = 25 * sin(u * 6.2832 / 1000)
+      print t, "foot left", (u % 1000 < 600 || t == 7800 ? "down" : "up")
+      print t, "tilt 2"; print t, "joint knee", swing; print t, "joint hip", -swing
+      if (t == 10000) print t, "fall"
+      if (t % 100 == 0) { print t, "joint ankle", (t < 9200 ? 0 : 20); fflush() }
+    } }' > /dev/udp/127.0.0.1/9000
+
+- Right: `first=ankle`, with the knee and hip normal, as it is with just the scuff or just the slow stride. Stretched to a common length, they move exactly as they were taught. See rule 4 in NOTES.md.
+- Seen: `first=hip,knee`, both `at=-2500`, ahead of the ankle at -800.
+- One lost datagram does it too. Send the foot just when it changes, with no scuff, and let two strides from 7000 on take 1040 ms each. That's `first=ankle`, but without `8040 foot left down` it's `first=hip,knee` at -2500.
+- With strides that vary at random, a scuff hit 2 of 297 robots, and a lost foot line 6 of 608. None of those had been taught 50 strides.
+
+**2. A change of mode can put the joint that went first behind another, with no tie.** Teach 15 seconds of walking, and then standing, as in the ticket's case 6. In the next run the ankle slips at 3110 and the knee at 3220. The robot sends `3280 mode stand` and stands, sends `4000 fall`, and goes on until 6000.
+- Right: `first=ankle,knee`, at -800 and -780, as it is if standing was never taught, or with `--settle 0`. `samples 1` has the ankle at 20.00 against -3.00..3.00 at -800, before the change, and it never comes back. So this isn't a fault that began while nothing was compared. See rules 3 and 4.
+- Seen: `first=knee`, and `departed ankle at=-200`, untied.
+
+**3. One flicker of the foot switch in a short lesson gets a sound joint blamed in a later run.** Teach 15 seconds, with the foot `up` at 4440, 4460 and 4480. In the next run only the knee slips, at 3500. It sends `4000 fall`, and goes on until 7000.
+- Right: `first=knee` at -500, with the hip normal, as it is without the flicker. Until 3500, both joints move exactly as they did in every stride of the lesson.
+- Seen: `first=hip,knee`, both `at=-760`, which is before anything went wrong.
+
+**4. In a very slow stride, a sound joint's quick movement departs.** Let strides take 8 seconds, and sample everything every 10 ms. A `toe` is at `40 * sin(3.1416 * p / 240)` for the first 240 ms, where `p` is the time since the touchdown, and at 0 for the rest. Teach 160 seconds. In the next run slip the knee at 26200, send `27000 fall`, and go on until 29000.
+- Right: `first=knee`, with the toe normal, as it is with strides of 4 seconds. The toe's samples are the same in every stride, and README.md allows strides of 10 seconds.
+- Seen: `first=toe`, and `departed toe at=-2900 interval=10 angle=38.64 range=31.64..37.64`.
+
+### For the owner to decide
+Each of these follows from README.md or NOTES.md, and each could hurt a builder.
+
+A fall can be lost, or made up:
+- **A restart is missed.** A robot that takes 3 seconds to join the network is heard from 3000, tips over at 3500, and resets at 3600. Three seconds later it's heard from 3007, and at 4007 tips over or sends `fall`. That fall has no capture. The first one's mixes both runs, as in `0 tilt 80.00` and `7 tilt 2.00`, and `status` counts nothing as dropped. README.md only warns of a run that ends by mistake.
+- The server gets SIGHUP, as when its terminal is closed, just after a robot went dead as it fell. There's no capture. SIGINT saves it.
+- A robot is still repeating `4000 fall` at 30000, against README.md's advice, and that's its last line. It restarts, and 3 seconds later is heard from 3000. Its sound new run gets a capture at 4000.
+
+A broken joint can be called `normal`, and the hip that follows it named first:
+- **Shaking.** The knee, sampled every 5 ms, shakes 20° each way every 60 ms, for 1.8 seconds. It's never out for 30 ms on end.
+- **A dead sensor.** The knee sends `nan` from 800 ms before the fall. The capture's only sign is `normal knee through=-805`.
+- **Walking on after a fall.** Teach 15 seconds. The knee slips at 3200 and stays so, the hip slips at 17560, and the robot sends `4000 fall` and `18000 fall`. The five strides that teach at once make the knee normal in the second capture. A harness invites this.
+
+Sound joints can be named first:
+- The last stride, which never ends, is 4% slower than any before it. The knee and hip depart at -500, ahead of an ankle that slips at -200.
+- The robot stands from 6000 until 8000 with no mode line, walks on, and falls at 10000. The knee and hip depart at -3900.
+
+The server can learn nothing, with no word of why, so that every joint is `unknown`:
+- The foot switch opens for 60 ms, from 200 ms into each stride. A minute gives `good_strides=0`. So does a foot that's called `L`, with no `--foot`.
+- The tilt is sent once a second, as README.md allows, but each is 0 or 1 ms late. Two minutes give `good_strides=1`.
