@@ -1,9 +1,7 @@
 # Notes
 
 ## Open questions
-- Should a `fall` line keep strides from teaching, as tipping over does? The ticket only speaks of captures. For now every one does, even if it makes no capture, since strides that lead into a fall never teach. So rule 7 no longer covers a run that has one.
-- Does a `fall` line begin a walk? For now it does, so that a robot which often drops into its harness still learns.
-- When is a robot that hangs upright back on its feet? For now, just after its last `fall` line. So hanging can teach, most likely as `stand`, unless the firmware keeps sending the line with the current time.
+None.
 
 ## Rules that must always hold
 1. Once a capture is saved, nothing overwrites or removes it.
@@ -22,6 +20,7 @@
 - A server records one robot, and has no sign-in. Nothing deletes a capture.
 - A `fall` line makes a capture whatever the tilt, even as a run's first sample. A tilt sample makes one if it reaches the limit and the one before didn't, so a robot that's already down when it's first heard makes none by its tilt.
 - Neither makes one if its run had a `fall` line, or a tilt sample that reached the limit, in the 1000 ms before, even one that made no capture. One of each in the same millisecond make one at most.
+- A robot that hangs upright is back on its feet just after its last `fall` line.
 - `fall` lines are one sensor's samples, which takes none of the 127 places. They never stand in for a tilt sample.
 - A capture is saved once the robot's clock is 3 seconds past the trigger, or its run ends, or the server is told to stop. A crash before then loses it.
 - A run ends after 5 seconds with no new sample. It ends after 1 if the next is over 1 second behind the clock or 10 ahead, or has another value for a millisecond that has one. A copy of a sample, or of the latest datagram, never counts for that. The run's history, and the strides that hadn't yet proved good, are discarded.
