@@ -508,7 +508,8 @@ data Routine {
   ankle_twitch: (Int, Int)? = none,  // the first and last time that it's 20 degrees off
   turning_hip: F64 = 15.0,
   has_foot: Bool = true,
-  mode_delays: List<Int> = [0],  // Each mode line is sent this many milliseconds late.
+  wrong_contacts: List<Int> = [],  // At these times, the foot's sample says the opposite.
+  mode_delays: List<Int> = [0],    // Each mode line is sent this many milliseconds late.
 }
 
 fn Routine.lines_at(self, at: Int) -> List<Text> {
@@ -523,7 +524,7 @@ fn Routine.lines_at(self, at: Int) -> List<Text> {
   swing = if mode == "stand" { 10.0 } else { 25.0 * (F64(at) * 6.2832 / 1_000.0).sin() }
   rise = if mode == "turn" { @turning_hip } else { 0.0 }
   is_twitching = @ankle_twitch is some((first, last)) and first <= at <= last
-  is_on_ground = at % 1_000 < 600 or mode == "stand"
+  is_on_ground = (at % 1_000 < 600 or mode == "stand") != @wrong_contacts.has(at)
   if @has_foot {
     lines.push("{at} foot left {if is_on_ground { "down" } else { "up" }}")
   }
@@ -867,5 +868,32 @@ test "a robot that often reports a fall learns five strides from each walk" {
     Routine { modes: [], reports: [16_000, 40_000] }.perform(44_000)
     expect ask("show 1").contains(" clock=16000 good_strides=5\n")
     expect ask("show 2").contains(" clock=40000 good_strides=10\n")
+  })
+}
+
+// The first capture's `first`, and then each joint's state, with the time if it departed.
+fn verdict() -> List<Text> {
+  reply = ask("show 1")
+  reply.lines().filter_map(line => match line.words().list() {
+    ["capture", ..] => "{line.words().last() else ""}"
+    ["departed", joint, at, ..] => "{joint} {at}"
+    [state, joint, ..] => "{joint} {state}"
+    else => none
+  })
+}
+
+test "a scuff during a lesson doesn't hide which joint slipped first" {
+  with_server(() => {
+    Routine { modes: [], wrong_contacts: [4_800] }.perform(15_000)
+    Routine { modes: [], knee_slips: 3_500, hip_slips: 3_700, reports: [4_000] }.perform(7_000)
+    expect verdict() == ["first=knee", "knee at=-500", "hip at=-300", "ankle normal"]
+  })
+}
+
+test "a flicker of the foot switch during a lesson doesn't get a sound joint blamed" {
+  with_server(() => {
+    Routine { modes: [], wrong_contacts: [4_440, 4_460, 4_480] }.perform(15_000)
+    Routine { modes: [], knee_slips: 3_500, reports: [4_000] }.perform(7_000)
+    expect verdict() == ["first=knee", "knee at=-500", "ankle normal", "hip normal"]
   })
 }
