@@ -423,3 +423,64 @@ test "a fall line isn't lost for overtaking the sample that shows a restart" {
   recorder.hold(700, 5_000, 0, now + 1s)
   expect recorder.take_falls().map(extent) == [(0, 900, 2_900)]
 }
+
+// Returns where each stride that teaches begins and ends, for a robot with just a foot and a tilt.
+fn spans_taught(last: Int, is_sent_regularly: Bool, is_down: fn(Int) -> Bool) -> List<(Int, Int)> {
+  var lines = List<Text>()
+  for at in 0..=last by 10 {
+    if at % 500 == 0 { lines.push("{at} tilt 2") }
+    if is_sent_regularly or at == 0 or is_down(at) != is_down(at - 10) {
+      lines.push("{at} foot left {if is_down(at) { "down" } else { "up" }}")
+    }
+  }
+
+  findings_from(lines).filter_map(finding => {
+    :good_stride(good) = finding else return none
+    (Int(good.span.start), Int(good.span.end))
+  })
+}
+
+test "wherever the foot scuffs or flickers, only real strides teach, and those clear of it do" (
+  seed: u64,
+  is_sent_regularly: Bool,
+) {
+  var rng = random.new(seed), blips = List<(Int, Int)>(), stride = rng.below(4)
+  (stance, swing) = (10 * (20 + rng.below(80)), 10 * (20 + rng.below(80)))
+  pace = stance + swing
+  while stride < 20 {
+    // These are within README.md's limit, so a scuff ends 50 ms or more before the foot lands.
+    (from, room) = if rng.below(2) == 0 { (10, stance - 20) } else { (stance + 10, swing - 60) }
+    length = 10 + 10 * rng.below(min(15, (min(stance, swing) - 1) / 30))
+    start = stride * pace + from + 10 * rng.below((room - length) / 10 + 1)
+    blips.push((start, start + length))
+    stride += 2 + rng.below(6)
+  }
+
+  taught = spans_taught(20 * pace + 5_490, is_sent_regularly, at => {
+    (at % pace < stance) != blips.any(((start, end)) => start <= at < end)
+  })
+
+  expect taught.all(((start, end)) => start % pace == 0 and end == start + pace)
+  for index in 2..20 {
+    if blips.any(blip => (blip.0 / pace - index).abs() <= 2) { continue }
+    expect taught.has((index * pace, (index + 1) * pace))
+  }
+}
+
+test "steady walking teaches each stride, however briefly the foot is down or up between stands" (
+  seed: u64,
+  is_sent_regularly: Bool,
+) {
+  var rng = random.new(seed)
+  stance = 10 + 10 * rng.below([5, 100][rng.below(2)])
+  pace = stance + 50 + 10 * rng.below([5, 100][rng.below(2)])
+
+  // It twice takes ten strides and then stands.
+  lap = 10 * pace + 6_000
+  taught = spans_taught(2 * lap, is_sent_regularly, at => {
+    at % lap >= 10 * pace or at % lap % pace < stance
+  })
+
+  starts = [0, lap].flat_map(began => List.filled_by(8, i => began + (i + 2) * pace))
+  expect taught == starts.map(start => (start, start + pace))
+}
