@@ -15,6 +15,7 @@ None.
 9. Standing that leads into a fall never teaches.
 10. A robot that names no mode is always in `walk`, with no settling, and its captures name no mode. Nor do those that were saved before there were modes.
 11. A robot that sends no `fall` line is judged by its tilt alone.
+12. In steady walking with a clean foot switch, no stride is lost to the rule about scuffs and flickers, however quick the gait.
 
 ## Other rules
 - A server records one robot, and has no sign-in. Nothing deletes a capture.
@@ -30,7 +31,7 @@ None.
 - While the disk is full or failing, 32 falls can wait in memory. Later ones are lost, logged and counted. Stopping with any still unsaved exits with 1. Each mode's latest 50 strides before each fall wait too, as do its latest 50 since, unless it has lost its place among the 16. Stopping with only strides unsaved loses them, and exits with 0.
 - Of two samples from one sensor in the same millisecond, the first to arrive is kept. Angles are rounded to 0.01°, and may be up to a million degrees either way.
 - A mode line sets the mode from its time until the run's next one. Each run begins in `walk`, and naming the current mode isn't a change. A change is followed by `--settle` ms of settling. All mode lines count as one sensor's samples, which takes none of the 127 places.
-- A touchdown counts only if the foot was up for 50 ms.
+- A touchdown counts only if the foot was up for 50 ms, and a shorter time up is part of its time down. One that may be a scuff or a flicker still counts in a capture, and for the length of the stride before.
 - A good stride takes 10 seconds at most, and is within a quarter of the one before. A gap of over a second in the tilt, during it or its 5 seconds, disqualifies it. So does a `fall` line, from its start through the first tilt sample that's 5 seconds or more past its end. It begins once settling is over, and is in one gait from its start through its end. The one before it may be in any mode.
 - Once settled, standing is cut into seconds. Each is a stride of `stand` under the same rules, but needs no touchdown and no stride before it.
 - A joint is left out of a good stride if it has a gap of over a quarter of the stride. It's also left out if its sample just before or after the stride is needed, and is from another mode or wasn't itself followed by 5 seconds upright. One from its own mode's settling will do.

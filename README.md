@@ -77,6 +77,8 @@ So while the robot is down, keep sending `fall` with the current time, several t
 ## What teaches the normal range
 A stride is good if it took about as long as the one before, and the robot then stayed upright for 5 seconds, with no `fall` line. Each mode's range comes from its own latest 50 good strides that taught, and a joint needs five in that mode to have one.
 
+A stride isn't good if it begins or ends at a touchdown that may be a scuff, or a flicker of the foot switch. That's one where the foot's time up before it, or its time down after it, is 150 ms or less, and under a third of what it was at the touchdown before. Each usually costs two strides. The rule misses one that's longer, or that follows another just like it. And a foot that's up for under 50 ms has only bounced, so a scuff that ends that soon before the foot lands passes for an early touchdown.
+
 A walk begins with each run, and again after any `fall` line or tilt sample that reaches the limit. Its first five good strides teach at once, so a robot that falls often still learns. Each later one waits for a tilt sample 30 seconds (the lead) or more past its end, and never teaches if that sample or any between reaches the limit, or there's a `fall` line by then. When a run ends, by a restart or 5 seconds of silence, or the server is told to stop, the strides that are still waiting teach. A crash may lose them.
 
 No recording can tell a limp from a new gait. So a limp can still teach if it outlasts the lead, is there in a walk's first strides, or is in a run that ends with no fall.
@@ -129,7 +131,7 @@ The rules are:
 - **The history.** A run takes a sample unless it's over a second behind the newest, over 10 seconds ahead, in the same millisecond as another from its sensor, or from a joint or foot beyond the 127. It keeps each sensor's samples in order, for at least 22 seconds of the robot's clock and less than 24.
 - **Falls.** A fall begins exactly when there's a `fall` line, or the tilt reaches the limit from under it, after a second with no `fall` line and no tilt that reached the limit. By the time that a run has ended, it has found each fall in the samples that it took once, and no other, whatever order they came in. Each has exactly the run's samples from 5 seconds before through 2 after.
 - **What never teaches.** The robot is *down* at a `fall` line, or a tilt sample that reaches the limit, and only those that a stride's own run took count. A stride only teaches if there's a tilt sample 5 seconds or more past its end, and the robot wasn't down from its start through those 5 seconds. Nor was it down in the 5 seconds after any sample that shapes the stride. Standing, and strides after a walk's first five good ones, never teach if it was down within the lead after their end.
-- **What does teach.** A stride of a gait is considered exactly when it takes 10 seconds at most, and is within a quarter of the one before. It's judged at the first tilt sample that's 5 seconds or more past its end. It passes exactly when the tilt was heard from its start until then, with no gap of over a second, and the robot was never down. It also has to be in one gait, once settled. Each of those steps is proved. That a run takes them all, finds each second of standing, and forgets nothing that a good stride needs, is only tested.
+- **What does teach.** A stride of a gait is considered exactly when it takes 10 seconds at most, and is within a quarter of the one before. It's judged at the first tilt sample that's 5 seconds or more past its end. It passes exactly when the tilt was heard from its start until then, with no gap of over a second, and the robot was never down. It also has to be in one gait, once settled. Each of those steps is proved. That a run takes them all, leaves out the strides with a scuff or a flicker at either end, finds each second of standing, and forgets nothing that a good stride needs, is only tested.
 - **Waiting.** A walk's first five are counted since the robot was last down, and leave out standing. Only standing and later strides wait for the lead, and they stop waiting once a tilt sample that far past their end has been judged. Each is passed on to be saved then, or when its run ends, unless the robot was down first. That they teach once and in order, and that those found in a run's last second teach too, is only tested.
 - **Modes.** A run has at most one mode at each time, which is that of its latest mode line by then, or else `walk`. Each sample that shapes a stride is from the stride's own mode. A range beside a sample is that joint's own, from the mode that it was taken in, and there's none during settling. Each of those steps is proved. Saving strides by mode, fetching each mode's own for its range, the limit of 16, and the mode lines and names in a saved capture are only tested.
 - **A capture's joints.** A capture is made with all of its fall's joint, tilt and foot samples and `fall` lines, and lists each joint that has any exactly once. A joint is `departed` exactly when it stayed outside the range beside its samples for 30 ms, or through the last sample that had a range. Its time is the start of the first such stretch, and departures are in order of time. A `normal` joint was in its range at its `through` time.
@@ -138,8 +140,8 @@ The rules are:
 That tilt samples, `fall` lines and mode lines are judged in order of time is checked at run time.
 
 ## What's only tested
-- Whole runs are compared with a plain model, on random walks, with and without modes and `fall` lines, whose samples are late and repeated. That covers which falls are found, which strides teach at each lead, their order and their shapes.
-- Examples and simulated robots cover the normal range, the pace that a capture is compared at, restarts of the robot, and the text of the replies. Random robots cover limps, mixed rates, lost touchdowns, jumps of the clock and late copies.
+- Whole runs are compared with a plain model, on random walks, with and without modes, scuffs and `fall` lines, whose samples are late and repeated. That covers which falls are found, which strides teach at each lead, their order and their shapes.
+- Examples and simulated robots cover the normal range, the pace that a capture is compared at, restarts of the robot, and the text of the replies. Random robots cover limps, scuffs and flickers, mixed rates, lost touchdowns, jumps of the clock and late copies.
 - The strides that each mode keeps are compared with a plain model, with slow saves and restarts.
 - A simulated disk and network cover captures surviving a crash, a power failure or a full disk, and being fetched while they're saved. They also check that a save which is tried again keeps no fall or stride twice.
 - test/run.stet runs the largest robot through the built server, both tipping over and reporting its fall, and stops it with two minutes of strides waiting, and with all that 16 modes can keep.

@@ -12,6 +12,9 @@ pub const max_stride_ms = 10_000
 // A foot that's up for less than this has only bounced.
 const min_swing_ms = 50
 
+// A scuff, or a flicker of the foot switch, lasts no longer than this.
+const max_blip_ms = 150
+
 pub data Span { start: Time, end: Time } where start < end
 
 pub fn Span.length(self) -> Int { @end - @start }
@@ -20,6 +23,9 @@ pub type Gait {
   lifted_at: Time? = none,
   pub readonly touchdowns: List<Time> = [],
   on_trial: List<Span> = [],  // These are steady, but may yet lead into a fall.
+  swing_ms: Int = 0,          // how long the foot was up before its latest touchdown
+  stance_ms: Int = 0,         // how long it was down before that
+  doubtful: List<Time> = [],  // These touchdowns may have been scuffs or flickers.
 }
 
 pub fn Gait.new() -> Gait { Gait {} }
@@ -53,12 +59,37 @@ pub fn Gait.observe(edit self, contact: Point) {
   lifted_at = @lifted_at.take() else return
   if contact.at - lifted_at < min_swing_ms { return }
 
+  @note_blips(lifted_at, contact.at)
   if @touchdowns.last_items(2) is [earlier, start] {
     stride = Span { start, end: contact.at }
     if is_steady(stride.length(), start - earlier) { @on_trial.push(stride) }
   }
 
   @touchdowns.push(contact.at)
+}
+
+// The foot is touching down, so its last stance and its swing can be compared with those before.
+fn Gait.note_blips(edit self, lifted_at: Time, landed_at: Time) {
+  if @touchdowns.last() is some(latest) {
+    if is_blip(lifted_at - latest, @stance_ms) { @doubtful.push(latest) }
+    @stance_ms = lifted_at - latest
+  }
+
+  if is_blip(landed_at - lifted_at, @swing_ms) { @doubtful.push(landed_at) }
+  @swing_ms = landed_at - lifted_at
+}
+
+// A quick gait's foot is only briefly down or up too, but it's so in every stride.
+fn is_blip(length: Int, previous_length: Int) -> Bool {
+  length <= max_blip_ms and length * 3 < previous_length
+}
+
+// Whether this touchdown may have been a scuff or a flicker. The foot needn't have landed again.
+pub fn Gait.doubts(self, touchdown: Time) -> Bool {
+  @doubtful.has(touchdown)
+    or (@touchdowns.last() == touchdown
+      and @lifted_at is some(lifted_at)
+      and is_blip(lifted_at - touchdown, @stance_ms))
 }
 
 // A pause, a scuff or a lost touchdown makes a stride much longer or shorter than the one before.
@@ -97,4 +128,5 @@ pub fn Gait.forget_before(edit self, time: Int) {
 
   @touchdowns.remove_range(0, min(@touchdowns.count(at => at < time), max(@touchdowns.size - 2, 0)))
   @on_trial.retain(stride => stride.start >= time)
+  @doubtful.retain(at => at >= time)
 }

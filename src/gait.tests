@@ -50,3 +50,25 @@ test "old touchdowns are forgotten, but for the last two" {
   gait.forget_before(60_000)
   expect gait.touchdowns == [4_000, 5_000] and gait.on_trial.is_empty()
 }
+
+test "a touchdown is doubted if the foot is then down for 150 ms at most, and under a third" {
+  (stance, next_stance, is_doubted) =
+    each((600, 150, true), (600, 151, false), (301, 100, true), (300, 100, false))
+  var gait = Gait()
+  gait.step(0, 1_000)
+  gait.step(1_000 + stance, 2_000)
+  gait.observe(Point { at: Time(2_000 + next_stance), value: telemetry.foot_up })
+  expect gait.doubts(2_000) == is_doubted
+  gait.observe(Point { at: 3_000, value: telemetry.foot_down })
+  expect gait.doubts(2_000) == is_doubted and not gait.doubts(1_000) and not gait.doubts(3_000)
+}
+
+test "so it is if the foot was that briefly up before it, but not if it only bounced" {
+  var gait = Gait()
+  gait.step(0, 400)
+  gait.step(402, 405)
+  gait.step(1_000, 1_400)
+  gait.step(1_420, 1_469)
+  gait.step(1_700, 1_750)
+  expect gait.touchdowns.map(at => gait.doubts(at)) == [false, false, true]
+}

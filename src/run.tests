@@ -46,6 +46,20 @@ fn random_walk(tips_one_in: Int, edit rng: Rng) -> List<Sample> {
   samples
 }
 
+// Splits some of the foot's times down or up in two, with a brief time of the other between.
+fn random_blips(contacts: [Point], edit rng: Rng) -> List<Sample> {
+  var blips = List<Sample>()
+  for i in 1..contacts.size {
+    start = contacts[i - 1].at + pick(edit rng, [1, 20, 50, 150, 450])
+    end = start + pick(edit rng, [10, 49, 50, 100, 150, 151])
+    if rng.below(4) > 0 or end >= contacts[i].at { continue }
+    blips.push(sample_of(:foot("left"), start, contacts[i].value))
+    blips.push(sample_of(:foot("left"), end, contacts[i - 1].value))
+  }
+
+  blips
+}
+
 // Some of these name the current mode again, and some changes are undone at once.
 fn random_mode_lines(edit rng: Rng) -> List<Sample> {
   var lines = List<Sample>(), at = pick(edit rng, [0, 50, 9_000])
@@ -157,6 +171,25 @@ fn model_touchdowns(contacts: [Point]) -> List<Int> {
   times
 }
 
+// The touchdowns that come after a flicker, or begin a scuff.
+fn model_doubted(contacts: [Point]) -> List<Int> {
+  landings = model_touchdowns(contacts)
+  var lifts = landings.filter_map(at => contacts.last_where(contact => contact.at < at)?.at)
+  if contacts.last() is some(last) and last.value == 0 { lifts.push(last.at) }
+
+  var doubted = List<Int>()
+  for i in 1..landings.size {
+    var pairs: List<(Int, Int)> = [(landings[i] - lifts[i], landings[i - 1] - lifts[i - 1])]
+    if i + 1 < lifts.size {
+      pairs.push((lifts[i + 1] - landings[i], lifts[i] - landings[i - 1]))
+    }
+
+    if pairs.any(((now, before)) => now <= 150 and 3 * now < before) { doubted.push(landings[i]) }
+  }
+
+  doubted
+}
+
 fn model_shape(points: [Point], start: Int, length: Int) -> List<Int>? {
   var shape = List<Int>()
   for step in 0..=100 {
@@ -196,11 +229,13 @@ fn model_mode(changes: [(Int, Text)], at: Int) -> Text {
 // The start and end of each stride that's good if the robot stays upright, in order.
 fn model_spans(samples: [Sample], changes: [(Int, Text)], settle_ms: Int) -> List<(Int, Int)> {
   touchdowns = model_touchdowns(points_of(samples, :foot("left")))
+  doubted = model_doubted(points_of(samples, :foot("left")))
   var spans = List<(Int, Int)>()
   for i in 2..touchdowns.size {
     (start, end) = (touchdowns[i - 1], touchdowns[i])
     (length, previous) = (end - start, start - touchdowns[i - 2])
     if length > 10_000 or not (3 * previous <= 4 * length <= 5 * previous) { continue }
+    if doubted.has(start) or doubted.has(end) { continue }
     if model_mode(changes, start) != "stand" { spans.push((start, end)) }
   }
 
@@ -392,4 +427,11 @@ test "those fall lines make plenty of captures, and keep plenty of strides from 
   names_modes = each(false, true)
   changes = List.filled_by(40, seed => compare_reports_with_model(u64(seed), 10, names_modes))
   expect changes.sum(each => each.0) >= 40 and changes.sum(each => each.1) >= 100
+}
+
+test "a run whose foot scuffs and flickers agrees with the model" (seed: u64, lead: Lead) {
+  var rng = random.new(seed)
+  var samples = random_walk(200, edit rng)
+  samples.append(random_blips(points_of(samples, :foot("left")), edit rng))
+  _ = check_run(samples.sorted_by(sample => sample.point.at), lead, 500, edit rng)
 }
