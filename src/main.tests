@@ -505,6 +505,7 @@ data Routine {
   report_delays: List<Int> = [0],
   knee_slips: Int? = none,
   hip_slips: Int? = none,
+  ankle_slips: Int? = none,
   ankle_twitch: (Int, Int)? = none,  // the first and last time that it's 20 degrees off
   turning_hip: F64 = 15.0,
   has_foot: Bool = true,
@@ -533,7 +534,7 @@ fn Routine.lines_at(self, at: Int) -> List<Text> {
   lines.push("{at} joint knee {swing + slip(@knee_slips, at)}")
   lines.push("{at} joint hip {rise - swing + slip(@hip_slips, at)}")
   if at % 100 == 0 {
-    lines.push("{at} joint ankle {if is_twitching { 20 } else { 0 }}")
+    lines.push("{at} joint ankle {if is_twitching { 20.0 } else { slip(@ankle_slips, at) }}")
   }
 
   for delay in @report_delays {
@@ -895,5 +896,50 @@ test "a flicker of the foot switch during a lesson doesn't get a sound joint bla
     Routine { modes: [], wrong_contacts: [4_440, 4_460, 4_480] }.perform(15_000)
     Routine { modes: [], knee_slips: 3_500, reports: [4_000] }.perform(7_000)
     expect verdict() == ["first=knee", "knee at=-500", "ankle normal", "hip normal"]
+  })
+}
+
+// README.md's robot, with its foot sent every 50 ms from `foot_from`. `progress` is how many
+// milliseconds of its gait it has done by a time.
+fn Routine.perform_with_slow_foot(self, last: Int, foot_from: Int, progress: fn(Int) -> F64) {
+  var lines = List<Text>()
+  for at in 0..=last by 5 {
+    strides = progress(at) / 1_000.0
+    swing = 25.0 * (strides * 6.2832).sin()
+    if at % 50 == foot_from {
+      lines.push("{at} foot left {if strides - strides.floor() < 0.6 { "down" } else { "up" }}")
+    }
+
+    if at % 20 == 0 {
+      lines.push("{at} tilt 2\n{at} joint knee {swing}")
+      lines.push("{at} joint hip {slip(@hip_slips, at) - swing}")
+    }
+
+    if at % 100 == 0 { lines.push("{at} joint ankle {slip(@ankle_slips, at)}") }
+    if @reports.has(at) { lines.push("{at} fall") }
+  }
+
+  transmit_all(lines)
+  stop_and_start()
+}
+
+test "one long stride doesn't get sound joints blamed, though each touchdown is then heard late" {
+  with_server(() => {
+    routine = Routine { modes: [], ankle_slips: 69_200, reports: [70_000] }
+    routine.perform_with_slow_foot(74_000, 0, at => {
+      F64(at) - 10.0 * (F64(at - 60_000) / 1_010.0).clamp(0.0, 1.0)
+    })
+
+    expect verdict() == ["first=ankle", "ankle at=-800", "hip normal", "knee normal"]
+  })
+}
+
+test "nor does a restart that moves the foot's samples" {
+  (in_lesson, in_capture) = each((0, 25), (25, 0))
+  with_server(() => {
+    Routine { modes: [] }.perform_with_slow_foot(60_000, in_lesson, at => F64(at))
+    routine = Routine { modes: [], hip_slips: 9_200, reports: [10_000] }
+    routine.perform_with_slow_foot(12_000, in_capture, at => F64(at))
+    expect verdict() == ["first=hip", "hip at=-800", "ankle normal", "knee normal"]
   })
 }
