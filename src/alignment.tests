@@ -1,4 +1,5 @@
 import random
+import ./departure
 import ./history { Trace }
 import ./robot { Fault, Joint, Robot }
 import ./telemetry { Point }
@@ -120,6 +121,34 @@ test "whichever half second of the foot is lost, only a broken joint is outside 
   walker = Robot { joints, falls_at, stride_lengths: [900, 1_000, 1_100] }
   expect first_outside(walker.lines_losing_foot(lost_from, lost_from + 500))
     == [("joint knee", breaks_at)]
+}
+
+// The same robot, with its foot sampled 10 to 100 times a stride, at other moments.
+fn Robot.with_random_foot(self, edit rng: random.Rng) -> Robot {
+  foot_interval = [10, 20, 50, 100][rng.below(4)]
+  Robot { ..self, foot_interval, foot_offset: 10 * rng.below(foot_interval / 10) }
+}
+
+test "whenever the foot is sampled, in the lesson or since, just the broken joints depart" (
+  seed: u64,
+) {
+  var rng = random.new(seed), stride_lengths = List.filled(25, 1_000)
+  stride_lengths[12 + rng.below(8)] += 10 * rng.below(9)
+  falls_at = 20_000 + 50 * rng.below(20)
+  joints = List.filled_by(3, i => Joint {
+    name: "{i}",
+    interval: 20,
+    breaks_at: if rng.below(2) == 0 { falls_at - 20 * rng.below(100) } else { none },
+  })
+
+  walker = Robot { joints, falls_at, stride_lengths }
+  lines = walker.with_random_foot(edit rng).lines(0, 10_300)
+    + walker.with_random_foot(edit rng).lines(10_300, falls_at + 100)
+  (fall, learned) = robot.replay(lines)
+  for index, track in align(fall, learned).filter(each => each.channel is :joint(_)) {
+    expect departure.find("", track.readings, 0).map(found => Int(found.at))
+      == joints[index].breaks_at.map(at => at.round_up(20))
+  }
 }
 
 test "standing still counts against a joint only if the robot didn't walk on" {

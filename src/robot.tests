@@ -16,6 +16,8 @@ pub data Robot {
   joints: List<Joint>,
   falls_at: Int? = none,
   stride_lengths: List<Int> = [1_000],  // These repeat.
+  foot_interval: Int = 10,
+  foot_offset: Int = 0,
 }
 
 // How far through its stride the robot is, from 0 to 1.
@@ -45,7 +47,10 @@ pub fn Robot.lines(self, start: Int, end: Int) -> List<Text> {
   var lines = List<Text>()
   for at in start..end by 10 {
     phase = @phase(at)
-    lines.push("{at} foot left {if phase < 0.6 { "down" } else { "up" }}")
+    if at % @foot_interval == @foot_offset {
+      lines.push("{at} foot left {if phase < 0.6 { "down" } else { "up" }}")
+    }
+
     if at % 50 == 0 {
       lines.push("{at} tilt {if has_come(@falls_at, at) { 80 } else { 2 }}")
     }
