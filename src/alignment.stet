@@ -18,6 +18,9 @@ const max_misfit = 500
 // There are hundreds of rhythms to try, and this many of a joint's samples are enough to choose.
 const max_fitted_samples = 40
 
+// This many are enough to try each end of a stride at every hundredth that it may be moved by.
+const moves_each_way = 10
+
 // `normal` is none if there's nothing to compare the sample with.
 pub data Reading { at: Time, value: Angle, normal: Band? }
 pub data Track { channel: Channel, readings: List<Reading> }
@@ -114,6 +117,7 @@ fn find_segments(stint: Stint, fall: Fall, normals: Normals) -> List<Segment> {
 
   // Only the samples that are compared with this gait have a say in its pace.
   traces = fall.traces.map(trace => trace.during(stint.settled_at, stint.end))
+  foot_interval_ms = max(fall.foot_interval_ms, learned.foot_interval_ms)
   var segments = List<Segment>()
   for index, start in fall.touchdowns {
     if start < stint.start or start >= stint.end { continue }
@@ -134,6 +138,7 @@ fn find_segments(stint: Stint, fall: Fall, normals: Normals) -> List<Segment> {
     before = segments.last()?.rhythm
     whole = fit(start, end, lengths, before, traces, learned)
     strides = divide(whole, stint.end, before, traces, learned)
+      .map(heard => move_ends(heard, foot_interval_ms, traces, learned))
     if not looks_like_pause(fall.touchdowns[index..], fall, normals)
         or shows_walking(strides, traces, learned) {
       segments.append(strides)
@@ -193,6 +198,41 @@ fn divide(
   }
 
   strides
+}
+
+// The foot may have landed up to an interval before it was heard to, in this stride or in those
+// that taught. So each end may be that far out either way, up to a tenth of the stride.
+fn move_ends(heard: Segment, foot_interval_ms: Int, traces: [Trace], learned: Normal) -> Segment {
+  length = heard.rhythm.length
+  reach = min(foot_interval_ms, length / 10)
+  if reach == 0 or traces.all(trace => in_range_until(trace, heard, learned) == heard.end) {
+    return heard
+  }
+
+  var moves = List.filled_by(2 * moves_each_way + 1, i => reach * i / moves_each_way - reach)
+  moves.dedup()
+  end = heard.rhythm.next_start((heard.start + heard.end) / 2)
+  rhythms = moves.flat_map(first => moves.map(last => Rhythm {
+    start: end - length + first,
+    length: length - first + last,
+  }))
+
+  // A joint that lags can fit a move as well as the sound ones fit without it, so it has to help.
+  moved = best_of([heard.rhythm] + rhythms, heard.start, heard.end, traces, learned)
+  gain = traces.sum(
+    trace => in_range_until(trace, moved, learned) - in_range_until(trace, heard, learned)
+  )
+  if gain > 0 { moved } else { heard }
+}
+
+// When the joint first leaves its range, or else the segment's end.
+fn in_range_until(trace: Trace, segment: Segment, learned: Normal) -> Int {
+  bands = learned.bands_for(trace.channel) else return segment.end
+  for point in history.between(trace.points, segment.start, segment.end) {
+    if not bands[segment.rhythm.step(point.at)].has(point.value) { return point.at }
+  }
+
+  segment.end
 }
 
 fn shows_walking(strides: [Segment], traces: [Trace], learned: Normal) -> Bool {

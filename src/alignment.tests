@@ -272,3 +272,22 @@ test "a stride only excuses a pause if it's usual for its own gait, and has no c
   timeline = changes([(Time(changed_at), mode)])
   expect steps_matched([0, 2_000, 3_000], [1_000], [(0, 0)], timeline) == [0]
 }
+
+test "a stride is moved by up to the foot's interval, in the lesson or the capture, and a tenth" {
+  (in_lesson, in_capture, moved_by) = each((0, 0, 0), (30, 0, 30), (0, 30, 30), (500, 500, 100))
+  way = each(1, -1)
+
+  // The knee bends a tenth of a degree each step, and keeps 12 steps ahead of the foot, or behind.
+  bands = List.filled_by(steps, step => Band { low: step * 10 - 115, high: step * 10 + 115 })
+  walking = Normal {
+    bands: Map.of_pairs([("knee", bands)]),
+    lengths_ms: [1_000],
+    foot_interval_ms: in_lesson,
+  }
+
+  points = [200, 500, 800].map(at => Point { at: Time(at), value: Angle(at + 120 * way) })
+  fall = Fall(5_000, [Trace(:joint("knee"), points)], [0], [], Timeline(), in_capture)
+  readings = align(fall, Map.of_pairs([("walk", walking)]))[0].readings
+  expect readings.map(reading => reading.normal?.middle())
+    == [200, 500, 800].map(at => some(at + moved_by * way))
+}

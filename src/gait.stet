@@ -97,6 +97,18 @@ pub fn is_steady(length: Int, previous_length: Int) -> Bool {
   length <= max_stride_ms and (length - previous_length).abs() * 4 <= previous_length
 }
 
+// How long before it was heard to, the foot may have landed. That's its median sampling interval,
+// or 0 if it's sent just when it changes, so that most of its samples differ from the one before.
+pub fn foot_interval_ms(contacts: [Point]) -> Int {
+  if contacts.size < 2 { return 0 }
+
+  gaps = List.filled_by(contacts.size - 1, i => {
+    if contacts[i + 1].value == contacts[i].value { contacts[i + 1].at - contacts[i].at } else { 0 }
+  })
+
+  gaps.sorted()[gaps.size / 2]
+}
+
 // Ends the trial of each stride that's old enough to judge, and returns the good ones.
 pub fn Gait.take_good_strides(edit self, balance: Balance) -> List<Span> {
   // The robot didn't tip over during any of them, or in the five seconds that followed.

@@ -72,3 +72,16 @@ test "so it is if the foot was that briefly up before it, but not if it only bou
   gait.step(1_700, 1_750)
   expect gait.touchdowns.map(at => gait.doubts(at)) == [false, false, true]
 }
+
+fn interval_of(contacts: [(Time, Bool)]) -> Int {
+  foot_interval_ms(contacts.map(((at, is_down)) => Point {
+    at,
+    value: if is_down { 1 } else { 0 },
+  }))
+}
+
+test "a foot has an interval if it's sent regularly, and a lost line doesn't change that" {
+  expect interval_of([(0, true), (50, true), (150, true), (200, false), (250, false)]) == 50
+  expect interval_of([(0, true), (600, false), (1_600, false), (2_000, true)]) == 0
+  expect interval_of([(0, true)]) == 0
+}

@@ -19,6 +19,7 @@ pub fn Band.middle(self) -> Int { (@low + @high) / 2 }
 pub data Normal {
   bands: Map<Text, List<Band>>,  // for each joint, one for each step
   lengths_ms: List<Int>,         // how long the good strides took
+  foot_interval_ms: Int = 0,     // the longest of theirs
 }
 
 // Each mode has its own, by its name.
@@ -41,7 +42,8 @@ pub fn Normal.new(mode: Str, strides: [Stride], margin: Margin) -> Normal {
     }
   }
 
-  Normal { bands, lengths_ms: strides.map(good => good.length_ms) }
+  foot_interval_ms = strides.map(good => good.foot_interval_ms).max() else 0
+  Normal { bands, lengths_ms: strides.map(good => good.length_ms), foot_interval_ms }
 }
 
 pub fn Normal.bands_for(self, channel: Channel) -> read List<Band>? {

@@ -31,6 +31,7 @@ pub type Fall {
   pub readonly touchdowns: List<Time>,
   pub readonly mode_lines: List<Sample>,
   pub readonly timeline: Timeline,
+  pub readonly foot_interval_ms: Int,
 }
   claim history.are_distinct(@traces)
 
@@ -40,10 +41,11 @@ pub fn Fall.new(
   take touchdowns: List<Time>,
   take mode_lines: List<Sample> = [],
   take timeline: Timeline = Timeline(),
+  foot_interval_ms: Int = 0,
 ) -> Fall {
   proved require history.are_distinct(traces)
 
-  Fall { at, traces, touchdowns, mode_lines, timeline }
+  Fall { at, traces, touchdowns, mode_lines, timeline, foot_interval_ms }
 }
 
 spec fn Fall.has(self, sample: Sample) -> Bool {
@@ -429,6 +431,7 @@ fn Review.cut_fall(self, past: History, at: Time) -> Fall {
     touchdowns,
     past.mode_lines_between(start, end),
     @modes.between(start, end),
+    gait.foot_interval_ms(past.points(:foot(@foot), start, end)),
   )
 }
 

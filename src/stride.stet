@@ -14,6 +14,7 @@ pub data Stride {
   mode: Text = modes.walking,
   length_ms: Int,
   shapes: Map<Text, Shape>,
+  foot_interval_ms: Int = 0,  // Its touchdowns may have been heard this late.
 }
 
 // Across a longer gap between samples, a joint's shape would be a guess.
@@ -45,7 +46,9 @@ pub fn Stride.new(foot: Str, span: Span, traces: [Trace], timeline: Timeline) ->
     shapes[name] = stretch(points, span) else continue
   }
 
-  Stride { foot, mode: stint.mode, length_ms: span.length(), shapes }
+  contacts = traces.first_where(trace => trace.channel == :foot(foot))?.points else []
+  foot_interval_ms = gait.foot_interval_ms(contacts)
+  Stride { foot, mode: stint.mode, length_ms: span.length(), shapes, foot_interval_ms }
 }
 
 // The samples in the span, and the nearest one past each end that has none of its own.
