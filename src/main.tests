@@ -943,3 +943,24 @@ test "nor does a restart that moves the foot's samples" {
     expect verdict() == ["first=hip", "hip at=-800", "ankle normal", "knee normal"]
   })
 }
+
+test "a joint that's out of range on both sides of a change of mode departs before it" {
+  comes_back = each(false, true)
+  with_server(() => {
+    Routine { modes: [] }.perform(15_000)
+    stander.perform(12_000)
+    routine = Routine { modes: [(3_280, "stand")], knee_slips: 3_220, reports: [4_000] }
+    Routine { ..routine, ankle_twitch: (3_110, if comes_back { 3_200 } else { 6_000 }) }.perform(
+      6_000
+    )
+    capture = ask("show 1")
+    if comes_back {
+      expect verdict() == ["first=knee", "knee at=-780", "ankle normal", "hip normal"]
+    } else {
+      expect verdict() == ["first=ankle,knee", "ankle at=-800", "knee at=-780", "hip normal"]
+      expect capture.contains(" mode=stand good_strides=6 first=")
+      expect capture.lines()[1].ends_with(" tied=knee")
+        and capture.lines()[2].ends_with(" tied=ankle")
+    }
+  })
+}
