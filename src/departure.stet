@@ -19,15 +19,22 @@ spec fn is_beyond_range(reading: Reading) -> Bool {
   reading.normal is some(band) and (reading.value < band.low or reading.value > band.high)
 }
 
+spec fn is_within_range(reading: Reading) -> Bool {
+  reading.normal is some(band) and band.low <= reading.value <= band.high
+}
+
 spec fn is_last_compared(readings: [Reading], index: Int) -> Bool {
   every i, reading in readings { i <= index or reading.normal is none }
 }
 
 // From this reading on, the joint is out of its range for at least 30 ms, or as far as is known.
+// Readings that aren't compared don't interrupt that.
 spec fn stays_out(readings: [Reading], first: Int) -> Bool {
   0 <= first and any last in first..readings.size {
     (readings[last].at - readings[first].at >= 30 or is_last_compared(readings, last))
-      and every i in first..last + 1 { is_beyond_range(readings[i]) }
+      and is_beyond_range(readings[first])
+      and is_beyond_range(readings[last])
+      and every i in first..last { not is_within_range(readings[i]) }
   }
 }
 
@@ -60,6 +67,14 @@ pub fn find(joint: Str, readings: [Reading], began: Time) -> Departure? {
     some(found) =>
       found.joint == joint and found.is_first_in(readings) and found.reaches_back(readings, began)
     none => never_stays_out(readings)
+  }
+
+  // A joint that's seen out of range, and never seen back, isn't listed as going wrong later.
+  claim every i, reading in readings {
+    if is_beyond_range(reading)
+        and every j in i..readings.size { not is_within_range(readings[j]) } {
+      result is some(found) and found.at <= reading.at
+    }
   }
 
   last_compared = readings.find_last_where(reading => reading.normal is not none)
