@@ -135,7 +135,7 @@ The rules are:
 - **What does teach.** A stride of a gait is considered exactly when it takes 10 seconds at most, and is within a quarter of the one before. It's judged at the first tilt sample that's 5 seconds or more past its end. It passes exactly when the tilt was heard from its start until then, with no gap of over a second, and the robot was never down. It also has to be in one gait, once settled. Each of those steps is proved. That a run takes them all, leaves out the strides with a scuff or a flicker at either end, finds each second of standing, and forgets nothing that a good stride needs, is only tested.
 - **Waiting.** A walk's first five are counted since the robot was last down, and leave out standing. Only standing and later strides wait for the lead, and they stop waiting once a tilt sample that far past their end has been judged. Each is passed on to be saved then, or when its run ends, unless the robot was down first. That they teach once and in order, and that those found in a run's last second teach too, is only tested.
 - **Modes.** A run has at most one mode at each time, which is that of its latest mode line by then, or else `walk`. Each sample that shapes a stride is from the stride's own mode. A range beside a sample is that joint's own, from the mode that it was taken in, and there's none during settling. Each of those steps is proved. Saving strides by mode, fetching each mode's own for its range, the limit of 16, and the mode lines and names in a saved capture are only tested.
-- **A capture's joints.** A capture is made with all of its fall's joint, tilt and foot samples and `fall` lines, and lists each joint that has any exactly once. A joint is `departed` exactly when it stayed outside the range beside its samples for 30 ms, or through the last sample that had a range. Its time is the start of the first such stretch, and departures are in order of time. A `normal` joint was in its range at its `through` time.
+- **A capture's joints.** A capture is made with all of its fall's joint, tilt and foot samples and `fall` lines, and lists each joint that has any exactly once. A joint is `departed` exactly when it stayed outside the range beside its samples for 30 ms, or through the last sample that had a range. Samples with no range between two that are outside don't interrupt that. Its time is the start of the first such stretch, and departures are in order of time. A `normal` joint was in its range at its `through` time.
 - **Ties.** Two joints are tied exactly when their departures are closer together than the longer of their intervals. A departure's interval reaches back at least to the joint's previous sample in the capture. So a joint is only put behind another, with no tie, if it has a sample between their departures, though that sample may have had no range. If each really left its range within an interval before it was seen to, an order with no tie is the real one. That an interval is the joint's usual one, unless that gap is longer, is only tested.
 
 That tilt samples, `fall` lines and mode lines are judged in order of time is checked at run time.

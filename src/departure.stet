@@ -81,14 +81,17 @@ pub fn find(joint: Str, readings: [Reading], began: Time) -> Departure? {
   var start = 0
   for index, reading in readings {
     invariant 0 <= start <= index
+    invariant start == index or is_beyond_range(readings[start])
     invariant every i in start..index {
-      is_beyond_range(readings[i])
-        and readings[i].at - readings[start].at < 30
-        and not is_last_compared(readings, i)
+      readings[i].normal is none
+        or (is_beyond_range(readings[i])
+          and readings[i].at - readings[start].at < 30
+          and not is_last_compared(readings, i))
     }
 
     invariant every i in 0..start { not stays_out(readings, i) }
 
+    if start < index and reading.normal is none { continue }
     if not is_outside(reading) {
       start = index + 1
       continue

@@ -22,6 +22,13 @@ test "so does one that's never seen to come back" {
   expect find("knee", [reading(10, 101), uncompared, reading(30, 0)], 0) is none
 }
 
+test "samples that aren't compared don't interrupt that, and their time counts" {
+  (resumes_at, expected) = each((29, none), (30, some(0)))
+  uncompared = Reading { at: 10, value: 0, normal: none }
+  readings = [reading(0, 101), uncompared, reading(resumes_at, 101), reading(40, 0)]
+  expect find("knee", readings, 0).map(found => Int(found.at)) == expected
+}
+
 test "it matches a plain search for four bad samples in a row, or all that are left" (
   is_bad: List<Bool>,
 ) {
