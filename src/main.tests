@@ -964,3 +964,47 @@ test "a joint that's out of range on both sides of a change of mode departs befo
     }
   })
 }
+
+// Sends just the tilt, and then waits until `pause` after the last of it.
+fn send_tilts(last: Int, pause: Duration, tips_at: Int? = none) {
+  transmit_all(List.filled_by(last / 20 + 1, i => {
+    "{20 * i} tilt {if robot.has_come(tips_at, 20 * i) { 80 } else { 2 }}"
+  }))
+
+  wait(pause - 10ms)
+}
+
+test "a fall isn't lost when a new run's first two datagrams swap places" {
+  with_server(() => {
+    send_tilts(40_000, 900ms)
+    transmit("100 tilt 80")
+    wait(190ms)
+    transmit("0 tilt 2")
+    stop_and_start()
+    expect clocks() == [100]
+  })
+}
+
+test "nor is the new run's only mode line" {
+  with_server(() => {
+    stander.perform(12_000)
+    send_tilts(40_000, 900ms)
+    routine = Routine { modes: [(100, "stand")], knee_slips: 3_200, reports: [4_000] }
+    routine.send(20, 100)
+    wait(190ms)
+    routine.send(0, 0)
+    routine.send(120, 6_000)
+    stop_and_start()
+    expect ask("list").ends_with(" clock=4000 mode=stand good_strides=6 first=knee\nend\n")
+  })
+}
+
+test "a late datagram doesn't save a fall again, though it begins a run as the robot tipped" {
+  knee_at = each(4_001, 4_000)
+  with_server(() => {
+    send_tilts(6_000, 1_200ms, tips_at: 4_000)
+    transmit("3980 tilt 2\n4000 tilt 80\n{knee_at} joint knee 1")
+    stop_and_start()
+    expect clocks() == [4_000]
+  })
+}
