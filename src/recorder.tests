@@ -484,3 +484,62 @@ test "steady walking teaches each stride, however briefly the foot is down or up
   starts = [0, lap].flat_map(began => List.filled_by(8, i => began + (i + 2) * pace))
   expect taught == starts.map(start => (start, start + pace))
 }
+
+test "a new run finds the same, in whatever order its first datagrams arrive" (seed: u64) {
+  var rng = random.new(seed), recorder = new_recorder(), arrivals = List<(Int, Text)>()
+  now = Clock.monotonic()
+  recorder.hold(50_000, 51_000, 0, now)
+
+  // It's heard again within the second in which it can't yet be told from a stray.
+  heard_from = rng.below(1_000)
+  lines = Robot { ..walker, falls_at: 50 + rng.below(2_000) }.lines(0, 4_000)
+    + ["{rng.below(2_000)} mode stand"]
+  for line in lines {
+    sample = telemetry.parse_sample(line) else panic("the robot sends valid lines")
+    arrivals.push((heard_from + sample.point.at + rng.below(1_001), line))
+  }
+
+  arrivals.sort_by(arrival => arrival.0)
+  for (at, line) in arrivals { recorder.receive(line, now + Duration.from_ms(at)) }
+
+  recorder.end_run()
+  expect recorder.take_findings() == findings_from(lines)
+  expect recorder.counts.refused.values().sum() == 0
+}
+
+test "copies of a fall don't save it again, in any order with a late sample from then on" (
+  seed: u64,
+  is_reported: Bool,
+) {
+  var rng = random.new(seed), recorder = new_recorder()
+  now = Clock.monotonic()
+  var lines = List.filled_by(60, i => "{100 * i} tilt {if i < 40 or is_reported { 2 } else { 80 }}")
+  if is_reported { lines.insert(41, "4000 fall") }
+  recorder.receive(lines.join("\n"), now)
+
+  var late: List<Text> = ["{4_000 + [0, 0, 1, 100, 500][rng.below(5)]} joint knee 1"]
+  for line in lines[37..44] { late.grow_by(rng.below(3), line) }
+
+  rng.shuffle(edit late)
+  recorder.receive(late.join("\n"), now + 1_200ms)
+  recorder.end_run()
+  expect recorder.take_fall_times() == [4_000]
+}
+
+test "a run that only differs from the last once that had tipped keeps its samples and its fall" {
+  var recorder = new_recorder()
+  now = Clock.monotonic()
+  (first_difference, falls_at) = each(
+    ("4000 tilt 81", 4_000),
+    ("4000 tilt 2", 4_100),
+    ("4000 joint knee 6\n4000 tilt 81", 4_000),
+    ("4000 joint knee 6\n4000 tilt 2", 4_100),
+  )
+  recorder.hold(0, 4_000, 2, now)
+  recorder.hold(4_000, 6_000, 80, now)
+  recorder.hold(0, 4_000, 2, now + 2s)
+  recorder.receive(first_difference, now + 2s)
+  recorder.hold(4_100, 5_000, 80, now + 2s)
+  recorder.end_run()
+  expect recorder.take_falls().map(extent) == [(0, 4_000, 5_900), (0, falls_at, 4_900)]
+}
