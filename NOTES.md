@@ -27,7 +27,8 @@ None.
 - A run ends after 5 seconds with no new sample. It ends after 1 if the next is over 1 second behind the clock or 10 ahead, or has another value for a millisecond that has one. A copy of a sample, or of the latest datagram, never counts for that. The run's history, and the strides that hadn't yet proved good, are discarded.
 - The robot sends no run number, so a restart is told from its samples. A copy of a datagram begins a new run if it comes after 5 seconds of silence. So does one that the history doesn't hold, if it's over a second late and comes after a second's pause.
 - A time that's up to 10 seconds ahead is believed, since it may follow a gap. Times aren't checked against the server's clock.
-- A new run begins with the samples from its last 10 seconds that were refused since the old run took one, but for copies that would replay a fall. They no longer count as dropped. It also takes such a `fall` line from up to a second ahead, unless that's a copy. If one from those 10 seconds is left out as a copy, the new run makes no capture through the 1000 ms after it.
+- A new run begins with the samples from its last 10 seconds that were refused since the old run took one, but for copies that would replay a fall. They no longer count as dropped. It also takes such samples from up to a second ahead, unless they're copies. If a `fall` line from those 10 seconds is left out as a copy, the new run makes no capture through the 1000 ms after it.
+- Copies that would replay a fall are those up to the old run's last tilt that reached the limit by the new one's beginning. A tilt in that very millisecond only counts if its copy has come. Copies that come once the new run has begun are recorded, but don't save a fall again if it had begun by then.
 - While the disk is full or failing, 32 falls can wait in memory. Later ones are lost, logged and counted. Stopping with any still unsaved exits with 1. Each mode's latest 50 strides before each fall wait too, as do its latest 50 since, unless it has lost its place among the 16. Stopping with only strides unsaved loses them, and exits with 0.
 - Of two samples from one sensor in the same millisecond, the first to arrive is kept. Angles are rounded to 0.01°, and may be up to a million degrees either way.
 - A mode line sets the mode from its time until the run's next one. Each run begins in `walk`, and naming the current mode isn't a change. A change is followed by `--settle` ms of settling. All mode lines count as one sensor's samples, which takes none of the 127 places.

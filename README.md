@@ -142,7 +142,7 @@ That tilt samples, `fall` lines and mode lines are judged in order of time is ch
 
 ## What's only tested
 - Whole runs are compared with a plain model, on random walks, with and without modes, scuffs and `fall` lines, whose samples are late and repeated. That covers which falls are found, which strides teach at each lead, their order and their shapes.
-- Examples and simulated robots cover the normal range, the pace that a capture is compared at, restarts of the robot, and the text of the replies. Random robots cover limps, scuffs and flickers, mixed rates, slowly sampled feet, lost touchdowns, jumps of the clock and late copies.
+- Examples and simulated robots cover the normal range, the pace that a capture is compared at, restarts of the robot, and the text of the replies. Random robots cover limps, scuffs and flickers, mixed rates, slowly sampled feet, lost touchdowns, jumps of the clock, late copies, and datagrams that are out of order as a run begins.
 - The strides that each mode keeps are compared with a plain model, with slow saves and restarts.
 - A simulated disk and network cover captures surviving a crash, a power failure or a full disk, and being fetched while they're saved. They also check that a save which is tried again keeps no fall or stride twice.
 - test/run.stet runs the largest robot through the built server, both tipping over and reporting its fall, and stops it with two minutes of strides waiting, and with all that 16 modes can keep.

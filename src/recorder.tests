@@ -492,8 +492,8 @@ test "a new run finds the same, in whatever order its first datagrams arrive" (s
 
   // It's heard again within the second in which it can't yet be told from a stray.
   heard_from = rng.below(1_000)
-  lines = Robot { ..walker, falls_at: 50 + rng.below(2_000) }.lines(0, 4_000)
-    + ["{rng.below(2_000)} mode stand"]
+  (tumbler, stands_at) = (Robot { ..walker, falls_at: 50 + rng.below(2_000) }, 10 * rng.below(200))
+  lines = tumbler.lines(0, stands_at) + ["{stands_at} mode stand"] + tumbler.lines(stands_at, 4_000)
   for line in lines {
     sample = telemetry.parse_sample(line) else panic("the robot sends valid lines")
     arrivals.push((heard_from + sample.point.at + rng.below(1_001), line))
