@@ -1008,3 +1008,31 @@ test "a late datagram doesn't save a fall again, though it begins a run as the r
     expect clocks() == [4_000]
   })
 }
+
+// Its three joints stay at 0 until they slip, and the second is sampled less often.
+fn perform_with_names(names: [Str], last: Int, falls: Bool) {
+  var lines = List<Text>()
+  for at in 0..=last by 20 {
+    lines.push("{at} foot left {if at % 1_000 < 600 { "down" } else { "up" }}\n{at} tilt 2")
+    for index, (interval, slips_at) in [(20, 3_200), (100, 3_200), (20, 3_260)] {
+      angle = if falls { slip(slips_at, at) } else { 0.0 }
+      if at % interval == 0 { lines.push("{at} joint {names[index]} {angle}") }
+    }
+
+    if falls and at == 4_000 { lines.push("{at} fall") }
+  }
+
+  transmit_all(lines)
+  stop_and_start()
+}
+
+test "the same joints are named first when two of them swap names" {
+  (fast, slow, ties) = each(("b", "a", "b,c"), ("a", "b", "b"))
+  with_server(() => {
+    perform_with_names([fast, slow, "c"], 15_000, falls: false)
+    perform_with_names([fast, slow, "c"], 6_000, falls: true)
+    capture = ask("show 1")
+    expect capture.contains(" first=a,b,c\ndeparted a ")
+    expect capture.lines()[1].ends_with(" tied={ties}")
+  })
+}
