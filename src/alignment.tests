@@ -291,3 +291,27 @@ test "a stride is moved by up to the foot's interval, in the lesson or the captu
   expect readings.map(reading => reading.normal?.middle())
     == [200, 500, 800].map(at => some(at + moved_by * way))
 }
+
+test "the joints' names don't choose between two paces that fit equally well" {
+  var rng = random.new(1)
+  bands = List.filled_by(steps, step => Band { low: step, high: step })
+  names = ["a", "b", "c"]
+  walking = Normal { bands: Map.of(names, name => ("{name}", bands)), lengths_ms: [1_000, 500] }
+  learned: Normals = Map.of_pairs([("walk", walking)])
+  for _ in 0..2_000 {
+    joints = List.filled_by(3, _ => {
+      List.filled_by(3, i => Point { at: Time(100 + 100 * i), value: Angle(rng.below(60)) })
+    })
+
+    ranges = [joints, joints.reversed()].map(order => {
+      fall = Fall(
+        5_000,
+        [Trace(:joint("a"), order[0]), Trace(:joint("b"), order[1]), Trace(:joint("c"), order[2])],
+        [0],
+      )
+      align(fall, learned)[1].readings
+    })
+
+    expect ranges[0] == ranges[1]
+  }
+}

@@ -96,6 +96,19 @@ test "however the joints are sampled, the reply never blames the wrong one" (sli
   }
 }
 
+test "the same joints are first whatever their order within a millisecond, and in that order" (
+  slips: [Slip; 5],
+) {
+  departures =
+    List.filled_by(5, i => departed("{i}", 50 * Time(slips[i].at % 4), slips[i].interval))
+  reports = [departures, departures.reversed()].map(each => report_of(departure.in_order(each)))
+  first = listed(heading(1, reports[0]), "first")
+  for report in reports {
+    expect listed(heading(1, report), "first")
+      == report.departures.map(each => each.joint).filter(joint => first.has(joint))
+  }
+}
+
 test "a joint's sample is followed by the low end of its range, and then the high end" {
   readings: List<Reading> = [
     Reading { at: 900, value: -5, normal: none },
