@@ -16,6 +16,7 @@ None.
 10. A robot that names no mode is always in `walk`, with no settling, and its captures name no mode. Nor do those that were saved before there were modes.
 11. A robot that sends no `fall` line is judged by its tilt alone.
 12. In steady walking with a clean foot switch, no stride is lost to the rule about scuffs and flickers, however quick the gait.
+13. Renaming joints changes only their names and their order within a millisecond.
 
 ## Other rules
 - A server records one robot, and has no sign-in. Nothing deletes a capture.
@@ -50,3 +51,4 @@ None.
 - A joint departs at the start of its first 30 ms out of range in the capture, even if it comes back, or that's after the trigger. A shorter time counts if it reaches the last of the joint's samples that could be compared. Samples that aren't compared don't interrupt that time. If the joint is out on both sides of them, the time between counts, and if it's back in range after them, it doesn't.
 - A joint's sampling interval is its median one in the capture, or the gap just before it departed if that's longer. Before its first sample, that gap reaches back to the capture's first.
 - The longer of two joints' intervals decides whether they're tied. Ties aren't passed along: if A is tied with B, and B with C, A can still be ahead of C.
+- `first` is worked out from a capture's departures each time that it's fetched, so captures that were saved earlier follow today's rule.

@@ -109,7 +109,7 @@ A command is a line, over TCP. Its reply finishes with the line `end`, or with o
 
 | Command | Reply |
 |-|-|
-| `list` | each capture's heading, where `first` is the earliest joint and any that are tied with it |
+| `list` | each capture's heading, where `first` has every joint that departed at the earliest time, and any that's tied with one of those, in the order of the `departed` lines |
 | `show N` | that heading, and a line for each joint |
 | `samples N` | every sample, one sensor after another, then the mode lines, and then the `fall` lines, such as `0 fall`. A joint's is followed by the low and high ends of its range at that moment, if it had one |
 | `modes` | `mode NAME good_strides=N waiting_strides=N` for each mode that has either, in byte order of name. `status` has the sums |
@@ -122,7 +122,7 @@ If the run had named a mode by the trigger, the heading has `mode=NAME` after `c
 
 ## What's proved
 The proofs are about the samples that one run of the robot is given, and the captures that are made from them. They don't rule out a crash or a hang. Every rule below also relies on these jobs, which are only tested:
-- reading datagrams and options, and printing replies, including `first`
+- reading datagrams and options, and printing replies
 - deciding when a run ends, which samples the next one begins with, and which of its falls are dropped as copies
 - getting each capture, its samples and the strides to the disk
 - working out the normal range, and which part of a stride each sample is compared with, if any. So it isn't proved that a joint which `departed` was really at fault, or that a `normal` one was sound.
@@ -137,6 +137,7 @@ The rules are:
 - **Modes.** A run has at most one mode at each time, which is that of its latest mode line by then, or else `walk`. Each sample that shapes a stride is from the stride's own mode. A range beside a sample is that joint's own, from the mode that it was taken in, and there's none during settling. Each of those steps is proved. Saving strides by mode, fetching each mode's own for its range, the limit of 16, and the mode lines and names in a saved capture are only tested.
 - **A capture's joints.** A capture is made with all of its fall's joint, tilt and foot samples and `fall` lines, and lists each joint that has any exactly once. A joint is `departed` exactly when it stayed outside the range beside its samples for 30 ms, or through the last sample that had a range. Samples with no range between two that are outside don't interrupt that. Its time is the start of the first such stretch, and departures are in order of time. A `normal` joint was in its range at its `through` time.
 - **Ties.** Two joints are tied exactly when their departures are closer together than the longer of their intervals. A departure's interval reaches back at least to the joint's previous sample in the capture. So a joint is only put behind another, with no tie, if it has a sample between their departures, though that sample may have had no range. If each really left its range within an interval before it was seen to, an order with no tie is the real one. That an interval is the joint's usual one, unless that gap is longer, is only tested.
+- **Which joints are first.** They're exactly those that departed at the earliest time, and those that are tied with any of them, whatever they're called. That `first` prints each once and in order is only tested.
 
 That tilt samples, `fall` lines and mode lines are judged in order of time is checked at run time.
 

@@ -280,9 +280,10 @@ fn gait_between(start: Time, end: Time, timeline: Timeline, normals: Normals) ->
 }
 
 // How far the joints are from the middle of their ranges. Each counts by its average, so that one
-// which is sampled faster can't outvote the others.
-fn misfit(segment: Segment, traces: [Trace], learned: Normal) -> F64 {
-  var total = 0.0
+// which is sampled faster can't outvote the others. The averages are whole millionths, since a sum
+// of floats would depend on the order of the joints' names.
+fn misfit(segment: Segment, traces: [Trace], learned: Normal) -> Int {
+  var total = 0
   for trace in traces {
     bands = learned.bands_for(trace.channel) else continue
     points = history.between(trace.points, segment.start, segment.end)
@@ -295,7 +296,7 @@ fn misfit(segment: Segment, traces: [Trace], learned: Normal) -> F64 {
       count += 1
     }
 
-    total += F64(distance) / F64(count)
+    total += distance * 1_000_000 / count
   }
 
   total

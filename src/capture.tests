@@ -35,11 +35,11 @@ test "the joint that broke first is listed first, despite noise, loss and an une
   expect departures.map(departed => departed.joint) == joints.map(joint => joint.name)
 }
 
-// The earliest joint, and those that are tied with it.
+// The earliest joints, and those that are tied with them.
 fn first_joints(lines: [Text]) -> List<Text> {
   (fall, learned) = robot.replay(lines)
   departures = Capture(fall, learned, Moment.epoch()).report.departures
-  ([departures[0]] + departures[0].ties(departures)).map(departed => departed.joint)
+  departure.firsts(departures).map(departed => departed.joint)
 }
 
 test "a joint that was silent until after another departed isn't put behind it" {

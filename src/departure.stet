@@ -148,6 +148,24 @@ pub fn Departure.ties(self, departures: [Departure]) -> List<Departure> {
   departures.filter(other => other.joint != @joint and are_tied(self, other))
 }
 
+// Returns the joints that departed earliest, and those that are tied with any of them, in order.
+pub fn firsts(departures: [Departure]) -> List<Departure> {
+  // Neither a joint's name nor its place in the list decides whether it's among them.
+  claim every one: Departure {
+    result.has(one)
+      == (departures.has(one) and any earliest in departures {
+        (every other in departures { earliest.at <= other.at })
+          and (one.at == earliest.at
+            or one.at - earliest.at < max(one.interval_ms, earliest.interval_ms))
+      })
+  }
+
+  at = departures.map(one => one.at).min() else return []
+  departures.filter(
+    one => one.at == at or departures.any(other => other.at == at and are_tied(one, other))
+  )
+}
+
 // The wrong joint is never blamed for being sampled sooner. A joint may really have left its range
 // at any time in the interval before its sample. Whichever times those were, an order that's
 // reported with no tie is the real one.

@@ -10,9 +10,9 @@ pub fn heading(number: Int, report: Report) -> Text {
   var line = "capture {number} recorded={report.recorded} clock={report.fell_at}"
   if report.mode is some(mode) { line.add(" mode={mode}") }
   line.add(" good_strides={report.good_strides}")
-  if report.departures.first() is some(first) {
-    line.add(" first={first.joint}")
-    for other in first.ties(report.departures) { line.add(",{other.joint}") }
+  firsts = departure.firsts(report.departures)
+  if not firsts.is_empty() {
+    line.add(" first={firsts.map(first => first.joint).join(",")}")
   }
 
   line + "\n"
