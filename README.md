@@ -57,7 +57,7 @@ A datagram has one or more whole lines of text, and gets no reply.
 - A NAME is up to 32 letters, digits, `_`, `-` or `.`. There can be 127 joints and feet in all, and mode and `fall` lines take none of those places.
 - Tilt is the lean from upright, and its sign is ignored. If you have pitch and roll, send the larger.
 - Each sensor has its own rate, up to 1,000 a second. To learn, the server needs tilt at least once a second, and each joint at least four times a stride. A foot can be sent just when it changes, but sending it regularly makes a lost datagram matter less.
-- If the foot is sent regularly, send it at least ten times a stride. It may have landed at any time since its sample before, so a capture moves each end of a stride by up to the foot's sampling interval, if that keeps the joints in range for longer. That's the interval in the capture or in the lesson, whichever is longer, and a tenth of the stride at most. A joint that only lags by about that much can be missed, so faster is better. A foot that's sent just when it changes is taken to be on time.
+- If the foot is sent regularly, send it at least ten times a stride. It may have landed at any time since its sample before, so a capture moves each end of a stride by up to the foot's sampling interval, if that keeps the joints in range for longer. That's the interval in the capture or in the lesson, whichever is longer, and a tenth of the stride at most. A joint that only lags by about that much can be missed, or a sound one blamed for it, so faster is better. A foot that's sent just when it changes is taken to be on time.
 - Samples can be repeated or out of order, but are dropped if they're over a second behind the newest.
 
 The robot sends no run number, so the server guesses when it has restarted. A copy of a datagram that comes after 5 seconds of silence, or a very late first delivery, can begin a new run. That can cut a capture short, or save its fall again. And a simulated robot that repeats a short run exactly needs 5 seconds of silence first to get a second capture.

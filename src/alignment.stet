@@ -18,8 +18,8 @@ const max_misfit = 500
 // There are hundreds of rhythms to try, and this many of a joint's samples are enough to choose.
 const max_fitted_samples = 40
 
-// This many are enough to try each end of a stride at every hundredth that it may be moved by.
-const moves_each_way = 10
+// Each round of moving a stride's ends halves the step, and this many get it under a hundredth.
+const move_rounds = 5
 
 // `normal` is none if there's nothing to compare the sample with.
 pub data Reading { at: Time, value: Angle, normal: Band? }
@@ -66,6 +66,15 @@ fn Rhythm.usual_angle(self, at: Time, bands: [Band]) -> Int {
 
 // When the first of its strides after this time begins.
 fn Rhythm.next_start(self, at: Int) -> Int { at + @length - (at - @start).floor_mod(@length) }
+
+// Itself, and then those whose first stride has either end moved by a step, or both.
+fn Rhythm.neighbors(self, step: Int) -> List<Rhythm> {
+  moves = [0, -step, step]
+  moves.flat_map(first => moves.map(last => Rhythm {
+    start: @start + first,
+    length: @length - first + last,
+  }))
+}
 
 // The samples from `start`, and before `end`, follow one rhythm.
 data Segment { start: Int, end: Int, rhythm: Rhythm }
@@ -209,16 +218,19 @@ fn move_ends(heard: Segment, foot_interval_ms: Int, traces: [Trace], learned: No
     return heard
   }
 
-  var moves = List.filled_by(2 * moves_each_way + 1, i => reach * i / moves_each_way - reach)
-  moves.dedup()
+  // Trying every pair of moves is too slow for a large robot, so this closes in on the best.
   end = heard.rhythm.next_start((heard.start + heard.end) / 2)
-  rhythms = moves.flat_map(first => moves.map(last => Rhythm {
-    start: end - length + first,
-    length: length - first + last,
-  }))
+  var moved = Segment { ..heard, rhythm: Rhythm { start: end - length, length } }, step = reach
+  for _ in 0..move_rounds {
+    rhythms = moved.rhythm.neighbors(step).filter(each => {
+      (each.start + length - end).abs() <= reach and (each.start + each.length - end).abs() <= reach
+    })
+
+    moved = best_of(rhythms, heard.start, heard.end, traces, learned)
+    step = step.ceil_div(2)
+  }
 
   // A joint that lags can fit a move as well as the sound ones fit without it, so it has to help.
-  moved = best_of([heard.rhythm] + rhythms, heard.start, heard.end, traces, learned)
   gain = traces.sum(
     trace => in_range_until(trace, moved, learned) - in_range_until(trace, heard, learned)
   )
