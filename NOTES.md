@@ -46,7 +46,7 @@ None.
 - A sample is compared with the range of the mode that it was taken in, and with none while settling. Standing is compared however long it lasts. After a change to a gait, nothing is compared before the first touchdown at or after the change, and no pace from before the change is tried. A stride that a change cuts short is compared up to the change, as an unfinished one. In a capture, a change at the millisecond of a touchdown is in neither stride.
 - In a capture, each stride is compared at the pace that fits best: its own, the previous one's or a good stride's. Each joint has the same say in that, whatever its rate. If they all break early in a stride, its pace is a guess, and can make them depart a little early. Nothing is compared before the first touchdown, or once 10 seconds have passed since the latest.
 - If a touchdown is lost, the next stride begins when it was due. If one is heard late, the stride's start is moved, as long as a moving joint then stays in its range.
-- The foot's sampling interval is the median gap between its samples, in the capture or around a good stride, where a gap that ends in a change counts as 0. A mode's is the longest of its good strides'. A stride that was saved without one has 0. The move that fits best is made if it adds to the joints' total time before they first leave their ranges in that stride.
+- The foot's sampling interval is the median gap between its samples, in the capture or around a good stride, where a gap that ends in a change counts as 0. A mode's is the longest of its good strides'. A stride that was saved without one has 0. The move that fits best is made if it adds to the joints' total time before they first leave their ranges in that stride. Once they've all broken, the move is a guess, and with a slow foot it can make a departure in that stride a little early or late.
 - A pause is a stride with no change in it, over half as long again as every good one of its gait, through which no moving joint stayed in its range. It isn't compared if the robot made a usual stride between it and the fall, so a stumble in one is missed. That stride may be of another gait, if it has no change in it and is usual for its own. Otherwise, standing still counts as departing. A lost touchdown passes for a pause if every moving joint is out of range by the next one.
 - A joint departs at the start of its first 30 ms out of range in the capture, even if it comes back, or that's after the trigger. A shorter time counts if it reaches the last of the joint's samples that could be compared. Samples that aren't compared don't interrupt that time. If the joint is out on both sides of them, the time between counts, and if it's back in range after them, it doesn't.
 - A joint's sampling interval is its median one in the capture, or the gap just before it departed if that's longer. Before its first sample, that gap reaches back to the capture's first.

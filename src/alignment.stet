@@ -18,9 +18,6 @@ const max_misfit = 500
 // There are hundreds of rhythms to try, and this many of a joint's samples are enough to choose.
 const max_fitted_samples = 40
 
-// Each round of moving a stride's ends halves the step, and this many get it under a hundredth.
-const move_rounds = 5
-
 // `normal` is none if there's nothing to compare the sample with.
 pub data Reading { at: Time, value: Angle, normal: Band? }
 pub data Track { channel: Channel, readings: List<Reading> }
@@ -146,8 +143,17 @@ fn find_segments(stint: Stint, fall: Fall, normals: Normals) -> List<Segment> {
 
     before = segments.last()?.rhythm
     whole = fit(start, end, lengths, before, traces, learned)
-    strides = divide(whole, stint.end, before, traces, learned)
-      .map(heard => move_ends(heard, foot_interval_ms, traces, learned))
+    var strides = divide(whole, stint.end, before, traces, learned)
+    astray = time_astray(strides, end, traces, learned)
+    if astray > 0 and foot_interval_ms > 0 {
+      heard = Rhythm { start, length: lengths[0] }
+      allowed = allow_for_foot(whole, heard, foot_interval_ms, traces, learned)
+      moved = divide(allowed, stint.end, before, traces, learned)
+
+      // A joint that lags can fit a move as well as the sound ones fit none, so it has to help.
+      if time_astray(moved, end, traces, learned) < astray { strides = moved }
+    }
+
     if not looks_like_pause(fall.touchdowns[index..], fall, normals)
         or shows_walking(strides, traces, learned) {
       segments.append(strides)
@@ -210,41 +216,57 @@ fn divide(
 }
 
 // The foot may have landed up to an interval before it was heard to, in this stride or in those
-// that taught. So each end may be that far out either way, up to a tenth of the stride.
-fn move_ends(heard: Segment, foot_interval_ms: Int, traces: [Trace], learned: Normal) -> Segment {
-  length = heard.rhythm.length
-  reach = min(foot_interval_ms, length / 10)
-  if reach == 0 or traces.all(trace => in_range_until(trace, heard, learned) == heard.end) {
-    return heard
-  }
-
-  // Trying every pair of moves is too slow for a large robot, so this closes in on the best.
-  end = heard.rhythm.next_start((heard.start + heard.end) / 2)
-  var moved = Segment { ..heard, rhythm: Rhythm { start: end - length, length } }, step = reach
-  for _ in 0..move_rounds {
-    rhythms = moved.rhythm.neighbors(step).filter(each => {
-      (each.start + length - end).abs() <= reach and (each.start + each.length - end).abs() <= reach
-    })
-
-    moved = best_of(rhythms, heard.start, heard.end, traces, learned)
-    step = step.ceil_div(2)
-  }
-
-  // A joint that lags can fit a move as well as the sound ones fit without it, so it has to help.
-  gain = traces.sum(
-    trace => in_range_until(trace, moved, learned) - in_range_until(trace, heard, learned)
+// that taught. So this tries moving the ends of the stride as it was heard, and as it was fitted.
+fn allow_for_foot(
+  fitted: Segment,
+  heard: Rhythm,
+  foot_interval_ms: Int,
+  traces: [Trace],
+  learned: Normal,
+) -> Segment {
+  length = fitted.rhythm.length
+  var origins: List<Rhythm> = [heard]
+  origins.push_unique(Rhythm { start: fitted.rhythm.next_start(fitted.start - length / 2), length })
+  rhythms = origins.map(
+    rhythm => move_ends(Segment { ..fitted, rhythm }, foot_interval_ms, traces, learned)
   )
-  if gain > 0 { moved } else { heard }
+  best_of([fitted.rhythm] + rhythms, fitted.start, fitted.end, traces, learned)
 }
 
-// When the joint first leaves its range, or else the segment's end.
-fn in_range_until(trace: Trace, segment: Segment, learned: Normal) -> Int {
-  bands = learned.bands_for(trace.channel) else return segment.end
-  for point in history.between(trace.points, segment.start, segment.end) {
-    if not bands[segment.rhythm.step(point.at)].has(point.value) { return point.at }
+// Moves each end of the rhythm's first stride by up to `max_ms`, and a tenth of the stride. Trying
+// every pair of moves is too slow for a large robot, so this closes in on the best.
+fn move_ends(segment: Segment, max_ms: Int, traces: [Trace], learned: Normal) -> Rhythm {
+  Rhythm { start, length } = segment.rhythm
+  reach = min(max_ms, length / 10)
+  var best = segment.rhythm, step = reach
+  while step > length / steps / 2 {
+    rhythms = best.neighbors(step).filter(each => {
+      (each.start - start).abs() <= reach
+        and (each.start + each.length - start - length).abs() <= reach
+    })
+
+    closer = best_of(rhythms, segment.start, segment.end, traces, learned).rhythm
+    if closer == best { step /= 2 }
+    best = closer
   }
 
-  segment.end
+  best
+}
+
+// How long before `end` each joint is first out of its range in these strides, added up.
+fn time_astray(strides: [Segment], end: Int, traces: [Trace], learned: Normal) -> Int {
+  traces.sum(trace => end - (first_out_of_range(trace, strides, learned) else end))
+}
+
+fn first_out_of_range(trace: Trace, strides: [Segment], learned: Normal) -> Int? {
+  bands = try learned.bands_for(trace.channel)
+  for segment in strides {
+    for point in history.between(trace.points, segment.start, segment.end) {
+      if not bands[segment.rhythm.step(point.at)].has(point.value) { return point.at }
+    }
+  }
+
+  none
 }
 
 fn shows_walking(strides: [Segment], traces: [Trace], learned: Normal) -> Bool {

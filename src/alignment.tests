@@ -129,6 +129,16 @@ fn Robot.with_random_foot(self, edit rng: random.Rng) -> Robot {
   Robot { ..self, foot_interval, foot_offset: 10 * rng.below(foot_interval / 10) }
 }
 
+// When each joint departs, for a robot that's taught as `lesson`, and goes on to fall as `since`.
+// It's heard for long enough to finish a long stride, whose pace would otherwise be unknown.
+fn departure_times(lesson: Robot, since: Robot) -> List<Int?> {
+  falls_at = since.falls_at else panic("the robot falls")
+  (fall, learned) = robot.replay(lesson.lines(0, 10_300) + since.lines(10_300, falls_at + 200))
+  align(fall, learned)
+    .filter(track => track.channel is :joint(_))
+    .map(track => departure.find("", track.readings, 0).map(found => Int(found.at)))
+}
+
 test "whenever the foot is sampled, in the lesson or since, just the broken joints depart" (
   seed: u64,
 ) {
@@ -142,13 +152,32 @@ test "whenever the foot is sampled, in the lesson or since, just the broken join
   })
 
   walker = Robot { joints, falls_at, stride_lengths }
-  lines = walker.with_random_foot(edit rng).lines(0, 10_300)
-    + walker.with_random_foot(edit rng).lines(10_300, falls_at + 100)
-  (fall, learned) = robot.replay(lines)
-  for index, track in align(fall, learned).filter(each => each.channel is :joint(_)) {
-    expect departure.find("", track.readings, 0).map(found => Int(found.at))
-      == joints[index].breaks_at.map(at => at.round_up(20))
+  (lesson, since) = (walker.with_random_foot(edit rng), walker.with_random_foot(edit rng))
+
+  // At the slowest rate, it takes a sound joint to tell when in its interval the foot landed. So
+  // times are a guess from the stride in which the last one breaks, which may be 80 ms late.
+  breaks = joints.filter_map(joint => joint.breaks_at)
+  is_guess = breaks.size == 3 and max(lesson.foot_interval, since.foot_interval) == 100
+  guessed_from = ((breaks.max() else 0) - 80) / 1_000 * 1_000 - 100
+  for index, found in departure_times(lesson, since) {
+    expected = joints[index].breaks_at.map(at => at.round_up(20))
+    if is_guess and expected is some(real) and real >= guessed_from {
+      expect found is some(at) and at >= guessed_from
+    } else {
+      expect found == expected
+    }
   }
+}
+
+test "a stride isn't misplaced by a move that suited the one before, or by a nearly right pace" {
+  (in_lesson, in_capture, long_by) = each(((100, 80), (50, 10), 0), ((50, 40), (50, 0), 40))
+  var stride_lengths = List.filled(25, 1_000)
+  stride_lengths[16] += long_by
+  joints = List.filled_by(3, i => Joint { name: "{i}", interval: 20 })
+  walker = Robot { joints, falls_at: 20_850, stride_lengths }
+  lesson = Robot { ..walker, foot_interval: in_lesson.0, foot_offset: in_lesson.1 }
+  since = Robot { ..walker, foot_interval: in_capture.0, foot_offset: in_capture.1 }
+  expect departure_times(lesson, since).all(at => at is none)
 }
 
 test "standing still counts against a joint only if the robot didn't walk on" {
