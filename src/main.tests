@@ -347,29 +347,6 @@ test "each option changes what's captured" {
   )
 }
 
-// README.md's robot. Each joint is 20 degrees off from the time given.
-fn walk_as_in_readme(
-  last: Int,
-  is_down: fn(Int) -> Bool,
-  knee: Int? = none,
-  hip: Int? = none,
-  ankle: Int? = none,
-  stands_from: Int? = none,
-) {
-  var lines = List<Text>()
-  for at in 0..=last by 20 {
-    swing = 25.0 * (F64(at) * 6.2832 / 1_000.0).sin()
-    is_on_ground = at % 1_000 < 600 or robot.has_come(stands_from, at)
-    lines.push("{at} foot left {if is_on_ground { "down" } else { "up" }}")
-    lines.push("{at} tilt {if is_down(at) { 80 } else { 2 }}")
-    lines.push("{at} joint knee {swing + slip(knee, at)}")
-    lines.push("{at} joint hip {-swing + slip(hip, at)}")
-    if at % 100 == 0 { lines.push("{at} joint ankle {slip(ankle, at)}") }
-  }
-
-  transmit_all(lines)
-}
-
 fn slip(from: Int?, at: Int) -> F64 {
   if robot.has_come(from, at) { 20.0 } else { 0.0 }
 }
@@ -377,7 +354,7 @@ fn slip(from: Int?, at: Int) -> F64 {
 test "a knee that limps for twelve seconds before a fall is named first" {
   (falls_at, taught) = each((60_000, 27), (60_020, 28))
   with_server(() => {
-    walk_as_in_readme(64_000, at => at >= falls_at, knee: 48_000, hip: 59_560)
+    Routine { knee_slips: 48_000, hip_slips: 59_560, tips_at: [falls_at] }.send(0, 64_000)
     capture = ask("show 1")
     expect capture.contains(" good_strides={taught} first=knee\ndeparted knee at=-5000 ")
     expect capture.contains("\ndeparted hip at={59_560 - falls_at} ")
@@ -390,7 +367,7 @@ test "a knee that limps for twelve seconds before a fall is named first" {
 test "status counts the strides that are waiting, and they teach when the run ends" {
   is_stopped = each(false, true)
   with_server(() => {
-    walk_as_in_readme(28_000, _ => false, stands_from: 20_000)
+    Routine { foot_rests_from: 20_000 }.send(0, 28_000)
     expect ask("status").contains("\ngood_strides 5\nwaiting_strides 13\n")
     if is_stopped { stop_and_start() } else { wait(6s) }
     expect ask("status").contains("\ngood_strides 18\nwaiting_strides 0\n")
@@ -407,7 +384,14 @@ const readme_joints = """
 test "README.md's example has the same joints, whatever the lead" {
   (options, taught) = each(("", 5), ("--lead 5", 8), ("--lead 120", 5))
   with_server(() => {
-    walk_as_in_readme(19_980, at => at >= 16_000, knee: 15_200, hip: 15_560, ankle: 15_550)
+    routine = Routine {
+      knee_slips: 15_200,
+      hip_slips: 15_560,
+      ankle_slips: 15_550,
+      tips_at: [16_000],
+    }
+
+    routine.send(0, 19_980)
     expect ask("show 1")
       .ends_with(" clock=16000 good_strides={taught} first=knee\n{readme_joints}\n")
   }, options: options.words().list())
@@ -415,7 +399,7 @@ test "README.md's example has the same joints, whatever the lead" {
 
 test "a robot that falls often learns five strides from each walk" {
   with_server(() => {
-    walk_as_in_readme(44_000, at => 16_000 <= at < 20_000 or at >= 40_000)
+    Routine { tips_at: [16_000, 40_000], gets_up_at: 20_000 }.send(0, 44_000)
     expect ask("show 1").contains(" clock=16000 good_strides=5\n")
     expect ask("show 2").contains(" clock=40000 good_strides=10\n")
   })
@@ -497,20 +481,68 @@ test "a settling time that isn't a whole number from 0 to 5000 is refused" {
   })
 }
 
-// README.md's robot again, which now names these modes. While it turns, its hip is higher.
+type Sensor = left_foot | tilt | joints
+
+// What README.md's robot does in a run. By default, it walks soundly and stays upright.
 data Routine {
-  modes: List<(Int, Text)>,
-  falls_at: Int? = none,
-  reports: List<Int> = [],  // the times of its fall lines
-  report_delays: List<Int> = [0],
+  sensors: List<Sensor> = [:left_foot, :tilt, :joints],
+
+  modes: List<(Int, Text)> = [],  // when it names each
+  mode_delays: List<Int> = [0],   // Each mode line is sent this many milliseconds late.
+  turning_hip: F64 = 15.0,        // how much higher its hip is in `turn`
+  long_stride_at: Int? = none,    // The stride that begins then takes 1010 ms.
+
+  tips_at: List<Int> = [],
+  gets_up_at: Int? = none,
+  fall_lines: List<Int> = [],
+  fall_delays: List<Int> = [0],  // Each fall line is sent this many milliseconds late.
+
+  // A joint is 20 degrees higher from the time that it slips.
   knee_slips: Int? = none,
   hip_slips: Int? = none,
   ankle_slips: Int? = none,
-  ankle_twitch: (Int, Int)? = none,  // the first and last time that it's 20 degrees off
-  turning_hip: F64 = 15.0,
-  has_foot: Bool = true,
+  ankle_twitch: (Int, Int)? = none,  // the first and last time that it's 20 degrees higher
+
+  foot_interval: Int = 20,
+  foot_offset: Int = 0,
+  foot_rests_from: Int? = none,    // It stays down from then on.
   wrong_contacts: List<Int> = [],  // At these times, the foot's sample says the opposite.
-  mode_delays: List<Int> = [0],    // Each mode line is sent this many milliseconds late.
+}
+
+// How many milliseconds of its usual gait it has done by this time.
+fn Routine.progress(self, at: Int) -> F64 {
+  start = @long_stride_at else return F64(at)
+  F64(at) - 10.0 * (F64(at - start) / 1_010.0).clamp(0.0, 1.0)
+}
+
+fn Routine.is_in(self, mode: Str, at: Int) -> Bool {
+  (@modes.last_where(named => named.0 <= at)?.1 else "walk") == mode
+}
+
+fn Routine.contact(self, at: Int) -> Text {
+  done_ms = @progress(at).floor().to_int() else panic("a time is finite")
+  is_down = done_ms % 1_000 < 600 or @is_in("stand", at) or robot.has_come(@foot_rests_from, at)
+  if is_down != @wrong_contacts.has(at) { "down" } else { "up" }
+}
+
+fn Routine.tilt(self, at: Int) -> Int {
+  tipped = @tips_at.last_where(time => time <= at) else return 2
+  if @gets_up_at is some(up) and tipped < up <= at { 2 } else { 80 }
+}
+
+fn Routine.joint_lines(self, at: Int) -> List<Text> {
+  swing = if @is_in("stand", at) { 10.0 } else { 25.0 * (@progress(at) * 6.2832 / 1_000.0).sin() }
+  rise = if @is_in("turn", at) { @turning_hip } else { 0.0 }
+  var lines: List<Text> = [
+    "{at} joint knee {swing + slip(@knee_slips, at)}",
+    "{at} joint hip {rise - swing + slip(@hip_slips, at)}",
+  ]
+  if at % 100 == 0 {
+    is_twitching = @ankle_twitch is some((first, last)) and first <= at <= last
+    lines.push("{at} joint ankle {if is_twitching { 20.0 } else { slip(@ankle_slips, at) }}")
+  }
+
+  lines
 }
 
 fn Routine.lines_at(self, at: Int) -> List<Text> {
@@ -521,24 +553,17 @@ fn Routine.lines_at(self, at: Int) -> List<Text> {
     }
   }
 
-  mode = @modes.last_where(named => named.0 <= at)?.1 else "walk"
-  swing = if mode == "stand" { 10.0 } else { 25.0 * (F64(at) * 6.2832 / 1_000.0).sin() }
-  rise = if mode == "turn" { @turning_hip } else { 0.0 }
-  is_twitching = @ankle_twitch is some((first, last)) and first <= at <= last
-  is_on_ground = (at % 1_000 < 600 or mode == "stand") != @wrong_contacts.has(at)
-  if @has_foot {
-    lines.push("{at} foot left {if is_on_ground { "down" } else { "up" }}")
+  is_foot_due = at % @foot_interval == @foot_offset
+  for sensor in @sensors {
+    match sensor {
+      :left_foot => if is_foot_due { lines.push("{at} foot left {@contact(at)}") }
+      :tilt => if at % 20 == 0 { lines.push("{at} tilt {@tilt(at)}") }
+      :joints => if at % 20 == 0 { lines.append(@joint_lines(at)) }
+    }
   }
 
-  lines.push("{at} tilt {if robot.has_come(@falls_at, at) { 80 } else { 2 }}")
-  lines.push("{at} joint knee {swing + slip(@knee_slips, at)}")
-  lines.push("{at} joint hip {rise - swing + slip(@hip_slips, at)}")
-  if at % 100 == 0 {
-    lines.push("{at} joint ankle {if is_twitching { 20.0 } else { slip(@ankle_slips, at) }}")
-  }
-
-  for delay in @report_delays {
-    if @reports.has(at - delay) { lines.push("{at - delay} fall") }
+  for delay in @fall_delays {
+    if @fall_lines.has(at - delay) { lines.push("{at - delay} fall") }
   }
 
   lines
@@ -546,10 +571,12 @@ fn Routine.lines_at(self, at: Int) -> List<Text> {
 
 fn Routine.send(self, first: Int, last: Int) {
   var lines = List<Text>()
-  for at in first..=last by 20 { lines.append(@lines_at(at)) }
+  for at in first..=last { lines.append(@lines_at(at)) }
 
   transmit_all(lines)
 }
+
+const tilt_only = Routine { sensors: [:tilt] }
 
 // Makes a whole run, and then restarts the server.
 fn Routine.perform(self, last: Int) {
@@ -601,7 +628,7 @@ test "once it has settled, each second of standing is a stride" {
 
 test "standing always waits for the lead, and isn't one of a walk's first five" {
   with_server(() => {
-    Routine { modes: [(0, "stand"), (8_000, "walk")], falls_at: 22_000 }.perform(26_000)
+    Routine { modes: [(0, "stand"), (8_000, "walk")], tips_at: [22_000] }.perform(26_000)
     expect ask("list").ends_with(" mode=walk good_strides=5\nend\n")
     expect ask("modes") == "mode walk good_strides=5 waiting_strides=0\nend\n"
   })
@@ -627,7 +654,7 @@ test "a robot that stops before it falls is compared with standing, once it has 
       modes: [(20_500, "stand")],
       knee_slips: 23_200,
       hip_slips: 23_560,
-      falls_at: 24_000,
+      tips_at: [24_000],
     }.perform(28_000)
 
     expect ask("show 1").ends_with(
@@ -648,7 +675,7 @@ test "standing is compared though the robot walks on, and the walk from its firs
       modes: [(20_500, "stand"), (23_000, "walk")],
       ankle_twitch: (22_000, 22_300),
       hip_slips: 25_560,
-      falls_at: 26_000,
+      tips_at: [26_000],
     }
 
     routine.perform(30_000)
@@ -666,10 +693,10 @@ test "a knee that buckles in a long stand doesn't become normal, and needs no fo
   with_server(() => {
     Routine {
       ..stander,
-      has_foot: false,
+      sensors: [:tilt, :joints],
       knee_slips: 48_000,
       hip_slips: 59_560,
-      falls_at: 60_000,
+      tips_at: [60_000],
     }.perform(64_000)
 
     expect ask("show 1").ends_with(
@@ -684,7 +711,7 @@ test "a knee that buckles in a long stand doesn't become normal, and needs no fo
 const turner = Routine {
   modes: [(20_000, "turn"), (22_000, "walk")],
   knee_slips: 23_200,
-  falls_at: 24_000,
+  tips_at: [24_000],
 }
 
 test "a turn is compared with turning, so the hip is only blamed if it fails to rise" {
@@ -741,18 +768,18 @@ test "a capture's samples end with the fall lines from its seconds, in order of 
   })
 }
 
-const harnessed = Routine { modes: [], knee_slips: 3_200, hip_slips: 3_560, reports: [4_000] }
+const harnessed = Routine { knee_slips: 3_200, hip_slips: 3_560, fall_lines: [4_000] }
 
 const harnessed_departures = " clock=4000 good_strides=8 first=knee\n"
   + "departed knee at=-800 interval=20 angle=43.78 range=20.78..27.17\n"
   + "departed hip at=-440 interval=20 angle=29.20 range=6.20..13.63\n"
 
 test "a fall that the robot reports is saved, even if its line comes late and twice" {
-  report_delays: List<Int> = if each(false, true) { [900, 900] } else { [0] }
+  fall_delays: List<Int> = if each(false, true) { [900, 900] } else { [0] }
   with_server(() => {
-    Routine { modes: [] }.perform(15_000)
-    Routine { ..harnessed, report_delays }.send(0, 7_000)
-    expect ask("status").contains("\nrepeated {report_delays.size - 1}\noff_clock 0\n")
+    Routine {}.perform(15_000)
+    Routine { ..harnessed, fall_delays }.send(0, 7_000)
+    expect ask("status").contains("\nrepeated {fall_delays.size - 1}\noff_clock 0\n")
     stop_and_start()
     expect clocks() == [4_000]
     expect ask("show 1").ends_with("{harnessed_departures}normal ankle through=2000\nend\n")
@@ -768,8 +795,8 @@ fn clocks() -> List<Int> {
 
 test "a fall line that's over a second late makes no capture" {
   with_server(() => {
-    Routine { modes: [] }.perform(15_000)
-    Routine { ..harnessed, report_delays: [1_100] }.send(0, 7_000)
+    Routine {}.perform(15_000)
+    Routine { ..harnessed, fall_delays: [1_100] }.send(0, 7_000)
     expect ask("status").contains("\nrepeated 0\noff_clock 1\n")
     stop_and_start()
     expect ask("list") == "end\n"
@@ -778,30 +805,15 @@ test "a fall line that's over a second late makes no capture" {
 
 test "a fall is saved though its line is the robot's last" {
   with_server(() => {
-    Routine { modes: [] }.perform(15_000)
+    Routine {}.perform(15_000)
     harnessed.perform(4_000)
     expect ask("show 1").ends_with("{harnessed_departures}normal ankle through=0\nend\n")
   })
 }
 
-// Makes a run of just the tilt and these fall lines, and then restarts the server.
-fn report_falls(reports: [Int], tips_at: Int? = none) {
-  var lines = List<Text>()
-  for at in 0..=10_000 {
-    if at % 20 == 0 {
-      lines.push("{at} tilt {if robot.has_come(tips_at, at) { 80 } else { 2 }}")
-    }
-
-    if reports.has(at) { lines.push("{at} fall") }
-  }
-
-  transmit_all(lines)
-  stop_and_start()
-}
-
 test "a fall line makes no capture within a second of another, even one that made none" {
   with_server(() => {
-    report_falls([3_000, 3_900, 4_900, 5_901])
+    Routine { ..tilt_only, fall_lines: [3_000, 3_900, 4_900, 5_901] }.perform(10_000)
     expect clocks() == [3_000, 5_901]
     expect ask("samples 1").ends_with(" tilt 2.00\n0 fall\n900 fall\n1900 fall\nend\n")
     expect ask("samples 2").ends_with("\n-2901 fall\n-2001 fall\n-1001 fall\n0 fall\nend\n")
@@ -812,7 +824,7 @@ test "reporting a fall and tipping over make one capture, unless they're over a 
   (reported_at, expected) =
     each((3_000, "[3000]"), (4_000, "[4000]"), (6_000, "[4000]"), (2_999, "[2999, 4000]"))
   with_server(() => {
-    report_falls([reported_at], tips_at: 4_000)
+    Routine { ..tilt_only, fall_lines: [reported_at], tips_at: [4_000] }.perform(10_000)
     expect "{clocks()}" == expected
   })
 }
@@ -820,7 +832,7 @@ test "reporting a fall and tipping over make one capture, unless they're over a 
 test "a standing robot can report a fall" {
   with_server(() => {
     stander.perform(12_000)
-    Routine { ..stander, knee_slips: 3_200, reports: [4_000] }.perform(6_000)
+    Routine { ..stander, knee_slips: 3_200, fall_lines: [4_000] }.perform(6_000)
     expect ask("list").ends_with(" clock=4000 mode=stand good_strides=6 first=knee\nend\n")
     expect ask("samples 1").ends_with("\n-4000 mode stand\n0 fall\nend\n")
   })
@@ -830,7 +842,7 @@ test "so can one with 127 joints, but not by a malformed line" {
   with_server(() => {
     transmit_all(List.filled_by(127, i => "0 joint j{i} 0") + ["5 fall now", "fall"])
     expect ask("status").contains("\nsamples 127\nmalformed 2\n")
-    report_falls([4_000])
+    Routine { ..tilt_only, fall_lines: [4_000] }.perform(10_000)
     expect clocks() == [4_000]
   })
 }
@@ -846,7 +858,7 @@ test "so can one that sends nothing else" {
 test "a limp that ends in the harness doesn't become normal" {
   (reported_at, taught) = each((60_000, 27), (60_020, 28))
   with_server(() => {
-    Routine { modes: [], knee_slips: 48_000, reports: [reported_at] }.perform(64_000)
+    Routine { knee_slips: 48_000, fall_lines: [reported_at] }.perform(64_000)
     expect ask("show 1").contains(" good_strides={taught} first=knee\ndeparted knee at=-5000 ")
     expect ask("modes") == "mode walk good_strides={taught} waiting_strides=0\nend\n"
   })
@@ -854,7 +866,7 @@ test "a limp that ends in the harness doesn't become normal" {
 
 test "nor does standing that ends there, or hanging while the robot says that it's down" {
   with_server(() => {
-    hanging = Routine { ..stander, reports: List.filled_by(21, i => 20_000 + 1_000 * i) }
+    hanging = Routine { ..stander, fall_lines: List.filled_by(21, i => 20_000 + 1_000 * i) }
     hanging.send(0, 19_980)
     expect ask("modes") == "mode stand good_strides=0 waiting_strides=13\nend\n"
     hanging.send(20_000, 40_000)
@@ -866,7 +878,7 @@ test "nor does standing that ends there, or hanging while the robot says that it
 
 test "a robot that often reports a fall learns five strides from each walk" {
   with_server(() => {
-    Routine { modes: [], reports: [16_000, 40_000] }.perform(44_000)
+    Routine { fall_lines: [16_000, 40_000] }.perform(44_000)
     expect ask("show 1").contains(" clock=16000 good_strides=5\n")
     expect ask("show 2").contains(" clock=40000 good_strides=10\n")
   })
@@ -885,51 +897,30 @@ fn verdict() -> List<Text> {
 
 test "a scuff during a lesson doesn't hide which joint slipped first" {
   with_server(() => {
-    Routine { modes: [], wrong_contacts: [4_800] }.perform(15_000)
-    Routine { modes: [], knee_slips: 3_500, hip_slips: 3_700, reports: [4_000] }.perform(7_000)
+    Routine { wrong_contacts: [4_800] }.perform(15_000)
+    Routine { knee_slips: 3_500, hip_slips: 3_700, fall_lines: [4_000] }.perform(7_000)
     expect verdict() == ["first=knee", "knee at=-500", "hip at=-300", "ankle normal"]
   })
 }
 
 test "a flicker of the foot switch during a lesson doesn't get a sound joint blamed" {
   with_server(() => {
-    Routine { modes: [], wrong_contacts: [4_440, 4_460, 4_480] }.perform(15_000)
-    Routine { modes: [], knee_slips: 3_500, reports: [4_000] }.perform(7_000)
+    Routine { wrong_contacts: [4_440, 4_460, 4_480] }.perform(15_000)
+    Routine { knee_slips: 3_500, fall_lines: [4_000] }.perform(7_000)
     expect verdict() == ["first=knee", "knee at=-500", "ankle normal", "hip normal"]
   })
 }
 
-// README.md's robot, with its foot sent every 50 ms from `foot_from`. `progress` is how many
-// milliseconds of its gait it has done by a time.
-fn Routine.perform_with_slow_foot(self, last: Int, foot_from: Int, progress: fn(Int) -> F64) {
-  var lines = List<Text>()
-  for at in 0..=last by 5 {
-    strides = progress(at) / 1_000.0
-    swing = 25.0 * (strides * 6.2832).sin()
-    if at % 50 == foot_from {
-      lines.push("{at} foot left {if strides - strides.floor() < 0.6 { "down" } else { "up" }}")
-    }
-
-    if at % 20 == 0 {
-      lines.push("{at} tilt 2\n{at} joint knee {swing}")
-      lines.push("{at} joint hip {slip(@hip_slips, at) - swing}")
-    }
-
-    if at % 100 == 0 { lines.push("{at} joint ankle {slip(@ankle_slips, at)}") }
-    if @reports.has(at) { lines.push("{at} fall") }
-  }
-
-  transmit_all(lines)
-  stop_and_start()
-}
-
 test "one long stride doesn't get sound joints blamed, though each touchdown is then heard late" {
   with_server(() => {
-    routine = Routine { modes: [], ankle_slips: 69_200, reports: [70_000] }
-    routine.perform_with_slow_foot(74_000, 0, at => {
-      F64(at) - 10.0 * (F64(at - 60_000) / 1_010.0).clamp(0.0, 1.0)
-    })
+    routine = Routine {
+      foot_interval: 50,
+      long_stride_at: 60_000,
+      ankle_slips: 69_200,
+      fall_lines: [70_000],
+    }
 
+    routine.perform(74_000)
     expect verdict() == ["first=ankle", "ankle at=-800", "hip normal", "knee normal"]
   })
 }
@@ -937,9 +928,10 @@ test "one long stride doesn't get sound joints blamed, though each touchdown is 
 test "nor does a restart that moves the foot's samples" {
   (in_lesson, in_capture) = each((0, 25), (25, 0))
   with_server(() => {
-    Routine { modes: [] }.perform_with_slow_foot(60_000, in_lesson, at => F64(at))
-    routine = Routine { modes: [], hip_slips: 9_200, reports: [10_000] }
-    routine.perform_with_slow_foot(12_000, in_capture, at => F64(at))
+    lesson = Routine { foot_interval: 50, foot_offset: in_lesson }
+    lesson.perform(60_000)
+    fall = Routine { ..lesson, foot_offset: in_capture, hip_slips: 9_200, fall_lines: [10_000] }
+    fall.perform(12_000)
     expect verdict() == ["first=hip", "hip at=-800", "ankle normal", "knee normal"]
   })
 }
@@ -947,9 +939,9 @@ test "nor does a restart that moves the foot's samples" {
 test "a joint that's out of range on both sides of a change of mode departs before it" {
   comes_back = each(false, true)
   with_server(() => {
-    Routine { modes: [] }.perform(15_000)
+    Routine {}.perform(15_000)
     stander.perform(12_000)
-    routine = Routine { modes: [(3_280, "stand")], knee_slips: 3_220, reports: [4_000] }
+    routine = Routine { modes: [(3_280, "stand")], knee_slips: 3_220, fall_lines: [4_000] }
     Routine { ..routine, ankle_twitch: (3_110, if comes_back { 3_200 } else { 6_000 }) }.perform(
       6_000
     )
@@ -965,18 +957,10 @@ test "a joint that's out of range on both sides of a change of mode departs befo
   })
 }
 
-// Sends just the tilt, and then waits until `pause` after the last of it.
-fn send_tilts(last: Int, pause: Duration, tips_at: Int? = none) {
-  transmit_all(List.filled_by(last / 20 + 1, i => {
-    "{20 * i} tilt {if robot.has_come(tips_at, 20 * i) { 80 } else { 2 }}"
-  }))
-
-  wait(pause - 10ms)
-}
-
 test "a fall isn't lost when a new run's first two datagrams swap places" {
   with_server(() => {
-    send_tilts(40_000, 900ms)
+    tilt_only.send(0, 40_000)
+    wait(890ms)
     transmit("100 tilt 80")
     wait(190ms)
     transmit("0 tilt 2")
@@ -988,8 +972,9 @@ test "a fall isn't lost when a new run's first two datagrams swap places" {
 test "nor is the new run's only mode line" {
   with_server(() => {
     stander.perform(12_000)
-    send_tilts(40_000, 900ms)
-    routine = Routine { modes: [(100, "stand")], knee_slips: 3_200, reports: [4_000] }
+    tilt_only.send(0, 40_000)
+    wait(890ms)
+    routine = Routine { modes: [(100, "stand")], knee_slips: 3_200, fall_lines: [4_000] }
     routine.send(20, 100)
     wait(190ms)
     routine.send(0, 0)
@@ -1002,7 +987,8 @@ test "nor is the new run's only mode line" {
 test "a late datagram doesn't save a fall again, though it begins a run as the robot tipped" {
   knee_at = each(4_001, 4_000)
   with_server(() => {
-    send_tilts(6_000, 1_200ms, tips_at: 4_000)
+    Routine { ..tilt_only, tips_at: [4_000] }.send(0, 6_000)
+    wait(1_190ms)
     transmit("3980 tilt 2\n4000 tilt 80\n{knee_at} joint knee 1")
     stop_and_start()
     expect clocks() == [4_000]
