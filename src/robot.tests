@@ -20,6 +20,17 @@ pub data Robot {
   foot_offset: Int = 0,
 }
 
+// The hip breaks just before the knee, but it's sampled less often, so it's seen later.
+pub const stumbler = Robot {
+  joints: [
+    Joint { name: "ankle", interval: 20, breaks_at: 15_700 },
+    Joint { name: "hip", interval: 50, breaks_at: 15_205 },
+    Joint { name: "knee", interval: 10, breaks_at: 15_220 },
+    Joint { name: "neck", interval: 50 },
+  ],
+  falls_at: 16_000,
+}
+
 // How far through its stride the robot is, from 0 to 1.
 fn Robot.phase(self, at: Int) -> F64 {
   var left = at % @stride_lengths.sum()
