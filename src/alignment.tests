@@ -39,7 +39,7 @@ test "a knee that drags doesn't set the pace, though it has most of the samples"
   expect first_outside(walker.lines(0, 21_860)).map(each => each.0) == ["joint knee"]
 }
 
-test "nor does one that drags in a stride which has only just begun" {
+test "a knee that drags doesn't set the pace of a stride which has only just begun" {
   joints: List<Joint> = [
     Joint { name: "ankle", interval: 10 },
     Joint { name: "hip", interval: 10 },
@@ -275,7 +275,7 @@ test "a stride that a change cuts short has no pace of its own" {
   expect steps_matched([0, 700], [1_000], samples, changes([(700, "trot")])) == [50, 90]
 }
 
-test "nor is it counted back from the change, as if that were a touchdown" {
+test "a stride isn't counted back from a change of mode, as if that were a touchdown" {
   expect steps_matched([0], [1_000], [(100, 40), (600, 90)], changes([(700, "trot")])) == [10, 60]
 }
 

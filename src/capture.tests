@@ -2,7 +2,6 @@ import random
 import ./normal { Normal }
 import ./recorder { Recorder }
 import ./robot { Joint, Robot }
-import ./run { Settings }
 
 test "the joint that broke first is listed first, despite noise, loss and an uneven pace" {
   var rng = random.new(u64(each(0..12)))
@@ -104,8 +103,7 @@ type Event =
 test "however a robot behaves, each capture has its trigger and only the seconds around it" (
   events: List<Event>,
 ) {
-  var recording =
-    Recorder(Settings { tilt_limit: 45, foot: "left", margin: 3, lead: 30, settle_ms: 500 })
+  var recording = Recorder(robot.default_settings)
   var at = 0, now = Clock.monotonic()
   for event in events {
     at += 60

@@ -14,7 +14,7 @@ test "a joint departs when it first stays out of range for 30 ms" {
   expect departs_at([0, 900, 0, -101, -101, -101, -101, 0, 900, 900, 900, 900]) == 30
 }
 
-test "so does one that's never seen to come back" {
+test "a joint that's never seen to come back departs, however briefly it was out of range" {
   expect departs_at([0, 101, 0, 101, 101]) == 30
   expect departs_at([101]) == 0
   uncompared = Reading { at: 20, value: 0, normal: none }
@@ -22,14 +22,14 @@ test "so does one that's never seen to come back" {
   expect find("knee", [reading(10, 101), uncompared, reading(30, 0)], 0) is none
 }
 
-test "samples that aren't compared don't interrupt that, and their time counts" {
+test "samples that aren't compared don't interrupt a time out of range, and their time counts" {
   (resumes_at, expected) = each((29, none), (30, some(0)))
   uncompared = Reading { at: 10, value: 0, normal: none }
   readings = [reading(0, 101), uncompared, reading(resumes_at, 101), reading(40, 0)]
   expect find("knee", readings, 0).map(found => Int(found.at)) == expected
 }
 
-test "it matches a plain search for four bad samples in a row, or all that are left" (
+test "a departure matches a plain search for four bad samples in a row, or all that are left" (
   is_bad: List<Bool>,
 ) {
   var expected: Int? = none

@@ -63,7 +63,7 @@ test "a touchdown is doubted if the foot is then down for 150 ms at most, and un
   expect gait.doubts(2_000) == is_doubted and not gait.doubts(1_000) and not gait.doubts(3_000)
 }
 
-test "so it is if the foot was that briefly up before it, but not if it only bounced" {
+test "a touchdown is doubted if the foot was only briefly up before it, unless that was a bounce" {
   var gait = Gait()
   gait.step(0, 400)
   gait.step(402, 405)

@@ -20,7 +20,7 @@ test "a standing joint has one range, from the lowest end to the highest" {
   expect knee_bands([0; 5], "stand") == List.filled(100, Band { low: -300, high: 1_300 })
 }
 
-test "four strides aren't enough" { expect knee_bands([0; 4]) is none }
+test "four strides aren't enough for a range" { expect knee_bands([0; 4]) is none }
 
 test "a joint that varies gets a wider range" {
   expect knee_bands([0, -200, 200, 0, 0])?.first() == Band { low: -700, high: 710 }

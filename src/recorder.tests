@@ -3,9 +3,7 @@ import ./robot { Joint, Robot }
 import ./run { Fall }
 import ./stride { Stride }
 
-fn new_recorder() -> Recorder {
-  Recorder(Settings { tilt_limit: 45, foot: "left", margin: 3, lead: 30, settle_ms: 500 })
-}
+fn new_recorder() -> Recorder { Recorder(robot.default_settings) }
 
 // Sends the same tilt every 100 ms, from `start` and before `end`, with the knee beside it.
 fn Recorder.hold(edit self, start: Int, end: Int, tilt: Int, now: MonotonicTime) {
@@ -102,7 +100,7 @@ test "a late copy of the latest datagram isn't a restart, so its fall is found o
   expect recorder.take_falls().map(extent) == [(0, 2_000, 2_000)]
 }
 
-test "nor is a late copy of an earlier one, so the fall is found once and whole" {
+test "a late copy of an earlier datagram isn't a restart, so its fall is found once and whole" {
   var recorder = new_recorder()
   now = Clock.monotonic()
   recorder.hold(0, 6_000, 0, now)
@@ -249,7 +247,7 @@ test "a sample just after a stride doesn't shape it, if it's from the five secon
   expect knees == [0, 0, 0, 0, last]
 }
 
-test "nor does it if those five seconds weren't all watched" {
+test "a sample just after a stride doesn't shape it, if its next five seconds weren't all watched" {
   (watched_through, last) = each((12_090, none), (12_100, some(2_000)))
 
   // The robot goes dead, or just its tilt does, or that comes back after a gap.
@@ -297,7 +295,7 @@ test "the history is long enough for the slowest stride" {
   expect strides.size == 4 and strides.all(good => good.shapes.has("knee"))
 }
 
-test "it's long enough even if the stride's last sample is cleared as late as can be" {
+test "the history still holds the slowest stride if its last sample is cleared as late as can be" {
   var lines = List<Text>()
   for at in 0..60_000 by 10 {
     lines.push("{at} foot left {if at % 10_000 < 6_000 { "down" } else { "up" }}")

@@ -7,6 +7,14 @@ import ./run { Fall, Settings }
 import ./stride { Stride }
 import ./telemetry { Point, Sample, Time }
 
+pub const default_settings = Settings {
+  tilt_limit: 45,
+  foot: "left",
+  margin: 3,
+  lead: 30,
+  settle_ms: 500,
+}
+
 // A joint that slips is 20 degrees off. One that drags moves at 85% of its speed.
 pub type Fault = slips | drags
 
@@ -79,8 +87,7 @@ pub fn has_come(event: Int?, now: Int) -> Bool { event is some(at) and at <= now
 
 // Records these lines, and returns the first fall with what had been learned by then.
 pub fn replay(lines: [Text]) -> (Fall, Normals) {
-  var recording =
-    Recorder(Settings { tilt_limit: 45, foot: "left", margin: 3, lead: 30, settle_ms: 500 })
+  var recording = Recorder(default_settings)
   var strides = Map<Text, List<Stride>>()
   recording.receive(lines.join("\n"), Clock.monotonic())
   recording.end_run()

@@ -1,6 +1,7 @@
 // Compares a run with a plain model, which sees all of the samples at once and forgets nothing. The
 // model is written from NOTES.md, and shares no code with the run.
 import random { Rng }
+import ./robot
 import ./telemetry { Angle }
 
 const walk_ms = 80_000
@@ -98,7 +99,7 @@ fn findings_from(samples: [Sample], lead: Lead, settle_ms: Settle, edit rng: Rng
   }
 
   arrivals.sort_by_int(arrival => arrival.0)
-  var run = Run(Settings { tilt_limit: 45, foot: "left", margin: 3, lead, settle_ms }, 0)
+  var run = Run(Settings { ..robot.default_settings, lead, settle_ms }, 0)
   for (_, sample) in arrivals {
     run.add(sample, edit findings) catch :repeated {}
   }
@@ -375,12 +376,12 @@ test "a run finds just the falls and good strides that the model does" (
   _ = compare_with_model(seed, lead, tips_one_in: if is_steady { 200 } else { 60 })
 }
 
-test "the random walks have plenty of both" {
+test "the random walks have plenty of falls and good strides" {
   counts = List.filled_by(30, seed => compare_with_model(u64(seed), lead: 5))
   expect counts.sum(each => each.0) >= 30 and counts.sum(each => each.1) >= 100
 }
 
-test "each longer lead keeps more of their strides from teaching" {
+test "each longer lead keeps more of the random walks' strides from teaching" {
   leads: List<Lead> = [5, 6, 10, 30, 120]
   taught = leads.map(
     lead => List
@@ -390,11 +391,11 @@ test "each longer lead keeps more of their strides from teaching" {
   for i in 1..leads.size { expect taught[i] < taught[i - 1] }
 }
 
-test "a run that names modes agrees with the model too" (seed: u64, lead: Lead, settle_ms: Settle) {
+test "a run that names modes agrees with the model" (seed: u64, lead: Lead, settle_ms: Settle) {
   _ = compare_modes_with_model(seed, lead, settle_ms / 50 * 50)
 }
 
-test "every mode teaches plenty in those runs" {
+test "every mode teaches plenty in the random walks that name modes" {
   settle_ms: Settle = each(0, 500)
   taught = List
     .filled_by(40, seed => u64(seed))
@@ -423,7 +424,7 @@ test "a run that reports falls agrees with the model" (seed: u64, lead: Lead, na
   _ = compare_reports_with_model(seed, lead, names_modes)
 }
 
-test "those fall lines make plenty of captures, and keep plenty of strides from teaching" {
+test "the random fall lines make plenty of captures, and keep plenty of strides from teaching" {
   names_modes = each(false, true)
   changes = List.filled_by(40, seed => compare_reports_with_model(u64(seed), 10, names_modes))
   expect changes.sum(each => each.0) >= 40 and changes.sum(each => each.1) >= 100

@@ -59,7 +59,7 @@ test "each foot keeps its latest fifty strides" {
   expect state.good_stride_count("right") == 1
 }
 
-test "so does each mode" {
+test "each mode keeps its latest fifty strides" {
   var state = State {}
   for number in 1..=90 {
     mode = if number % 3 == 0 { "walk" } else { "walk2" }

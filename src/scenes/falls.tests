@@ -77,7 +77,7 @@ test "a standing robot can report a fall" {
   })
 }
 
-test "so can one with 127 joints, but not by a malformed line" {
+test "a robot with 127 joints can report a fall, but not by a malformed line" {
   with_server(() => {
     transmit_all(List.filled_by(127, i => "0 joint j{i} 0") + ["5 fall now", "fall"])
     expect ask("status").contains("\nsamples 127\nmalformed 2\n")
@@ -86,7 +86,7 @@ test "so can one with 127 joints, but not by a malformed line" {
   })
 }
 
-test "so can one that sends nothing else" {
+test "a robot that sends nothing else can report a fall" {
   with_server(() => {
     transmit("0 fall")
     wait(6s)
@@ -106,7 +106,7 @@ test "a fall isn't lost when a new run's first two datagrams swap places" {
   })
 }
 
-test "nor is the new run's only mode line" {
+test "a new run's only mode line isn't lost when its first two datagrams swap places" {
   with_server(() => {
     stander.perform(12_000)
     tilt_only.send(0, 40_000)

@@ -93,7 +93,7 @@ test "one long stride doesn't get sound joints blamed, though each touchdown is 
   })
 }
 
-test "nor does a restart that moves the foot's samples" {
+test "a restart that moves a slow foot's samples doesn't get sound joints blamed" {
   (in_lesson, in_capture) = each((0, 25), (25, 0))
   with_server(() => {
     lesson = Routine { foot_interval: 50, foot_offset: in_lesson }

@@ -93,7 +93,7 @@ test "a limp that ends in the harness doesn't become normal" {
   })
 }
 
-test "nor does standing that ends there, or hanging while the robot says that it's down" {
+test "neither standing that ends in the harness, nor hanging there with fall lines, teaches" {
   with_server(() => {
     hanging = Routine { ..stander, fall_lines: List.filled_by(21, i => 20_000 + 1_000 * i) }
     hanging.send(0, 19_980)
