@@ -14,11 +14,12 @@ pub fn with_server(scenario: fn(), options: [Str] = []) {
   })
 }
 
-pub fn stop_and_start() {
+// The server keeps its options, unless it's given others.
+pub fn stop_and_start(options: List<Str>? = none) {
   since = checkpoint()
   send_sigterm()
   expect since.exit_codes() == [0]
-  start([])
+  start(if options is some(others) { (addresses + others).map(word => "{word}") } else { [] })
   udp_connect_to("robot", 8091)
 }
 

@@ -1,7 +1,8 @@
 // The builder's connection, what the replies hold, and the server's options.
 import server/scenarios { checkpoint, send_sigterm, wait, write_bytes }
-import ../main { ask, transmit, walk, with_server }
+import ../main { ask, stop_and_start, transmit, verdict, walk, with_server }
 import ../robot { stumbler }
+import ./routine { Routine }
 
 with scenarios
 
@@ -86,4 +87,40 @@ test "each option changes what's captured" {
     },
     options: [option, value],
   )
+}
+
+test "strides that were taught with one --foot are only used with that foot" {
+  with_server(
+    () => {
+      biped = Routine { sensors: [:left_foot, :right_foot, :tilt, :joints] }
+      biped.send(0, 15_000)
+      stop_and_start(options: [])
+      expect ask("modes") == "end\n"
+
+      stop_and_start(options: ["--foot", "right"])
+      expect ask("modes") == "mode walk good_strides=8 waiting_strides=0\nend\n"
+      Routine { ..biped, knee_slips: 3_200, fall_lines: [4_000] }.perform(7_000)
+      expect ask("show 1").contains(" good_strides=8 first=knee\n")
+      expect verdict() == ["first=knee", "knee at=-800", "ankle normal", "hip normal"]
+    },
+    options: ["--foot", "right"],
+  )
+}
+
+test "a new --margin applies to later captures, and leaves the saved ones as they were" {
+  with_server(() => {
+    fall = Routine { knee_slips: 3_200, fall_lines: [4_000] }
+    Routine {}.perform(15_000)
+    fall.perform(7_000)
+    saved = ask("show 1\nsamples 1")
+    expect saved.contains("\ndeparted knee at=-800 interval=20 angle=43.78 range=20.78..27.17\n")
+
+    stop_and_start(options: ["--margin", "25"])
+    fall.perform(7_000)
+    expect ask("show 1\nsamples 1") == saved
+    expect ask("show 2").ends_with(
+      " good_strides=8\nnormal ankle through=2000\nnormal hip through=2000\n"
+        + "normal knee through=2000\nend\n"
+    )
+  })
 }

@@ -19,6 +19,19 @@ test "the tilt that counts as a fall is 45 degrees by default" {
   })
 }
 
+test "a robot that tips over during a silence has a capture, unless the silence ended its run" {
+  (silence_ms, expected) = each((4_000, "[8000]"), (6_000, "[]"))
+  with_server(() => {
+    heard_from = 4_000 + silence_ms
+    routine = Routine { ..tilt_only, tips_at: [heard_from] }
+    routine.send(0, 4_000)
+    wait(Duration.from_ms(silence_ms))
+    routine.send(heard_from, 13_000)
+    stop_and_start()
+    expect "{clocks()}" == expected
+  })
+}
+
 test "a fall that the robot reports is saved, even if its line comes late and twice" {
   fall_delays: List<Int> = if each(false, true) { [900, 900] } else { [0] }
   with_server(() => {

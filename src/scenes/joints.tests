@@ -1,4 +1,5 @@
 // Which joints a capture blames, and in what order.
+import math { tau }
 import server/scenarios { wait }
 import ../main { ask, stop_and_start, transmit, transmit_all, verdict, walk, with_server }
 import ../robot { stumbler }
@@ -101,5 +102,30 @@ test "a restart that moves a slow foot's samples doesn't get sound joints blamed
     fall = Routine { ..lesson, foot_offset: in_capture, hip_slips: 9_200, fall_lines: [10_000] }
     fall.perform(12_000)
     expect verdict() == ["first=hip", "hip at=-800", "ankle normal", "knee normal"]
+  })
+}
+
+test "a joint whose sensor dies is normal through its last sample" {
+  with_server(() => {
+    Routine {}.perform(15_000)
+    Routine { knee_dies: 3_200, hip_slips: 3_560, fall_lines: [4_000] }.send(0, 7_000)
+    expect ask("status").contains("\nmalformed 191\n")
+    stop_and_start()
+    expect verdict() == ["first=hip", "hip at=-440", "ankle normal", "knee normal"]
+    expect ask("show 1").contains("\nnormal knee through=-820\n")
+  })
+}
+
+test "a joint that slips at a capture's last sample departs, and one that slips next doesn't" {
+  // README.md's swing is a little quicker than its foot, which is enough to round an angle up.
+  (radians_per_stride, high) = each((tau, "4.56"), (6.2832, "4.57"))
+  with_server(() => {
+    lesson = Routine { radians_per_stride }
+    lesson.perform(15_000)
+    Routine { ..lesson, knee_slips: 6_000, hip_slips: 6_020, fall_lines: [4_000] }.perform(7_000)
+    expect ask("show 1").ends_with(
+      " first=knee\ndeparted knee at=2000 interval=20 angle=20.00 range=-3.00..{high}\n"
+        + "normal ankle through=2000\nnormal hip through=2000\nend\n"
+    )
   })
 }

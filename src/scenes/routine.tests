@@ -2,7 +2,7 @@
 import ../main { stop_and_start, transmit_all }
 import ../robot
 
-pub type Sensor = left_foot | tilt | joints
+pub type Sensor = left_foot | right_foot | tilt | joints
 
 // What README.md's robot does in a run. By default, it walks soundly and stays upright.
 pub data Routine {
@@ -11,7 +11,8 @@ pub data Routine {
   modes: List<(Int, Text)> = [],  // when it names each
   mode_delays: List<Int> = [0],   // Each mode line is sent this many milliseconds late.
   turning_hip: F64 = 15.0,        // how much higher its hip is in `turn`
-  long_stride_at: Int? = none,    // The stride that begins then takes 1010 ms.
+  radians_per_stride: F64 = 6.2832,
+  long_stride_at: Int? = none,  // The stride that begins then takes 1010 ms.
 
   tips_at: List<Int> = [],
   gets_up_at: Int? = none,
@@ -23,6 +24,7 @@ pub data Routine {
   hip_slips: Int? = none,
   ankle_slips: Int? = none,
   ankle_twitch: (Int, Int)? = none,  // the first and last time that it's 20 degrees higher
+  knee_dies: Int? = none,            // Its sensor sends nan from then on.
 
   foot_interval: Int = 20,
   foot_offset: Int = 0,
@@ -59,6 +61,7 @@ fn Routine.lines_at(self, at: Int) -> List<Text> {
   for sensor in @sensors {
     match sensor {
       :left_foot => if is_foot_due { lines.push("{at} foot left {@contact(at)}") }
+      :right_foot => if is_foot_due { lines.push("{at} foot right {@contact(at - 500)}") }
       :tilt => if at % 20 == 0 { lines.push("{at} tilt {@tilt(at)}") }
       :joints => if at % 20 == 0 { lines.append(@joint_lines(at)) }
     }
@@ -73,7 +76,8 @@ fn Routine.lines_at(self, at: Int) -> List<Text> {
 
 fn Routine.contact(self, at: Int) -> Text {
   done_ms = @progress(at).floor().to_int() else panic("a time is finite")
-  is_down = done_ms % 1_000 < 600 or @is_in("stand", at) or robot.has_come(@foot_rests_from, at)
+  is_down =
+    done_ms.floor_mod(1_000) < 600 or @is_in("stand", at) or robot.has_come(@foot_rests_from, at)
   if is_down != @wrong_contacts.has(at) { "down" } else { "up" }
 }
 
@@ -83,10 +87,21 @@ fn Routine.tilt(self, at: Int) -> Int {
 }
 
 fn Routine.joint_lines(self, at: Int) -> List<Text> {
-  swing = if @is_in("stand", at) { 10.0 } else { 25.0 * (@progress(at) * 6.2832 / 1_000.0).sin() }
+  swing = if @is_in("stand", at) {
+    10.0
+  } else {
+    25.0 * (@progress(at) * @radians_per_stride / 1_000.0).sin()
+  }
+
   rise = if @is_in("turn", at) { @turning_hip } else { 0.0 }
+  knee: Text = if robot.has_come(@knee_dies, at) {
+    "nan"
+  } else {
+    "{swing + slip(@knee_slips, at)}"
+  }
+
   var lines: List<Text> = [
-    "{at} joint knee {swing + slip(@knee_slips, at)}",
+    "{at} joint knee {knee}",
     "{at} joint hip {rise - swing + slip(@hip_slips, at)}",
   ]
   if at % 100 == 0 {

@@ -1,5 +1,5 @@
 // Which strides teach the normal range, and when.
-import server/scenarios { set_disk_fault, wait }
+import server/scenarios { kill, set_disk_fault, start, wait }
 import ../main { ask, clocks, stop_and_start, transmit, transmit_all, verdict, walk, with_server }
 import ../robot { Robot }
 import ./routine { Routine, stander }
@@ -25,6 +25,17 @@ test "status counts the strides that are waiting, and they teach when the run en
     expect ask("status").contains("\ngood_strides 5\nwaiting_strides 13\n")
     if is_stopped { stop_and_start() } else { wait(6s) }
     expect ask("status").contains("\ngood_strides 18\nwaiting_strides 0\n")
+  })
+}
+
+test "a kill loses the strides that are waiting, and keeps those that taught" {
+  with_server(() => {
+    Routine {}.send(0, 20_000)
+    wait(1s)
+    expect ask("modes") == "mode walk good_strides=5 waiting_strides=6\nend\n"
+    kill()
+    start([])
+    expect ask("modes") == "mode walk good_strides=5 waiting_strides=0\nend\n"
   })
 }
 
