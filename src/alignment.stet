@@ -1,22 +1,12 @@
 // Lines a fall's samples up with the normal stride, to give each the range that it should be in.
-//
-// A stride can't just be stretched between its touchdowns here. The last one never ends, and one
-// that a stumble cuts short would look wrong from its very start, in every joint. So each is
-// matched at whichever likely pace fits its joints best.
-import ./gait { max_stride_ms }
+import ./fit { Fitter, HeardStride }
+import ./gait
 import ./history { Trace }
 import ./modes { Stint, Timeline }
 import ./normal { Band, Normal, Normals }
+import ./rhythm { Rhythm, Segment }
 import ./run { Fall }
-import ./stride { steps }
 import ./telemetry { Angle, Channel, Time }
-
-// A sample that's over five degrees out counts as no worse than that, so that a broken joint can't
-// pull the pace away from the healthy ones.
-const max_misfit = 500
-
-// There are hundreds of rhythms to try, and this many of a joint's samples are enough to choose.
-const max_fitted_samples = 40
 
 // `normal` is none if there's nothing to compare the sample with.
 pub data Reading { at: Time, value: Angle, normal: Band? }
@@ -47,34 +37,6 @@ pub spec fn Track.is_made_from(self, trace: Trace, timeline: Timeline, learned: 
         }
     }
 }
-
-// Strides of this length, one after another.
-data Rhythm { start: Int, length: Int } where length > 0
-
-fn Rhythm.step(self, at: Time) -> Int { (at - @start).floor_mod(@length) * steps / @length }
-
-// The middle of a step's range is the angle halfway through that step, so this goes between two.
-fn Rhythm.usual_angle(self, at: Time, bands: [Band]) -> Int {
-  scaled_time = (at - @start).floor_mod(@length) * steps - @length / 2
-  step = (scaled_time / @length).clamp(0, steps - 2)
-  (before, after) = (bands[step].middle(), bands[step + 1].middle())
-  before + (after - before) * (scaled_time - step * @length) / @length
-}
-
-// When the first of its strides after this time begins.
-fn Rhythm.next_start(self, at: Int) -> Int { at + @length - (at - @start).floor_mod(@length) }
-
-// Itself, and then those whose first stride has either end moved by a step, or both.
-fn Rhythm.neighbors(self, step: Int) -> List<Rhythm> {
-  moves = [0, -step, step]
-  moves.flat_map(first => moves.map(last => Rhythm {
-    start: @start + first,
-    length: @length - first + last,
-  }))
-}
-
-// The samples from `start`, and before `end`, follow one rhythm.
-data Segment { start: Int, end: Int, rhythm: Rhythm }
 
 pub fn align(fall: Fall, learned: Normals) -> List<Track> {
   claim result.size == fall.traces.size
@@ -114,178 +76,38 @@ fn band_at(
 fn find_segments(stint: Stint, fall: Fall, normals: Normals) -> List<Segment> {
   learned = normals.get(stint.mode) else return []
   if learned.lengths_ms.is_empty() or stint.settled_at >= stint.end { return [] }
+  if stint.mode == modes.standing { return [standing_segment(stint)] }
 
-  // A standing joint has the same range at every step, so there's no pace to find.
-  if stint.mode == modes.standing {
-    rhythm = Rhythm { start: stint.start, length: modes.second_ms }
-    return [Segment { start: stint.start, end: stint.end, rhythm }]
-  }
-
-  // Only the samples that are compared with this gait have a say in its pace.
-  traces = fall.traces.map(trace => trace.during(stint.settled_at, stint.end))
-  foot_interval_ms = max(fall.foot_interval_ms, learned.foot_interval_ms)
+  fitter = Fitter(fall, stint, learned)
   var segments = List<Segment>()
-  for index, start in fall.touchdowns {
-    if start < stint.start or start >= stint.end { continue }
+  for index, touchdown in fall.touchdowns {
+    if touchdown < stint.start or touchdown >= stint.end { continue }
 
-    // The likely paces are the stride's own, the one before it, and those of the good strides.
-    var lengths = List<Int>(), end = start + max_stride_ms
-    if fall.touchdowns.get(index + 1) is some(next) and next <= stint.end {
-      lengths.push(next - start)
-      end = min(end, next)
-    }
-
-    if fall.touchdowns.get(index - 1) is some(previous) and previous >= stint.start {
-      lengths.push_unique(start - previous)
-    }
-
-    for length in learned.lengths_ms { lengths.push_unique(length) }
-
-    before = segments.last()?.rhythm
-    whole = fit(start, end, lengths, before, traces, learned)
-    var strides = divide(whole, stint.end, before, traces, learned)
-    astray = time_astray(strides, end, traces, learned)
-    if astray > 0 and foot_interval_ms > 0 {
-      heard = Rhythm { start, length: lengths[0] }
-      allowed = allow_for_foot(whole, heard, foot_interval_ms, traces, learned)
-      moved = divide(allowed, stint.end, before, traces, learned)
-
-      // A joint that lags can fit a move as well as the sound ones fit none, so it has to help.
-      if time_astray(moved, end, traces, learned) < astray { strides = moved }
-    }
-
-    if not looks_like_pause(fall.touchdowns[index..], fall, normals)
-        or shows_walking(strides, traces, learned) {
-      segments.append(strides)
-    }
+    strides = fitter.fit(heard_stride(fall.touchdowns, index, stint), segments.last()?.rhythm)
+    is_pause = looks_like_pause(fall.touchdowns[index..], fall, normals)
+      and not fitter.shows_walking(strides)
+    if not is_pause { segments.append(strides) }
   }
 
   segments
 }
 
-// Finds the best rhythm for this time, at one of these paces.
-fn fit(
-  start: Int,
-  end: Int,
-  lengths: [Int],
-  before: Rhythm?,
-  traces: [Trace],
-  learned: Normal,
-) -> Segment {
-  var rhythms = lengths.map(length => Rhythm { start, length }), other_starts: List<Int> = [end]
-  if before is some(last) {
-    rhythms.push(last)  // If the foot only scuffed the ground, the last rhythm carries on.
-    other_starts.push(last.next_start(start - last.length / 2))
+// A standing joint has the same range at every step, so there's no pace to find.
+fn standing_segment(stint: Stint) -> Segment {
+  rhythm = Rhythm { start: stint.start, length: modes.second_ms }
+  Segment { start: stint.start, end: stint.end, rhythm }
+}
+
+// The stride from the touchdown at this index. Touchdowns outside its stint give it no length.
+fn heard_stride(touchdowns: [Time], index: Int, stint: Stint) -> HeardStride {
+  start = touchdowns[index]
+  var heard = HeardStride { start }
+  if touchdowns.get(index + 1) is some(next) and next <= stint.end { heard.length = next - start }
+  if touchdowns.get(index - 1) is some(previous) and previous >= stint.start {
+    heard.previous_length = start - previous
   }
 
-  plain = best_of(rhythms, start, end, traces, learned)
-
-  // The foot may have landed before it was heard to, so try counting back from the stride's end,
-  // and from when it was due. Broken joints can fit those by chance, so a sound one has to agree.
-  shifted = other_starts.flat_map(other => lengths.map(length => Rhythm { start: other, length }))
-  best = best_of([plain.rhythm] + shifted, start, end, traces, learned)
-  if shows_walking([best], traces, learned) { best } else { plain }
-}
-
-fn best_of(rhythms: [Rhythm], start: Int, end: Int, traces: [Trace], learned: Normal) -> Segment {
-  candidates = rhythms.map(rhythm => Segment { start, end, rhythm })
-  candidates.min_by(each => misfit(each, traces, learned)) else panic("a good stride gives a pace")
-}
-
-// If a touchdown was lost or heard late, a segment has several strides, each at a pace of its own.
-// Returns those that begin before `until`.
-fn divide(
-  whole: Segment,
-  until: Int,
-  before: Rhythm?,
-  traces: [Trace],
-  learned: Normal,
-) -> List<Segment> {
-  usual = learned.lengths_ms.sorted()[learned.lengths_ms.size / 2]
-  var strides = List<Segment>(), start = whole.start
-  while start < min(whole.end, until) {
-    end = min(start + usual, whole.end)
-    own = fit(start, end, learned.lengths_ms, strides.last()?.rhythm else before, traces, learned)
-    rhythm = best_of([whole.rhythm, own.rhythm], start, end, traces, learned).rhythm
-    next = min(rhythm.next_start(start + usual / 2), whole.end)
-    strides.push(Segment { start, end: next, rhythm })
-    start = next
-  }
-
-  strides
-}
-
-// The foot may have landed up to an interval before it was heard to, in this stride or in those
-// that taught. So this tries moving the ends of the stride as it was heard, and as it was fitted.
-fn allow_for_foot(
-  fitted: Segment,
-  heard: Rhythm,
-  foot_interval_ms: Int,
-  traces: [Trace],
-  learned: Normal,
-) -> Segment {
-  length = fitted.rhythm.length
-  var origins: List<Rhythm> = [heard]
-  origins.push_unique(Rhythm { start: fitted.rhythm.next_start(fitted.start - length / 2), length })
-  rhythms = origins.map(
-    rhythm => move_ends(Segment { ..fitted, rhythm }, foot_interval_ms, traces, learned)
-  )
-  best_of([fitted.rhythm] + rhythms, fitted.start, fitted.end, traces, learned)
-}
-
-// Moves each end of the rhythm's first stride by up to `max_ms`, and a tenth of the stride. Trying
-// every pair of moves is too slow for a large robot, so this closes in on the best.
-fn move_ends(segment: Segment, max_ms: Int, traces: [Trace], learned: Normal) -> Rhythm {
-  Rhythm { start, length } = segment.rhythm
-  reach = min(max_ms, length / 10)
-  var best = segment.rhythm, step = reach
-  while step > length / steps / 2 {
-    rhythms = best.neighbors(step).filter(each => {
-      (each.start - start).abs() <= reach
-        and (each.start + each.length - start - length).abs() <= reach
-    })
-
-    closer = best_of(rhythms, segment.start, segment.end, traces, learned).rhythm
-    if closer == best { step /= 2 }
-    best = closer
-  }
-
-  best
-}
-
-// How long before `end` each joint is first out of its range in these strides, added up.
-fn time_astray(strides: [Segment], end: Int, traces: [Trace], learned: Normal) -> Int {
-  traces.sum(trace => end - (first_out_of_range(trace, strides, learned) else end))
-}
-
-fn first_out_of_range(trace: Trace, strides: [Segment], learned: Normal) -> Int? {
-  bands = try learned.bands_for(trace.channel)
-  for segment in strides {
-    for point in history.between(trace.points, segment.start, segment.end) {
-      if not bands[segment.rhythm.step(point.at)].has(point.value) { return point.at }
-    }
-  }
-
-  none
-}
-
-fn shows_walking(strides: [Segment], traces: [Trace], learned: Normal) -> Bool {
-  traces.any(trace => keeps_striding(trace, strides, learned))
-}
-
-// Whether a joint stayed in its range through these strides, as it couldn't have by holding still.
-fn keeps_striding(trace: Trace, strides: [Segment], learned: Normal) -> Bool {
-  bands = learned.bands_for(trace.channel) else return false
-  var common = Band { low: Int.min_value(), high: Int.max_value() }
-  for segment in strides {
-    for point in history.between(trace.points, segment.start, segment.end) {
-      band = bands[segment.rhythm.step(point.at)]
-      if not band.has(point.value) { return false }
-      common = Band { low: max(common.low, band.low), high: min(common.high, band.high) }
-    }
-  }
-
-  common.low > common.high
+  heard
 }
 
 // Whether, by its foot, the robot stood after the first of these touchdowns, and then walked on
@@ -311,27 +133,4 @@ fn gait_between(start: Time, end: Time, timeline: Timeline, normals: Normals) ->
   stint = try timeline.stint_at(start)
   if stint.mode == modes.standing or end > stint.end { return none }
   normals.get(stint.mode)
-}
-
-// How far the joints are from the middle of their ranges. Each counts by its average, so that one
-// which is sampled faster can't outvote the others. The averages are whole millionths, since a sum
-// of floats would depend on the order of the joints' names.
-fn misfit(segment: Segment, traces: [Trace], learned: Normal) -> Int {
-  var total = 0
-  for trace in traces {
-    bands = learned.bands_for(trace.channel) else continue
-    points = history.between(trace.points, segment.start, segment.end)
-    if points.is_empty() { continue }
-
-    var distance = 0, count = 0
-    for index in 0..points.size by points.size.ceil_div(max_fitted_samples) {
-      point = points[index]
-      distance += min((point.value - segment.rhythm.usual_angle(point.at, bands)).abs(), max_misfit)
-      count += 1
-    }
-
-    total += distance * 1_000_000 / count
-  }
-
-  total
 }

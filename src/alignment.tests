@@ -2,6 +2,7 @@ import random
 import ./departure
 import ./history { Trace }
 import ./robot { Fault, Joint, Robot }
+import ./stride { steps }
 import ./telemetry { Point }
 
 const healthy: List<Joint> = [

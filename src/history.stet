@@ -18,10 +18,6 @@ pub fn Trace.new(take channel: Channel, take points: List<Point>) -> Trace {
   Trace { channel, points }
 }
 
-pub fn Trace.during(self, start: Int, end: Int) -> Trace {
-  Trace(@channel, between(@points, start, end))
-}
-
 pub spec fn holds(traces: [Trace], channel: Channel, point: Point) -> Bool {
   any trace in traces { trace.channel == channel and trace.points.has(point) }
 }
