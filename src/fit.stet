@@ -27,7 +27,7 @@ fn HeardStride.end(self) -> Int { @start + min(@length else max_stride_ms, max_s
 // Fits the strides of one stint to its gait's normal.
 pub type Fitter {
   joints: List<Joint>,
-  good_lengths: List<Int>,
+  good_lengths: [Int],
   usual_length: Int,
   foot_interval_ms: Int,
   stint_end: Int,
@@ -64,12 +64,7 @@ pub fn Fitter.fit(self, heard: HeardStride, before: Rhythm?) -> List<Segment> {
 
 // The likely paces are the stride's own, the one before it, and those of the good strides.
 fn Fitter.likely_lengths(self, heard: HeardStride) -> List<Int> {
-  var lengths = List<Int>()
-  if heard.length is some(own) { lengths.push(own) }
-  if heard.previous_length is some(previous) { lengths.push_unique(previous) }
-  for length in @good_lengths { lengths.push_unique(length) }
-
-  lengths
+  [heard.length, heard.previous_length].filter_map(length => length) + @good_lengths
 }
 
 // Finds the best rhythm for this time, at one of these paces.
@@ -118,9 +113,12 @@ fn Fitter.refit_for_slow_foot(
   astray = @time_astray(fitted, whole.end)
   if astray == 0 { return none }
 
+  moved = @best_move(heard, whole)
+  if moved == whole { return none }
+
   // A joint that lags can fit a move as well as the sound ones fit none, so it has to help.
-  moved = @divide(@best_move(heard, whole), before)
-  if @time_astray(moved, whole.end) < astray { moved } else { none }
+  strides = @divide(moved, before)
+  if @time_astray(strides, whole.end) < astray { strides } else { none }
 }
 
 // Tries moving the ends of the stride as it was heard, and as it was fitted.
@@ -156,35 +154,35 @@ fn Fitter.move_ends(self, segment: Segment) -> Rhythm {
   best
 }
 
-// Of two rhythms that fit equally well, this takes the earlier in the list.
+// Finds the rhythm with the least misfit, or the first of several. Most of the time that it takes
+// to save a large capture is spent here, and a shutdown only allows a few seconds for that.
 fn Fitter.best_of(self, rhythms: [Rhythm], start: Int, end: Int) -> Segment {
-  candidates = rhythms.map(rhythm => Segment { start, end, rhythm })
-  candidates.min_by(each => @misfit(each)) else panic("a good stride gives a pace")
-}
+  candidates = rhythm.without_repeats(rhythms)
+  if candidates is [only] { return Segment { start, end, rhythm: only } }
 
-// How far the joints are from the middle of their ranges. Each counts by its average, so that one
-// which is sampled faster can't outvote the others. The averages are whole millionths, since a sum
-// of floats would depend on the order of the joints' names.
-fn Fitter.misfit(self, segment: Segment) -> Int {
-  var total = 0
+  var totals = List.filled(candidates.size, 0)
   for joint in @joints {
-    points = history.between(joint.points, segment.start, segment.end)
+    points = history.between(joint.points, start, end)
     if points.is_empty() { continue }
-
-    var distance = 0, count = 0
-    for index in 0..points.size by points.size.ceil_div(max_fitted_samples) {
-      point = points[index]
-      distance += min(
-        (point.value - segment.rhythm.usual_angle(point.at, joint.bands)).abs(),
-        max_misfit,
-      )
-      count += 1
-    }
-
-    total += distance * 1_000_000 / count
+    for index, candidate in candidates { totals[index] += misfit(points, joint.bands, candidate) }
   }
 
-  total
+  best = totals.find_min_by(total => total) else panic("a good stride gives a pace")
+  Segment { start, end, rhythm: candidates[best] }
+}
+
+// How far a joint is from the middle of its ranges. It counts by its average, so that one which is
+// sampled faster can't outvote the others. That's in whole millionths, since a sum of floats would
+// depend on the order of the joints' names.
+fn misfit(points: [Point], bands: [Band], rhythm: Rhythm) -> Int {
+  var distance = 0, count = 0
+  for index in 0..points.size by points.size.ceil_div(max_fitted_samples) {
+    point = points[index]
+    distance += min((point.value - rhythm.usual_angle(point.at, bands)).abs(), max_misfit)
+    count += 1
+  }
+
+  distance * 1_000_000 / count
 }
 
 // How long before `end` each joint is first out of its range in these strides, added up.

@@ -28,5 +28,11 @@ pub fn Rhythm.neighbors(self, step: Int) -> List<Rhythm> {
   }))
 }
 
+// Leaves out each rhythm that's just an earlier one, counted from another of its strides.
+pub fn without_repeats(rhythms: [Rhythm]) -> List<Rhythm> {
+  var seen = Set<(Int, Int)>()
+  rhythms.filter(each => seen.add((each.start.floor_mod(each.length), each.length)))
+}
+
 // The samples from `start`, and before `end`, follow one rhythm.
 pub data Segment { start: Int, end: Int, rhythm: Rhythm }

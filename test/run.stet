@@ -52,6 +52,24 @@ fn changing_datagram(index: Int) -> Text {
   text + "{at} mode {gait_name(at / 5_000)}\n"
 }
 
+// Strides take 100 ms, and the foot is only sent ten times in each. With every joint out of range,
+// each stride of the capture is fitted a second time.
+fn sprinting_datagram(at: Int, falls: Bool) -> Text {
+  var text = "{at} tilt 2\n"
+  if at % 10 == 0 {
+    text.add("{at} foot left {if at % 100 < 40 { "down" } else { "up" }}\n")
+  }
+
+  if falls and at == 5_500 { text.add("{at} fall\n") }
+  slip = if falls and at >= 500 { 20.0 } else { 0.0 }
+  for joint in 0..joints {
+    angle = 25.0 * (6.2832 * F64(at) / 100.0 + F64(joint)).sin() + slip
+    text.add("{at} joint {joint_name(joint)} {angle.to_fixed(2)}\n")
+  }
+
+  text
+}
+
 // Calls `on_line` with each line of the reply.
 fn ask(edit builder: Connection, command: Str, on_line: fn(Str)) {
   builder.send("{command}\n")
@@ -78,7 +96,7 @@ fn wait_for_status(edit builder: Connection, expected: Str) {
 fn stream(robot: net.Socket, edit builder: Connection, count: Int, make: fn(Int) -> Text) {
   var sent = 0
   for start in 0..count by 10 {
-    for index in start..start + 10 {
+    for index in start..min(start + 10, count) {
       text = make(index)
       sent += text.count("\n")
       if Udp.write(robot, text) is not :sent { panic("a datagram wasn't sent") }
@@ -154,4 +172,15 @@ fn main() {
     expected = List.filled_by(16, i => "mode {gait_name(i + 1)} good_strides=50 waiting_strides=0")
     if lines != expected { panic("the latest 16 modes don't have their strides") }
   })
+
+  // It also has time for a fall that takes much fitting.
+  with_server((robot, builder) => {
+    stream(robot, edit builder, 10_201, at => sprinting_datagram(at, falls: false))
+  })
+
+  with_server((robot, builder) => {
+    stream(robot, edit builder, 7_501, at => sprinting_datagram(at, falls: true))
+  })
+
+  with_server((_, builder) => wait_for_status(edit builder, "captures 3"))
 }
