@@ -1,8 +1,8 @@
 // Turns datagrams into findings. It decides by the server's clock when a run of the robot is over.
-import ./balance { TiltLimit }
 import ./history { History, max_lag_ms, max_leap_ms }
-import ./run { Fall, Finding, Run, Settings }
-import ./telemetry { Channel, Refusal, Sample, Time }
+import ./old_fall { OldFall }
+import ./run { Finding, Run, Settings }
+import ./telemetry { Refusal, Sample, Time }
 
 // A run is over after this long without a new sample.
 const max_silence = 5s
@@ -23,8 +23,7 @@ pub type Recorder {
 
   // These were refused since the run last took a sample, and may be the start of the next run.
   set_aside: Map<Sample, Refusal> = Map(),
-  copied_report: Time? = none,  // the last of the old run's fall lines that this one began without
-  old_fall: Set<Sample> = Set(),  // Copies of these would replay a fall from before this run began.
+  old_fall: OldFall? = none,  // what this run mustn't save again
   findings: List<Finding> = [],
   pub readonly counts: Counts = Counts {},
 }
@@ -85,78 +84,48 @@ fn Recorder.add(edit self, sample: Sample, now: MonotonicTime) fails Refusal {
 
 fn Recorder.keep(edit self, take found: List<Finding>) {
   for finding in take found {
-    is_replay = finding is :fall(fall) and @is_replay(fall)
-    if not is_replay { @findings.push(finding) }
+    is_old = finding is :fall(fall) and (@old_fall?.is_repeated_by(fall) else false)
+    if not is_old { @findings.push(finding) }
   }
 }
 
-// A fall isn't a new one if the last run was already reporting it, or it's only made of copies.
-fn Recorder.is_replay(self, fall: Fall) -> Bool {
-  (@copied_report is some(at) and fall.at <= at + balance.same_fall_ms)
-    or triggers(fall).all(sample => @old_fall.has(sample))
-}
-
-// What made the fall: its fall line, or else the tilt that tipped and the one before.
-fn triggers(fall: Fall) -> List<Sample> {
-  if samples_of(fall, :fall, fall.at).first() is some(report) { return [report] }
-  copy samples_of(fall, :tilt, 0).last_items(2)
-}
-
-// The fall's samples of one channel, from `start` through its trigger.
-fn samples_of(fall: Fall, channel: Channel, start: Int) -> List<Sample> {
-  trace = fall.traces.first_where(each => each.channel == channel) else return []
-  history.between(trace.points, start, fall.at + 1).map(point => Sample { channel, point })
-}
-
-// Begins a run for a sample at this time, with those that were set aside around it.
+// Begins a run for a sample at this time.
 fn Recorder.start_run(edit self, at: Time, now: MonotonicTime) {
-  var earlier = replace(edit @set_aside, Map()).entry_list()
-  earlier.retain(entry => {
-    // A sample that overtook this one may be the only word of a fall or a mode.
-    at - max_leap_ms <= entry.key.point.at <= if @is_copy(entry.key) { at } else { at + max_lag_ms }
+  refused = replace(edit @set_aside, Map())
+  @old_fall = @ended.map(past => OldFall(past, at, @settings.tilt_limit, each => refused.has(each)))
+  first_samples = @first_samples(refused, at)
+  @ended = none
+  @run = Run(@settings, first_samples.first()?.0.point.at else at)
+  for (sample, reason) in first_samples { @add_refused(sample, reason, now) }
+}
+
+// Picks the refused samples that belong to a run which begins at this time, in order.
+fn Recorder.first_samples(
+  self,
+  refused: Map<Sample, Refusal>,
+  began: Time,
+) -> List<(Sample, Refusal)> {
+  var picked = refused.filter_map((sample, reason) => {
+    if @belongs_in_run(sample, began) { (sample, reason) } else { none }
   })
 
-  earlier.sort_by(entry => entry.key.point.at)
-
-  // A robot may begin two runs alike, so copies belong here too, unless they'd replay a fall.
-  // In the millisecond that this run begins with, only a copy shows that it tipped too.
-  tilts = @ended?.points(:tilt, at - max_leap_ms, at + 1) else []
-  tipped = tilts.last_where(tilt => {
-    balance.reaches_limit(tilt, @settings.tilt_limit)
-      and (tilt.at < at
-        or earlier.any(entry => entry.key == Sample { channel: :tilt, point: tilt }))
-  })?.at
-
-  @copied_report =
-    earlier.last_where(entry => entry.key.channel is :fall and @is_copy(entry.key))?.key.point.at
-  for down in [tipped, @copied_report] {
-    down_at = down else continue
-    earlier.retain(entry => entry.key.point.at > down_at or not @is_copy(entry.key))
-  }
-
-  // Other copies may still be on their way.
-  @old_fall = @ended.take().map(past => replay_triggers(past, at, @settings.tilt_limit)) else Set()
-  @run = Run(@settings, earlier.first()?.key.point.at else at)
-  for entry in earlier {
-    @add(entry.key, now) catch _ { continue }  // It's already counted as refused.
-    @counts.refused.get_or_insert(entry.value, 0) -= 1
-  }
+  picked.sort_by(((sample, _)) => sample.point.at)
+  picked
 }
 
-// The samples whose copies could trigger a fall again, if the robot had gone down by this time.
-fn replay_triggers(past: History, at: Time, limit: TiltLimit) -> Set<Sample> {
-  reports = past.points(:fall, at - max_lag_ms, at + 1)
-  var samples = Set.of(reports.map(point => Sample { channel: :fall, point }))
-  tilts = past.points(:tilt, at - max_leap_ms, at + max_lag_ms + 1)
-  tipped = tilts.last_where(tilt => tilt.at <= at and balance.reaches_limit(tilt, limit))
-    else return samples
-  for point in tilts {
-    if point.at < tipped.at or balance.reaches_limit(point, limit) {
-      samples.add(Sample { channel: :tilt, point })
-    }
-  }
+fn Recorder.belongs_in_run(self, sample: Sample, began: Time) -> Bool {
+  at = sample.point.at
+  if at < began - max_leap_ms { return false }
 
-  samples
+  // A sample that overtook the run's first may be the only word of a fall or a mode.
+  if not @is_copy(sample) { return at <= began + max_lag_ms }
+  at <= began and not (@old_fall?.bars_copy(at) else false)
+}
+
+// If the run takes a sample that was refused before, it no longer counts as dropped.
+fn Recorder.add_refused(edit self, sample: Sample, reason: Refusal, now: MonotonicTime) {
+  @add(sample, now) catch _ { return }  // It's already counted as refused.
+  @counts.refused.get_or_insert(reason, 0) -= 1
 }
 
 // Call this regularly, since a robot that breaks as it lands sends nothing more.
