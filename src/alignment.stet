@@ -1,11 +1,11 @@
 // Lines a fall's samples up with the normal stride, to give each the range that it should be in.
+import ./fall { Fall }
 import ./fit { Fitter, HeardStride }
 import ./gait
 import ./history { Trace }
 import ./modes { Stint, Timeline }
 import ./normal { Band, Normal, Normals }
 import ./rhythm { Rhythm, Segment }
-import ./run { Fall }
 import ./telemetry { Angle, Channel, Time }
 
 // `normal` is none if there's nothing to compare the sample with.

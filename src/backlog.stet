@@ -1,5 +1,5 @@
 // The findings that are waiting to be saved, so that a slow disk doesn't hold up the telemetry.
-import ./run { Fall }
+import ./fall { Fall }
 import ./state { Batch, max_strides, State }
 import ./stride { Stride }
 

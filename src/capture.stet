@@ -2,9 +2,9 @@
 // later strides can't change what it says.
 import ./alignment { Reading, Track }
 import ./departure { Departure }
+import ./fall { Fall }
 import ./modes
 import ./normal { Normals }
-import ./run { Fall }
 import ./telemetry { Sample, Time }
 
 // A joint that didn't depart. `last_compared` is none if none of its samples had a normal range.

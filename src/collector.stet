@@ -2,8 +2,8 @@
 import net
 import tasks
 import ./recorder { Counts, Recorder }
-import ./run { Settings }
 import ./saver
+import ./settings { Settings }
 
 const max_datagram_size = 65_536
 const silence_check_interval = 500ms

@@ -3,12 +3,12 @@
 // A stride can't just be stretched between its touchdowns here. The last one never ends, and one
 // that a stumble cuts short would look wrong from its very start, in every joint. So each is
 // matched at whichever likely pace fits its joints best.
+import ./fall { Fall }
 import ./gait { max_stride_ms }
 import ./history
 import ./modes { Stint }
 import ./normal { Band, Normal }
 import ./rhythm { Rhythm, Segment }
-import ./run { Fall }
 import ./stride { steps }
 import ./telemetry { Point, Time }
 

@@ -13,8 +13,8 @@ import ./balance { TiltLimit }
 import ./collector { Live }
 import ./modes { Settle }
 import ./normal { Margin }
-import ./run { Settings }
 import ./saver
+import ./settings { Settings }
 import ./state { database }
 import ./talk
 import ./telemetry { Name }

@@ -5,8 +5,8 @@
 // - `bars_copy`, of each copy that came before the run began. It's left out if it led into a fall.
 // - `is_repeated_by`, of each fall that the run finds, since more copies may come later.
 import ./balance { TiltLimit }
+import ./fall { Fall }
 import ./history { History, max_lag_ms, max_leap_ms }
-import ./run { Fall }
 import ./telemetry { Channel, Point, Sample, Time }
 
 // How the robot had gone down in the last run, by the time on its clock that the new one began.

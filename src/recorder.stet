@@ -1,7 +1,8 @@
 // Turns datagrams into findings. It decides by the server's clock when a run of the robot is over.
 import ./history { History, max_lag_ms, max_leap_ms }
 import ./old_fall { OldFall }
-import ./run { Finding, Run, Settings }
+import ./run { Finding, Run }
+import ./settings { Settings }
 import ./telemetry { Refusal, Sample, Time }
 
 // A run is over after this long without a new sample.

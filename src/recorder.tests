@@ -1,6 +1,6 @@
 import random
+import ./fall { Fall }
 import ./robot { Joint, Robot }
-import ./run { Fall }
 import ./stride { Stride }
 
 fn new_recorder() -> Recorder { Recorder(robot.default_settings) }

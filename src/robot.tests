@@ -1,9 +1,10 @@
 // A simulated robot, for the other tests. Its joints swing 25 degrees each way in every stride.
 import math { tau }
+import ./fall { Fall }
 import ./modes { Modes, Settle }
 import ./normal { Normal, Normals }
 import ./recorder { Recorder }
-import ./run { Fall, Settings }
+import ./settings { Settings }
 import ./stride { Stride }
 import ./telemetry { Point, Sample, Time }
 

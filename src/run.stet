@@ -1,13 +1,14 @@
 // One run of the robot, during which its clock only goes forward. A run reviews its history as that
 // settles, so it sees the samples in order, and cuts out what's worth saving.
-import ./balance { Balance, TiltLimit }
+import ./balance { Balance }
+import ./fall { Fall }
 import ./gait { Gait, run_up_ms, max_stride_ms, Span }
-import ./history { History, Trace }
-import ./modes { Modes, Settle, Timeline }
-import ./normal { Margin }
+import ./history { History }
+import ./modes { Modes }
+import ./settings { Settings }
 import ./stride { Stride }
 import ./telemetry { Channel, Point, Refusal, Sample, Time }
-import ./walk { GoodStride, Lead, Walk }
+import ./walk { GoodStride, Walk }
 
 // A capture shows `run_up_ms` before its trigger, and this much after.
 const aftermath_ms = 2_000
@@ -15,42 +16,6 @@ const aftermath_ms = 2_000
 // This is enough to still hold the longest stride when it's cut out, with the samples around it.
 // Those may be a quarter of a stride to each side, and the tilt that clears them a second late.
 const history_ms = max_stride_ms + max_stride_ms / 2 + run_up_ms + 1_000
-
-pub data Settings {
-  tilt_limit: TiltLimit,
-  foot: Text,
-  margin: Margin,
-  lead: Lead,
-  settle_ms: Settle,
-}
-
-// A fall has its own copy of the samples, so the history can roll on.
-pub type Fall {
-  pub readonly at: Time,
-  pub readonly traces: List<Trace>,
-  pub readonly touchdowns: List<Time>,
-  pub readonly mode_lines: List<Sample>,
-  pub readonly timeline: Timeline,
-  pub readonly foot_interval_ms: Int,
-}
-  claim history.are_distinct(@traces)
-
-pub fn Fall.new(
-  at: Time,
-  take traces: List<Trace>,
-  take touchdowns: List<Time>,
-  take mode_lines: List<Sample> = [],
-  take timeline: Timeline = Timeline(),
-  foot_interval_ms: Int = 0,
-) -> Fall {
-  proved require history.are_distinct(traces)
-
-  Fall { at, traces, touchdowns, mode_lines, timeline, foot_interval_ms }
-}
-
-spec fn Fall.has(self, sample: Sample) -> Bool {
-  history.holds(@traces, sample.channel, sample.point) or @mode_lines.has(sample)
-}
 
 pub type Finding = fall(Fall) | good_stride(GoodStride)
 
@@ -167,7 +132,7 @@ pub fn Run.add(edit self, sample: Sample, edit findings: List<Finding>) fails Re
   claim @review.closed_falls == old @review.closed_falls + fall_times(findings[old findings.size..])
   claim every finding in findings[old findings.size..] {
     if finding is :fall(fall) {
-      shows(fall, @heard) and fall.at + 2_000 < @history.settled_before()
+      fall.shows(@heard) and fall.at + 2_000 < @history.settled_before()
     }
   }
 
@@ -205,7 +170,7 @@ pub fn Run.waiting_modes(self) -> List<Text> { @review.walk.waiting.map(good => 
 pub fn Run.finish(take self, edit findings: List<Finding>) -> History {
   claim (old findings).is_prefix_of(findings)
   claim every finding in findings[old findings.size..] {
-    if finding is :fall(fall) { shows(fall, old @heard) }
+    if finding is :fall(fall) { fall.shows(old @heard) }
   }
 
   claim every finding in findings[old findings.size..] {
@@ -275,7 +240,7 @@ fn Review.advance(edit self, past: History, end: Int, edit findings: List<Findin
   claim @has_none_due()
   claim every finding in findings[old findings.size..] {
     if finding is :fall(fall) {
-      is_cut_from(fall, past)
+      fall.is_cut_from(past)
         and fall.at + 2_000 < end
         and ((old @open_falls).has(fall.at) or fall.at >= old @done_before)
     }
@@ -401,7 +366,7 @@ fn Review.newly_good(edit self, previous: Time?) -> List<Span> {
 fn Review.close_falls(edit self, past: History) -> List<Fall> {
   claim @closed_falls == old @closed_falls + result.map(fall => fall.at)
   claim old @open_falls == result.map(fall => fall.at) + @open_falls
-  claim every fall in result { is_cut_from(fall, past) and fall.at + 2_000 < @done_before }
+  claim every fall in result { fall.is_cut_from(past) and fall.at + 2_000 < @done_before }
   claim every at in @open_falls { at + 2_000 >= @done_before }
 
   var falls = List<Fall>()
@@ -415,7 +380,7 @@ fn Review.close_falls(edit self, past: History) -> List<Fall> {
 }
 
 fn Review.cut_fall(self, past: History, at: Time) -> Fall {
-  claim result.at == at and is_cut_from(result, past)
+  claim result.at == at and result.is_cut_from(past)
   claim every part in result.timeline.stints {
     any stint in @modes.timeline.stints { part.matches_before(at + 2_001, stint) }
   }
@@ -601,19 +566,4 @@ spec fn adds_between(
 
 spec fn adds_only_strides(before: [Finding], after: [Finding]) -> Bool {
   before.is_prefix_of(after) and every i in before.size..after.size { after[i] is :good_stride(_) }
-}
-
-// The fall has each of these samples from 5 seconds before it through 2 after, and no other.
-spec fn shows(fall: Fall, samples: [Sample]) -> Bool {
-  every sample: Sample {
-    fall.has(sample)
-      == (samples.has(sample) and fall.at - 5_000 <= sample.point.at <= fall.at + 2_000)
-  }
-}
-
-// The same, for the samples in a history.
-spec fn is_cut_from(fall: Fall, past: History) -> Bool {
-  every sample: Sample {
-    fall.has(sample) == (past.has(sample) and fall.at - 5_000 <= sample.point.at <= fall.at + 2_000)
-  }
 }

@@ -1,8 +1,10 @@
 // Compares a run with a plain model, which sees all of the samples at once and forgets nothing. The
 // model is written from NOTES.md, and shares no code with the run.
 import random { Rng }
+import ./modes { Settle }
 import ./robot
 import ./telemetry { Angle }
+import ./walk { Lead }
 
 const walk_ms = 80_000
 

@@ -4,8 +4,10 @@ import tasks
 import server/rules
 import ./backlog { Entry, Unsaved }
 import ./capture { Capture }
+import ./fall { Fall }
 import ./normal { Normal, Normals }
-import ./run { Fall, Finding, Settings }
+import ./run { Finding }
+import ./settings { Settings }
 import ./state { database }
 
 const retry_delay = 2s

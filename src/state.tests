@@ -1,5 +1,5 @@
+import ./fall { Fall }
 import ./history { Trace }
-import ./run { Fall }
 import ./telemetry { Point, Time }
 
 fn fall_at(fell_at: Time) -> Capture {
