@@ -4,7 +4,7 @@ must not panic
 
 import ./telemetry { is_in_order, Point, Time }
 
-// Tipping or reporting a fall this soon after either is part of the same fall.
+// Tipping over or a fall line this soon after either is part of the same fall.
 pub const same_fall_ms = 1_000
 
 // A longer gap between tilt samples could hide a fall.
@@ -17,11 +17,11 @@ pub type Balance {
   pub readonly limit: TiltLimit,
   pub readonly latest: Time? = none,
   last_tipped: Time? = none,
-  last_report: Time? = none,
+  last_fall_line: Time? = none,
   upright_since: Time? = none,  // by its tilt alone
   pub readonly seen: ProofOnly<List<Point>> = proof_only([]),
-  pub readonly reports: ProofOnly<List<Point>> = proof_only([]),  // the fall lines
-  pub readonly falls: ProofOnly<List<Time>> = proof_only([]),     // when each one began
+  pub readonly fall_lines: ProofOnly<List<Point>> = proof_only([]),
+  pub readonly falls: ProofOnly<List<Time>> = proof_only([]),  // when each one began
 }
   claim is_in_order(@seen) and @latest == @seen.last()?.at
   claim match @last_tipped {
@@ -29,14 +29,14 @@ pub type Balance {
       and every point in @seen { point.at <= at or not is_tipped(point, @limit) }
     none => every point in @seen { not is_tipped(point, @limit) }
   }
-  claim match @last_report {
-    some(at) => (any report in @reports { report.at == at })
-      and every report in @reports { report.at <= at }
-    none => @reports.size == 0
+  claim match @last_fall_line {
+    some(at) => (any line in @fall_lines { line.at == at })
+      and every line in @fall_lines { line.at <= at }
+    none => @fall_lines.size == 0
   }
-  claim are_the_falls(@falls, @seen, @reports, @limit)
+  claim are_the_falls(@falls, @seen, @fall_lines, @limit)
   claim every at in @falls {
-    (@latest is some(latest) and at <= latest) or (@last_report is some(last) and at <= last)
+    (@latest is some(latest) and at <= latest) or (@last_fall_line is some(last) and at <= last)
   }
 
   // However a fall is told of, it doesn't count twice.
@@ -59,8 +59,8 @@ pub spec fn is_tipped(tilt: Point, limit: Int) -> Bool {
 }
 
 // In the second before this time, there was no fall line, and no tilt reached the limit.
-spec fn follows_calm(at: Int, tilts: [Point], reports: [Point], limit: Int) -> Bool {
-  (every report in reports { report.at < at - 1_000 or report.at >= at }) and every tilt in tilts {
+spec fn follows_calm(at: Int, tilts: [Point], fall_lines: [Point], limit: Int) -> Bool {
+  (every line in fall_lines { line.at < at - 1_000 or line.at >= at }) and every tilt in tilts {
     if at - 1_000 <= tilt.at < at { not is_tipped(tilt, limit) }
   }
 }
@@ -76,29 +76,29 @@ spec fn tips_over(tilt: Point, tilts: [Point], limit: Int) -> Bool {
 
 // These are the times at which falls began, each once and in order. The tilts and the fall lines
 // may be in any order.
-pub spec fn are_the_falls(times: [Time], tilts: [Point], reports: [Point], limit: Int) -> Bool {
+pub spec fn are_the_falls(times: [Time], tilts: [Point], fall_lines: [Point], limit: Int) -> Bool {
   (every j in 0..times.size {
     every i in 0..j { times[i] < times[j] }
   })
     and (every tilt in tilts {
-      if tips_over(tilt, tilts, limit) and follows_calm(tilt.at, tilts, reports, limit) {
+      if tips_over(tilt, tilts, limit) and follows_calm(tilt.at, tilts, fall_lines, limit) {
         times.has(tilt.at)
       }
     })
-    and (every report in reports {
-      if follows_calm(report.at, tilts, reports, limit) { times.has(report.at) }
+    and (every line in fall_lines {
+      if follows_calm(line.at, tilts, fall_lines, limit) { times.has(line.at) }
     })
     and every at in times {
-      follows_calm(at, tilts, reports, limit)
+      follows_calm(at, tilts, fall_lines, limit)
         and ((any tilt in tilts { tilt.at == at and tips_over(tilt, tilts, limit) })
-          or any report in reports { report.at == at })
+          or any line in fall_lines { line.at == at })
     }
 }
 
-pub proof fn order_is_ignored(balance: Balance, tilts: [Point], reports: [Point]) {
+pub proof fn order_is_ignored(balance: Balance, tilts: [Point], fall_lines: [Point]) {
   require every tilt: Point { tilts.has(tilt) == balance.seen.has(tilt) }
-  require every report: Point { reports.has(report) == balance.reports.has(report) }
-  claim are_the_falls(balance.falls, tilts, reports, balance.limit)
+  require every line: Point { fall_lines.has(line) == balance.fall_lines.has(line) }
+  claim are_the_falls(balance.falls, tilts, fall_lines, balance.limit)
 }
 
 // From this index on, no sample reaches the limit, or comes over a second after the one before.
@@ -116,17 +116,17 @@ pub fn Balance.new(limit: TiltLimit) -> Balance { Balance { limit } }
 // Takes the next tilt sample, and returns true if a fall begins with it.
 pub fn Balance.observe(edit self, tilt: Point) -> Bool {
   require if @latest is some(latest) { tilt.at > latest }
-  require if @last_report is some(last) { tilt.at >= last }
-  claim @seen == old @seen + [tilt] and @reports == old @reports
+  require if @last_fall_line is some(last) { tilt.at >= last }
+  claim @seen == old @seen + [tilt] and @fall_lines == old @fall_lines
   claim @latest == tilt.at and @limit == old @limit
 
-  // A fall begins exactly when the robot tips from upright, and hasn't tipped or reported a
-  // fall in the last second.
+  // A fall begins exactly when the robot tips from upright, and hasn't tipped or sent a fall
+  // line in the last second.
   claim result
     == (is_tipped(tilt, @limit)
       and (old @seen).last() is some(previous)
       and not is_tipped(previous, @limit)
-      and (every report in @reports { tilt.at - report.at > 1_000 })
+      and (every line in @fall_lines { tilt.at - line.at > 1_000 })
       and every point in old @seen { tilt.at - point.at > 1_000 or not is_tipped(point, @limit) })
 
   claim @falls == if result { old @falls + [tilt.at] } else { old @falls }
@@ -150,23 +150,23 @@ pub fn Balance.observe(edit self, tilt: Point) -> Bool {
 
 // Takes the next fall line, and returns true if a fall begins with it. It goes ahead of a tilt
 // sample in the same millisecond.
-pub fn Balance.observe_report(edit self, report: Point) -> Bool {
-  require if @latest is some(latest) { report.at > latest }
-  require if @last_report is some(last) { report.at > last }
-  claim @reports == old @reports + [report] and @seen == old @seen and @limit == old @limit
-  claim result == follows_calm(report.at, @seen, @reports, @limit)
-  claim @falls == if result { old @falls + [report.at] } else { old @falls }
+pub fn Balance.observe_fall_line(edit self, line: Point) -> Bool {
+  require if @latest is some(latest) { line.at > latest }
+  require if @last_fall_line is some(last) { line.at > last }
+  claim @fall_lines == old @fall_lines + [line] and @seen == old @seen and @limit == old @limit
+  claim result == follows_calm(line.at, @seen, @fall_lines, @limit)
+  claim @falls == if result { old @falls + [line.at] } else { old @falls }
 
-  is_fall = not @is_still_falling(report.at)
-  @reports = proof_only(@reports + [report])
-  @last_report = report.at
-  if is_fall { @falls = proof_only(@falls + [report.at]) }
+  is_fall = not @is_still_falling(line.at)
+  @fall_lines = proof_only(@fall_lines + [line])
+  @last_fall_line = line.at
+  if is_fall { @falls = proof_only(@falls + [line.at]) }
   is_fall
 }
 
 fn Balance.is_still_falling(self, at: Time) -> Bool {
   (@last_tipped is some(tipped) and at - tipped <= same_fall_ms)
-    or (@last_report is some(reported) and at - reported <= same_fall_ms)
+    or (@last_fall_line is some(line_at) and at - line_at <= same_fall_ms)
 }
 
 // Whether a tilt sample at this time would be too late to show that the robot stayed upright.
@@ -183,7 +183,7 @@ pub fn Balance.is_interrupted_by(self, tilt: Point) -> Bool {
 // none can still come.
 pub spec fn Balance.is_clear(self, start: Int, end: Int) -> Bool {
   (@latest is some(latest) and latest >= end)
-    and (every report in @reports { report.at < start or report.at > end })
+    and (every line in @fall_lines { line.at < start or line.at > end })
     and every point in @seen {
       if start <= point.at <= end { not is_tipped(point, @limit) }
     }
@@ -195,7 +195,7 @@ pub spec fn Balance.extends(self, earlier: Balance) -> Bool {
     and if earlier.latest is some(then) {
       (@latest is some(now) and now >= then)
         and (every point in @seen { point.at > then or earlier.seen.has(point) })
-        and every report in @reports { report.at > then or earlier.reports.has(report) }
+        and every line in @fall_lines { line.at > then or earlier.fall_lines.has(line) }
     }
 }
 
@@ -203,16 +203,16 @@ pub spec fn Balance.extends(self, earlier: Balance) -> Bool {
 pub spec fn Balance.was_down_since(self, start: Int) -> Bool {
   claim result
     == ((any point in @seen { point.at >= start and is_tipped(point, @limit) })
-      or any report in @reports { report.at >= start })
+      or any line in @fall_lines { line.at >= start })
 
   (@last_tipped is some(tipped) and tipped >= start)
-    or (@last_report is some(reported) and reported >= start)
+    or (@last_fall_line is some(line_at) and line_at >= start)
 }
 
 // The robot went down from `start` on, before any upright sample had reached `end`.
 pub spec fn Balance.went_down_before_reaching(self, start: Int, end: Int) -> Bool {
-  (any report in @reports {
-    report.at >= start and every point in @seen { point.at >= report.at or point.at < end }
+  (any line in @fall_lines {
+    line.at >= start and every point in @seen { point.at >= line.at or point.at < end }
   })
     or any tipped in @seen {
       is_tipped(tipped, @limit)
@@ -222,10 +222,10 @@ pub spec fn Balance.went_down_before_reaching(self, start: Int, end: Int) -> Boo
 }
 
 // The tilt samples cover `start` through `end`, and show the robot upright from then until now.
-// It has reported no fall since.
+// It has sent no fall line since.
 pub spec fn Balance.was_seen_upright(self, start: Int, end: Int) -> Bool {
   (@seen.last() is some(last) and last.at >= end)
-    and (every report in @reports { report.at < start })
+    and (every line in @fall_lines { line.at < start })
     and any first in 0..@seen.size {
       @seen[first].at <= start and is_upright_from(@seen, first, @limit)
     }
@@ -239,8 +239,8 @@ pub fn Balance.stayed_upright(self, start: Int, end: Int) -> Bool {
   @on_feet_since() is some(since) and since <= start and @latest is some(latest) and latest >= end
 }
 
-// Since when the robot has been seen upright, and hasn't reported a fall.
+// Since when the robot has been seen upright, and hasn't sent a fall line.
 pub fn Balance.on_feet_since(self) -> Int? {
   since = try @upright_since
-  if @last_report is some(at) and at >= since { at + 1 } else { since }
+  if @last_fall_line is some(at) and at >= since { at + 1 } else { since }
 }

@@ -224,14 +224,14 @@ fn highest_knees(
   end: Int,
   tilt_at: fn(Int) -> Int?,
   knee_at: fn(Int) -> Int,
-  reports_at: Int? = none,
+  fall_line_at: Int? = none,
 ) -> List<Int?> {
   var lines = List<Text>()
   for at in 0..end by 10 {
     lines.push("{at} foot left {if at % 1_000 < 600 { "down" } else { "up" }}")
     if tilt_at(at) is some(tilt) { lines.push("{at} tilt {tilt}") }
     if at % 200 == 100 { lines.push("{at} joint knee {knee_at(at)}") }
-    if reports_at == at { lines.push("{at} fall") }
+    if fall_line_at == at { lines.push("{at} fall") }
   }
 
   strides_from(lines).map(good => good.shapes.get("knee")?.max().map(angle => Int(angle)))
@@ -272,11 +272,11 @@ test "a sample that led into a fall doesn't shape the stride that follows the re
 
 test "a sample that led into a reported fall shapes neither the stride before nor the one after" {
   (late, last) = each((12_100, none), (12_110, some(2_000)))
-  expect highest_knees(15_000, _ => 2, at => if at < 7_100 { 0 } else { 40 }, reports_at: late)
+  expect highest_knees(15_000, _ => 2, at => if at < 7_100 { 0 } else { 40 }, fall_line_at: late)
     == [0, 0, 0, 0, last]
 
   (early, first) = each((2_900, none), (2_890, some(2_000)))
-  expect highest_knees(11_000, _ => 2, at => if at <= 2_900 { 40 } else { 0 }, reports_at: early)
+  expect highest_knees(11_000, _ => 2, at => if at <= 2_900 { 40 } else { 0 }, fall_line_at: early)
     == [first, 0]
 }
 
@@ -507,12 +507,13 @@ test "a new run finds the same, in whatever order its first datagrams arrive" (s
 
 test "copies of a fall don't save it again, in any order with a late sample from then on" (
   seed: u64,
-  is_reported: Bool,
+  has_fall_line: Bool,
 ) {
   var rng = random.new(seed), recorder = new_recorder()
   now = Clock.monotonic()
-  var lines = List.filled_by(60, i => "{100 * i} tilt {if i < 40 or is_reported { 2 } else { 80 }}")
-  if is_reported { lines.insert(41, "4000 fall") }
+  var lines =
+    List.filled_by(60, i => "{100 * i} tilt {if i < 40 or has_fall_line { 2 } else { 80 }}")
+  if has_fall_line { lines.insert(41, "4000 fall") }
   recorder.receive(lines.join("\n"), now)
 
   var late: List<Text> = ["{4_000 + [0, 0, 1, 100, 500][rng.below(5)]} joint knee 1"]

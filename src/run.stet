@@ -40,7 +40,7 @@ pub type Run {
 
   // So is each fall line.
   claim every point: Point {
-    @review.balance.reports.has(point)
+    @review.balance.fall_lines.has(point)
       == (@heard.has(Sample { channel: :fall, point }) and point.at < @history.settled_before())
   }
 
@@ -74,15 +74,15 @@ type Review {
   done_before: Int,
   open_falls: List<Time> = [],  // These are waiting for their aftermath.
 
-  // These are waiting for the samples just after them to be cleared.
-  good_strides: List<Span> = [],
+  // These are good, but are waiting for the samples just after them to be cleared.
+  uncut_strides: List<Span> = [],
   closed_falls: ProofOnly<List<Time>> = proof_only([]),  // These have been handed over.
   cut_strides: ProofOnly<List<Span>> = proof_only([]),   // These have been given to a walk.
   gait_strides: ProofOnly<List<Span>> = proof_only([]),  // Of those, these weren't standing.
   taught: ProofOnly<List<Span>> = proof_only([]),        // These have been handed over.
 }
   claim @balance.falls == @closed_falls + @open_falls
-  claim every span in @good_strides { @balance.stayed_upright(span.start, span.end + 5_000) }
+  claim every span in @uncut_strides { @balance.stayed_upright(span.start, span.end + 5_000) }
 
   // The robot has stayed up ever since each waiting stride began.
   claim every good in @walk.waiting {
@@ -99,7 +99,7 @@ type Review {
       and latest >= span.end
   }
 
-  // Only tipping over or reporting a fall within its lead costs a stride.
+  // Only tipping over or a fall line within its lead costs a stride.
   claim every span in @cut_strides {
     @taught.has(span)
       or @walk.holds(span)
@@ -177,11 +177,11 @@ pub fn Run.finish(take self, edit findings: List<Finding>) -> History {
     if finding is :good_stride(good) { not (old self).leads_into_fall(good) }
   }
 
-  // Each stride that was waiting teaches, unless the robot tipped over or reported a fall after it.
+  // Each stride that was waiting teaches, unless the robot tipped over or sent a fall line since.
   claim every span in old @review.cut_strides {
     (old @review.taught).has(span)
       or teaches(findings[old findings.size..], span)
-      or (any report in points_in(old @heard, :fall) { report.at >= span.end })
+      or (any line in points_in(old @heard, :fall) { line.at >= span.end })
       or any tilt in points_in(old @heard, :tilt) {
         tilt.at >= span.end and balance.is_tipped(tilt, old @review.balance.limit)
       }
@@ -198,7 +198,7 @@ pub fn Run.finish(take self, edit findings: List<Finding>) -> History {
   var last_review = take @review
   last_review.advance(@history, @history.newest + aftermath_ms + 1, edit findings)
   prove every tilt in last_review.balance.seen { points_in(old @heard, :tilt).has(tilt) }
-  prove every report in last_review.balance.reports { points_in(old @heard, :fall).has(report) }
+  prove every line in last_review.balance.fall_lines { points_in(old @heard, :fall).has(line) }
   spec reviewed = findings
   spec last_walk = last_review.walk
   hand_over(last_review.walk.take_all(), edit findings)
@@ -222,8 +222,8 @@ fn Review.advance(edit self, past: History, end: Int, edit findings: List<Findin
   claim @done_before == end and @balance.limit == old @balance.limit
   claim adds_between(old @balance.seen, @balance.seen, past.samples(:tilt), old @done_before, end)
   claim adds_between(
-    old @balance.reports,
-    @balance.reports,
+    old @balance.fall_lines,
+    @balance.fall_lines,
     past.samples(:fall),
     old @done_before,
     end,
@@ -254,7 +254,7 @@ fn Review.advance(edit self, past: History, end: Int, edit findings: List<Findin
   for line in past.mode_lines_between(start, end) { @modes.observe(line) }
 
   @follow_balance(past, start, end, edit findings)
-  @teach(past, edit findings, can_wait: not @balance.is_overdue(end))
+  @advance_strides(past, edit findings, can_wait: not @balance.is_overdue(end))
   spec strides = findings[old findings.size..]
   falls = @close_falls(past)
   spec added = falls.map(fall => Finding.fall(fall))
@@ -273,21 +273,21 @@ fn Review.follow_balance(
 ) {
   proved require start <= end
   claim adds_between(old @balance.seen, @balance.seen, past.samples(:tilt), start, end)
-  claim adds_between(old @balance.reports, @balance.reports, past.samples(:fall), start, end)
+  claim adds_between(old @balance.fall_lines, @balance.fall_lines, past.samples(:fall), start, end)
   claim @has_moved_on(old self, old findings, findings, start)
 
   var reached = start
-  reports = past.points(:fall, start, end)
-  for index, report in reports {
-    invariant reached == if index == 0 { start } else { reports[index - 1].at }
+  fall_lines = past.points(:fall, start, end)
+  for index, line in fall_lines {
+    invariant reached == if index == 0 { start } else { fall_lines[index - 1].at }
     invariant start <= reached <= end
-    invariant @balance.reports == old @balance.reports + reports[..index]
+    invariant @balance.fall_lines == old @balance.fall_lines + fall_lines[..index]
     invariant adds_between(old @balance.seen, @balance.seen, past.samples(:tilt), start, reached)
     invariant @has_moved_on(old self, old findings, findings, start)
 
-    @follow_tilt(past, reached, report.at, edit findings)
-    @take_report(past, report, edit findings)
-    reached = report.at
+    @follow_tilt(past, reached, line.at, edit findings)
+    @follow_fall_line(past, line, edit findings)
+    reached = line.at
   }
 
   @follow_tilt(past, reached, end, edit findings)
@@ -301,7 +301,7 @@ fn Review.follow_tilt(
   end: Int,
   edit findings: List<Finding>,
 ) {
-  claim @balance.reports == old @balance.reports
+  claim @balance.fall_lines == old @balance.fall_lines
   claim adds_between(old @balance.seen, @balance.seen, past.samples(:tilt), start, end)
   claim @has_moved_on(old self, old findings, findings, start)
 
@@ -318,25 +318,26 @@ fn Review.follow_tilt(
 
     // A stride can teach ahead of standing that came before it. Teaching between any two samples
     // keeps that order the same however they arrived.
-    @teach(past, edit findings, can_wait: not @balance.is_interrupted_by(tilt))
+    @advance_strides(past, edit findings, can_wait: not @balance.is_interrupted_by(tilt))
     previous = @balance.latest
     if balance.reaches_limit(tilt, @balance.limit) { @walk = Walk(@walk.lead) }
     if @balance.observe(tilt) { @open_falls.push(tilt.at) }
 
     // Any stride that's still to be cut out is still good, since this sample didn't interrupt it.
-    prove every span in @good_strides { @balance.stayed_upright(span.start, span.end + 5_000) }
-    @good_strides.append(@newly_good(previous))
+    prove every span in @uncut_strides { @balance.stayed_upright(span.start, span.end + 5_000) }
+    @uncut_strides.append(@newly_good(previous))
   }
 }
 
 // A fall line ends the walk, as tipping over does.
-fn Review.take_report(edit self, past: History, report: Point, edit findings: List<Finding>) {
-  claim @balance.reports == old @balance.reports + [report] and @balance.seen == old @balance.seen
-  claim @has_moved_on(old self, old findings, findings, report.at)
+fn Review.follow_fall_line(edit self, past: History, line: Point, edit findings: List<Finding>) {
+  claim @balance.fall_lines == old @balance.fall_lines + [line]
+    and @balance.seen == old @balance.seen
+  claim @has_moved_on(old self, old findings, findings, line.at)
 
-  @teach(past, edit findings, can_wait: false)
+  @advance_strides(past, edit findings, can_wait: false)
   @walk = Walk(@walk.lead)
-  if @balance.observe_report(report) { @open_falls.push(report.at) }
+  if @balance.observe_fall_line(line) { @open_falls.push(line.at) }
 }
 
 // Returns the strides that the latest tilt sample has shown to be good, in order, given the time of
@@ -400,22 +401,30 @@ fn Review.cut_fall(self, past: History, at: Time) -> Fall {
   )
 }
 
-// A stride's ends are interpolated from samples that lie outside it, and those mustn't lead into a
-// fall either. So a good stride is cut out once they're all cleared, or no more can be. It then
-// teaches when the walk says that it's due.
-fn Review.teach(edit self, past: History, edit findings: List<Finding>, can_wait: Bool) {
+// Cuts out the good strides that are ready, and hands over those that are due to teach.
+fn Review.advance_strides(edit self, past: History, edit findings: List<Finding>, can_wait: Bool) {
   claim adds_only_strides(old findings, findings)
   claim @walk.lead == old @walk.lead and @has_cleared(findings[old findings.size..])
   claim @has_taught(old @taught, findings[old findings.size..])
   claim @has_none_due()
 
   // A good stride only stops waiting here by teaching.
-  claim findings.size + @good_strides.size + @walk.waiting.size
-    == old findings.size + old @good_strides.size + old @walk.waiting.size
+  claim findings.size + @uncut_strides.size + @walk.waiting.size
+    == old findings.size + old @uncut_strides.size + old @walk.waiting.size
   claim (old @cut_strides).is_prefix_of(@cut_strides)
-  claim can_wait or @good_strides.is_empty()
+  claim can_wait or @uncut_strides.is_empty()
 
-  while @good_strides.first() is some(span) {
+  @cut_ready_strides(past, can_wait)
+  due = @walk.take_due(@balance.latest else return)
+  @taught = proof_only(@taught + due.map(good => good.span))
+  hand_over(due, edit findings)
+}
+
+// A stride's ends are interpolated from samples that lie outside it, and those mustn't lead into a
+// fall either. So a good stride is cut out once they're all cleared, or no more can be. The walk
+// then holds it until it's due.
+fn Review.cut_ready_strides(edit self, past: History, can_wait: Bool) {
+  while @uncut_strides.first() is some(span) {
     last = span.end + stride.max_gap_ms(span)
     if can_wait and not @balance.stayed_upright(span.start, last + run_up_ms) { break }
     cut = @cut_stride(past, span)
@@ -423,12 +432,8 @@ fn Review.teach(edit self, past: History, edit findings: List<Finding>, can_wait
       proof_only(if cut.mode == "stand" { @gait_strides } else { @gait_strides + [span] })
     @walk.add(span, cut)
     @cut_strides = proof_only(@cut_strides + [span])
-    _ = @good_strides.remove(0)
+    _ = @uncut_strides.remove(0)
   }
-
-  due = @walk.take_due(@balance.latest else return)
-  @taught = proof_only(@taught + due.map(good => good.span))
-  hand_over(due, edit findings)
 }
 
 fn hand_over(take strides: List<GoodStride>, edit findings: List<Finding>) {

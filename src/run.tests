@@ -124,13 +124,13 @@ fn points_of(
 fn tips(tilt: Point) -> Bool { tilt.value.abs() >= 4_500 }
 
 // Each time that the robot was down, by its tilt or by its own word.
-fn model_down_times(tilts: [Point], reports: [Point]) -> List<Int> {
-  (tilts.filter(tips) + reports).map(point => Int(point.at)).sorted()
+fn model_down_times(tilts: [Point], fall_lines: [Point]) -> List<Int> {
+  (tilts.filter(tips) + fall_lines).map(point => Int(point.at)).sorted()
 }
 
-fn model_fall_times(tilts: [Point], reports: [Point]) -> List<Int> {
-  down = model_down_times(tilts, reports)
-  var triggers = reports.map(report => Int(report.at))
+fn model_fall_times(tilts: [Point], fall_lines: [Point]) -> List<Int> {
+  down = model_down_times(tilts, fall_lines)
+  var triggers = fall_lines.map(line => Int(line.at))
   for index, tilt in tilts {
     if index > 0 and tips(tilt) and not tips(tilts[index - 1]) { triggers.push_unique(tilt.at) }
   }
@@ -139,7 +139,7 @@ fn model_fall_times(tilts: [Point], reports: [Point]) -> List<Int> {
 }
 
 // The first and last time of each unbroken stretch of upright samples. A fall line breaks one too.
-fn model_upright(tilts: [Point], reports: [Point]) -> List<(Int, Int)> {
+fn model_upright(tilts: [Point], fall_lines: [Point]) -> List<(Int, Int)> {
   var stretches = List<(Int, Int)>()
   for index, tilt in tilts {
     if tips(tilt) { continue }
@@ -152,12 +152,12 @@ fn model_upright(tilts: [Point], reports: [Point]) -> List<(Int, Int)> {
     }
   }
 
-  for report in reports {
-    index = stretches.find_where(((first, last)) => first <= report.at <= last) else continue
-    stretches.insert(index + 1, (report.at + 1, stretches[index].1))
+  for line in fall_lines {
+    index = stretches.find_where(((first, last)) => first <= line.at <= last) else continue
+    stretches.insert(index + 1, (line.at + 1, stretches[index].1))
 
     // Only a tilt sample can show that the robot was still upright.
-    stretches[index].1 = tilts.last_where(tilt => tilt.at < report.at)?.at else -1
+    stretches[index].1 = tilts.last_where(tilt => tilt.at < line.at)?.at else -1
   }
 
   stretches
@@ -412,7 +412,7 @@ test "modes teach in the same order, however the samples arrive" (seed: u64) {
 }
 
 // Returns how many more falls there are for the fall lines, and how many fewer good strides.
-fn compare_reports_with_model(seed: u64, lead: Lead, names_modes: Bool) -> (Int, Int) {
+fn compare_fall_lines_with_model(seed: u64, lead: Lead, names_modes: Bool) -> (Int, Int) {
   var rng = random.new(seed)
   var samples = random_walk(200, edit rng)
   if names_modes { samples.append(random_mode_lines(edit rng)) }
@@ -423,12 +423,12 @@ fn compare_reports_with_model(seed: u64, lead: Lead, names_modes: Bool) -> (Int,
 }
 
 test "a run that reports falls agrees with the model" (seed: u64, lead: Lead, names_modes: Bool) {
-  _ = compare_reports_with_model(seed, lead, names_modes)
+  _ = compare_fall_lines_with_model(seed, lead, names_modes)
 }
 
 test "the random fall lines make plenty of captures, and keep plenty of strides from teaching" {
   names_modes = each(false, true)
-  changes = List.filled_by(40, seed => compare_reports_with_model(u64(seed), 10, names_modes))
+  changes = List.filled_by(40, seed => compare_fall_lines_with_model(u64(seed), 10, names_modes))
   expect changes.sum(each => each.0) >= 40 and changes.sum(each => each.1) >= 100
 }
 
