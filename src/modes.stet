@@ -14,7 +14,7 @@ pub type Settle = Int where 0 <= it <= 5_000
 // Standing is cut into strides of this length.
 pub const second_ms = 1_000
 
-const end_of_time = 1 << 48
+pub const end_of_time = 1 << 48
 
 // The robot was in this mode from `start`, and before `end`. Only a change ends a stint.
 pub data Stint { mode: Text, start: Time, settled_at: Int, end: Int = end_of_time }

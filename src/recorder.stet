@@ -1,7 +1,8 @@
 // Turns datagrams into findings. It decides by the server's clock when a run of the robot is over.
+import ./finding { Finding }
 import ./history { History, max_lag_ms, max_leap_ms }
 import ./old_fall { OldFall }
-import ./run { Finding, Run }
+import ./run { Run }
 import ./settings { Settings }
 import ./telemetry { Refusal, Sample, Time }
 

@@ -5,8 +5,8 @@ import server/rules
 import ./backlog { Entry, Unsaved }
 import ./capture { Capture }
 import ./fall { Fall }
+import ./finding { Finding }
 import ./normal { Normal, Normals }
-import ./run { Finding }
 import ./settings { Settings }
 import ./state { database }
 
