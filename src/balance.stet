@@ -2,7 +2,8 @@
 // upright.
 must not panic
 
-import ./telemetry { is_in_order, Point, Time }
+import ./series { is_in_order }
+import ./telemetry { Point, Time }
 
 // Tipping over or a fall line this soon after either is part of the same fall.
 pub const same_fall_ms = 1_000

@@ -5,10 +5,10 @@
 // matched at whichever likely pace fits its joints best.
 import ./fall { Fall }
 import ./gait { max_stride_ms }
-import ./history
 import ./modes { Stint }
 import ./normal { Band, Normal }
 import ./rhythm { Rhythm, Segment }
+import ./series
 import ./stride { steps }
 import ./telemetry { Point, Time }
 
@@ -35,6 +35,7 @@ pub type Fitter {
 
 // A joint's samples, and its range at each step.
 type Joint { points: [Point], bands: [Band] }
+  claim series.is_in_order(@points)
 
 pub fn Fitter.new(fall: Fall, stint: Stint, learned: Normal) -> Fitter {
   require not learned.lengths_ms.is_empty()
@@ -43,7 +44,7 @@ pub fn Fitter.new(fall: Fall, stint: Stint, learned: Normal) -> Fitter {
   var joints = List<Joint>()
   for trace in fall.traces {
     bands = learned.bands_for(trace.channel) else continue
-    joints.push(Joint { points: history.between(trace.points, stint.settled_at, stint.end), bands })
+    joints.push(Joint { points: series.between(trace.points, stint.settled_at, stint.end), bands })
   }
 
   Fitter {
@@ -162,7 +163,7 @@ fn Fitter.best_of(self, rhythms: [Rhythm], start: Int, end: Int) -> Segment {
 
   var totals = List.filled(candidates.size, 0)
   for joint in @joints {
-    points = history.between(joint.points, start, end)
+    points = series.between(joint.points, start, end)
     if points.is_empty() { continue }
     for index, candidate in candidates { totals[index] += misfit(points, joint.bands, candidate) }
   }
@@ -201,7 +202,7 @@ type Outcome = left_range(Time) | kept_striding | may_have_held_still
 fn Joint.follow(self, strides: [Segment]) -> Outcome {
   var common = Band { low: Int.min_value(), high: Int.max_value() }
   for segment in strides {
-    for point in history.between(@points, segment.start, segment.end) {
+    for point in series.between(@points, segment.start, segment.end) {
       band = @bands[segment.rhythm.step(point.at)]
       if not band.has(point.value) { return :left_range(point.at) }
       common = Band { low: max(common.low, band.low), high: min(common.high, band.high) }

@@ -1,5 +1,6 @@
 // The rolling history. It puts each channel's samples in order, however the network delivered them.
-import ./telemetry { Channel, is_in_order, Point, Refusal, Sample, Time }
+import ./series { between, drop_before, is_in_order }
+import ./telemetry { Channel, Point, Refusal, Sample, Time }
 
 // Joints and feet share these places. Tilt and fall lines have one more each.
 const shared_places = 127
@@ -29,20 +30,14 @@ pub spec fn are_distinct(traces: [Trace]) -> Bool {
   }
 }
 
-pub spec fn are_in_order(lines: [Sample]) -> Bool {
-  every j in 0..lines.size {
-    every i in 0..j { lines[i].point.at < lines[j].point.at }
-  }
-}
-
 // A channel has one sample for each millisecond at most, which bounds the memory that it takes.
 pub type History {
   channels: Map<Channel, List<Point>>,
-  pub readonly mode_lines: List<Sample> = [],  // These are one sensor's, whatever they name.
+  pub readonly mode_lines: List<Sample> = [],  // These are one series, whatever they name.
   pub readonly newest: Time,
 }
   claim @channels.has(:tilt) and @channels.has(:fall)
-  claim are_in_order(@mode_lines)
+  claim is_in_order(@mode_lines)
   claim every channel, _ in @channels { channel is not :mode(_) }
   claim every line in @mode_lines { line.channel is :mode(_) }
   claim every _, points in @channels { is_in_order(points) }
@@ -108,19 +103,14 @@ pub fn History.add(edit self, sample: Sample) fails Refusal {
 
   Sample { channel, point } = sample
   if not @fits_clock(point.at) { fail :off_clock }
-  if channel is :mode(_) {
-    index = count_lines_before(@mode_lines, point.at)
-    if @mode_lines.get(index)?.point.at == point.at { fail :repeated }
-    @mode_lines.insert(index, sample)
+  is_new = if channel is :mode(_) {
+    series.insert(edit @mode_lines, sample)
   } else {
     if @channels.size >= max_channels and not @channels.has(channel) { fail :too_many_channels }
-
-    edit points = @channels.get_or_insert(channel, [])
-    index = count_before(points, point.at)
-    if points.get(index)?.at == point.at { fail :repeated }
-    points.insert(index, point)
+    series.insert(edit @channels.get_or_insert(channel, []), point)
   }
 
+  if not is_new { fail :repeated }
   @newest = max(@newest, point.at)
 }
 
@@ -139,7 +129,7 @@ pub fn History.mode_lines_between(self, start: Int, end: Int) -> [Sample] {
     result.has(line) == (@mode_lines.has(line) and start <= line.point.at < end)
   }
 
-  @mode_lines[count_lines_before(@mode_lines, start)..count_lines_before(@mode_lines, end)]
+  between(@mode_lines, start, end)
 }
 
 // Returns a channel's samples from `start`, and before `end`.
@@ -188,42 +178,7 @@ pub fn History.forget_before(edit self, time: Int) {
     @mode_lines.has(line) == ((old @mode_lines).has(line) and line.point.at >= time)
   }
 
-  @mode_lines.remove_range(0, count_lines_before(@mode_lines, time))
+  drop_before(edit @mode_lines, time)
   for _, edit points in @channels { drop_before(edit points, time) }
   @channels.retain((channel, points) => channel is :tilt | :fall or not points.is_empty())
-}
-
-fn drop_before(edit points: List<Point>, time: Int) {
-  proved require is_in_order(points)
-  claim is_in_order(points)
-  claim every point: Point {
-    points.has(point) == ((old points).has(point) and point.at >= time)
-  }
-
-  points.remove_range(0, count_before(points, time))
-}
-
-// The points have to be in order.
-pub fn between(points: [Point], start: Int, end: Int) -> [Point] {
-  require start <= end
-
-  points[count_before(points, start)..count_before(points, end)]
-}
-
-fn count_before(points: [Point], time: Int) -> Int {
-  claim 0 <= result <= points.size
-  claim if is_in_order(points) {
-    every i, point in points { (i < result) == (point.at < time) }
-  }
-
-  points.partition_point(point => point.at < time)
-}
-
-fn count_lines_before(lines: [Sample], time: Int) -> Int {
-  claim 0 <= result <= lines.size
-  claim if are_in_order(lines) {
-    every i, line in lines { (i < result) == (line.point.at < time) }
-  }
-
-  lines.partition_point(line => line.point.at < time)
 }

@@ -7,6 +7,7 @@
 import ./balance { TiltLimit }
 import ./fall { Fall }
 import ./history { History, max_lag_ms, max_leap_ms }
+import ./series
 import ./telemetry { Channel, Point, Sample, Time }
 
 // How the robot had gone down in the last run, by the time on its clock that the new one began.
@@ -62,7 +63,7 @@ fn triggers_of(fall: Fall) -> List<Sample> {
 // The fall's samples of one channel, from `start` through its trigger.
 fn samples_of(fall: Fall, channel: Channel, start: Int) -> List<Sample> {
   trace = fall.traces.first_where(each => each.channel == channel) else return []
-  as_samples(channel, history.between(trace.points, start, fall.at + 1))
+  as_samples(channel, series.between(trace.points, start, fall.at + 1))
 }
 
 fn as_samples(channel: Channel, points: [Point]) -> List<Sample> {

@@ -1,6 +1,8 @@
 // What the robot sends. A datagram is text, with a sample on each line.
 must not panic
 
+import ./series { Timed }
+
 const max_name_size = 32
 const max_angle = 100_000_000  // A million degrees leaves room for a joint that keeps turning.
 
@@ -33,10 +35,12 @@ pub const foot_down = 1
 pub data Point { at: Time, value: Angle }
 pub data Sample { channel: Channel, point: Point }
 
-pub spec fn is_in_order(points: [Point]) -> Bool {
-  every j in 0..points.size {
-    every i in 0..j { points[i].at < points[j].at }
-  }
+pub Point is Timed {
+  fn time(self) -> Int { @at }
+}
+
+pub Sample is Timed {
+  fn time(self) -> Int { @point.at }
 }
 
 // Why a line wasn't recorded.
