@@ -19,7 +19,8 @@ pub data Report {
   other_joints: List<OtherJoint>,
 }
 
-pub data Capture { report: Report, tracks: List<Track>, mode_tracks: List<Track> }
+// The tracks are in the order that `samples` prints them.
+pub data Capture { report: Report, tracks: List<Track> }
 
 spec fn times_listed(name: Text, departures: [Departure], others: [OtherJoint]) -> Int {
   departures.count(departed => departed.joint == name) + others.count(other => other.joint == name)
@@ -56,10 +57,17 @@ spec fn OtherJoint.describes(self, readings: [Reading]) -> Bool {
 }
 
 pub fn Capture.new(fall: Fall, learned: Normals, recorded: Moment) -> Capture {
-  // It keeps all of the fall's samples.
-  claim result.report.fell_at == fall.at and result.tracks.size == fall.traces.size
-  claim every i, track in result.tracks {
-    track.is_made_from(fall.traces[i], fall.timeline, learned)
+  // It keeps each of the fall's traces once, and any other track is of mode lines.
+  claim result.report.fell_at == fall.at
+  claim result.tracks.count(track => track.channel is not :mode(_))
+    == fall.traces.count(trace => trace.channel is not :mode(_))
+  claim every trace in fall.traces {
+    any track in result.tracks { track.is_made_from(trace, fall.timeline, learned) }
+  }
+
+  claim every track in result.tracks {
+    track.channel is :mode(_)
+      or any trace in fall.traces { track.is_made_from(trace, fall.timeline, learned) }
   }
 
   // Each joint that has samples is listed once, and nothing else is.
@@ -125,6 +133,22 @@ pub fn Capture.new(fall: Fall, learned: Normals, recorded: Moment) -> Capture {
     }
   }
 
+  prove every departed in departures {
+    any track in tracks {
+      track.channel == :joint(departed.joint) and departed.is_first_in(track.readings)
+    }
+  }
+
+  prove every other in other_joints {
+    any track in tracks {
+      track.channel == :joint(other.joint) and other.describes(track.readings)
+    }
+  }
+
+  prove every other in other_joints {
+    if other.last_compared is some(at) { was_in_range(tracks, other.joint, at) }
+  }
+
   mode = fall.timeline.named_at(fall.at)
   good_strides: Size = learned.get(mode else modes.walking)?.lengths_ms.size else 0
   report = Report {
@@ -136,7 +160,30 @@ pub fn Capture.new(fall: Fall, learned: Normals, recorded: Moment) -> Capture {
     other_joints,
   }
 
-  Capture { report, tracks, mode_tracks: mode_tracks(fall.mode_lines) }
+  spec traced = tracks
+  printed = in_printing_order(tracks, mode_tracks(fall.mode_lines))
+  prove every track in traced { printed.has(track) }
+  prove every departed in departures {
+    departed.at - departed.interval_ms < began
+      or was_heard(printed, departed.joint, departed.at - departed.interval_ms, departed.at)
+  }
+
+  Capture { report, tracks: printed }
+}
+
+// The sensors keep their order, and are followed by the mode lines and then the fall lines.
+fn in_printing_order(take traced: List<Track>, take named: List<Track>) -> List<Track> {
+  claim is_permutation(result, old traced + old named)
+  claim every track in old traced { result.has(track) }
+
+  var tracks = traced + named
+  tracks.sort_by(track => match track.channel {
+    :joint(_) | :tilt | :foot(_) => 0
+    :mode(_) => 1
+    :fall => 2
+  })
+
+  tracks
 }
 
 // A new track begins whenever the name changes, so the lines stay in order of time.

@@ -13,6 +13,7 @@ pub type Fall {
   pub readonly foot_interval_ms: Int,
 }
   claim history.are_distinct(@traces)
+  claim every line in @mode_lines { line.channel is :mode(_) }
 
 pub fn Fall.new(
   at: Time,
@@ -23,6 +24,7 @@ pub fn Fall.new(
   foot_interval_ms: Int = 0,
 ) -> Fall {
   proved require history.are_distinct(traces)
+  proved require every line in mode_lines { line.channel is :mode(_) }
 
   Fall { at, traces, touchdowns, mode_lines, timeline, foot_interval_ms }
 }

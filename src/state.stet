@@ -62,17 +62,7 @@ pub fn State.add_capture(edit self, added: Capture) -> Int {
 
   number = latest + 1
   @reports.insert(number, added.report)
-  var sensors = 0
-  for track in added.tracks {
-    if track.channel is :fall { continue }
-    @tracks.insert((number, sensors), track)
-    sensors += 1
-  }
-
-  // Tracks are fetched in this order, which ends with the fall lines.
-  for index, track in added.mode_tracks + added.tracks.filter(each => each.channel is :fall) {
-    @tracks.insert((number, sensors + index), track)
-  }
+  for index, track in added.tracks { @tracks.insert((number, index), track) }
 
   number
 }
