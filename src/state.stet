@@ -67,7 +67,8 @@ pub fn State.add_capture(edit self, added: Capture) -> Int {
   number
 }
 
-// `first` is the number of the batch's first stride. Does nothing if that's already saved.
+// `first` is the number of the batch's first stride. Does nothing if that's already saved, so that
+// a save which is tried again doesn't teach twice.
 pub fn State.add_batch(edit self, foot: Str, first: Int, batch: Batch) {
   if first <= @strides_learned { return }
 
@@ -78,12 +79,9 @@ pub fn State.add_batch(edit self, foot: Str, first: Int, batch: Batch) {
   for index, good in batch.strides { @add_stride(first + index, good) }
 }
 
-// Strides are numbered in order, so that one whose save is tried again doesn't teach twice.
 fn State.add_stride(edit self, number: Int, good: Stride) {
-  if number <= @strides_learned { return }
-
   @strides_learned = number
-  @strides.insert((good.foot, good.mode, @strides_learned), good)
+  @strides.insert((good.foot, good.mode, number), good)
   keys = @strides.all().under((good.foot, good.mode)).keys()
   if keys.size > max_strides { @strides.remove(keys[0]) }
 }

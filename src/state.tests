@@ -40,9 +40,9 @@ test "a save that's tried again adds nothing" {
 
 test "a stride that's saved again teaches once, but another just like it still counts" {
   var state = State {}
-  for number in [1, 1, 2, 2] {
-    state.add_stride(number, Stride { foot: "left", length_ms: 500, shapes: Map() })
-  }
+  good = Stride { foot: "left", length_ms: 500, shapes: Map() }
+  batch = Batch { kept_modes: ["walk"], strides: [good] }
+  for number in [1, 1, 2, 2] { state.add_batch("left", number, batch) }
 
   expect state.good_stride_count("left") == 2
 }
