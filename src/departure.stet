@@ -1,6 +1,7 @@
 // When each joint went wrong, and which of them the samples can't tell apart.
 import ./alignment { Reading }
 import ./normal { Band }
+import ./statistics { median }
 import ./telemetry { Angle, Time }
 
 // A joint that comes back after less than this out of range is only noisy.
@@ -117,10 +118,8 @@ fn is_outside(reading: Reading) -> Bool {
 }
 
 fn median_interval(readings: [Reading]) -> Int {
-  if readings.size < 2 { return 0 }
-
-  gaps = List.filled_by(readings.size - 1, i => readings[i + 1].at - readings[i].at).sorted()
-  gaps[gaps.size / 2]
+  gaps = List.filled_by(max(readings.size - 1, 0), i => readings[i + 1].at - readings[i].at)
+  median(gaps) else 0
 }
 
 pub fn in_order(departures: [Departure]) -> List<Departure> {

@@ -9,6 +9,7 @@ import ./modes { Stint }
 import ./normal { Band, Normal }
 import ./rhythm { Rhythm, Segment }
 import ./series
+import ./statistics { median }
 import ./stride { steps }
 import ./telemetry { Point, Time }
 
@@ -38,8 +39,6 @@ type Joint { points: [Point], bands: [Band] }
   claim series.is_in_order(@points)
 
 pub fn Fitter.new(fall: Fall, stint: Stint, learned: Normal) -> Fitter {
-  require not learned.lengths_ms.is_empty()
-
   // Only the samples that are compared with this gait have a say in its pace.
   var joints = List<Joint>()
   for trace in fall.traces {
@@ -50,7 +49,7 @@ pub fn Fitter.new(fall: Fall, stint: Stint, learned: Normal) -> Fitter {
   Fitter {
     joints,
     good_lengths: learned.lengths_ms,
-    usual_length: learned.lengths_ms.sorted()[learned.lengths_ms.size / 2],
+    usual_length: median(learned.lengths_ms) else panic("a gait is only fitted once it has taught"),
     foot_interval_ms: max(fall.foot_interval_ms, learned.foot_interval_ms),
     stint_end: stint.end,
   }

@@ -1,6 +1,7 @@
 // Divides the walk into strides, each from one touchdown of a foot to its next, and picks the good
 // ones.
 import ./balance { Balance }
+import ./statistics { median }
 import ./telemetry { Point, Time }
 
 // A stride that ends this soon before a fall isn't good.
@@ -100,13 +101,11 @@ pub fn is_steady(length: Int, previous_length: Int) -> Bool {
 // How long before it was heard to, the foot may have landed. That's its median sampling interval,
 // or 0 if it's sent just when it changes, so that most of its samples differ from the one before.
 pub fn foot_interval_ms(contacts: [Point]) -> Int {
-  if contacts.size < 2 { return 0 }
-
-  gaps = List.filled_by(contacts.size - 1, i => {
+  gaps = List.filled_by(max(contacts.size - 1, 0), i => {
     if contacts[i + 1].value == contacts[i].value { contacts[i + 1].at - contacts[i].at } else { 0 }
   })
 
-  gaps.sorted()[gaps.size / 2]
+  median(gaps) else 0
 }
 
 // Ends the trial of each stride that's old enough to judge, and returns the good ones.
