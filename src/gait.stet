@@ -1,5 +1,6 @@
-// Divides the walk into strides, each from one touchdown of a foot to its next, and picks the good
-// ones.
+// Divides the walk into strides, each from one touchdown of a foot to its next, and puts them on
+// trial. One passes if it's steady, has no scuff at either end, and the robot stays upright after
+// it. The review then asks about its mode.
 import ./balance { Balance }
 import ./statistics { median }
 import ./telemetry { Point, Time }
@@ -86,7 +87,7 @@ fn is_blip(length: Int, previous_length: Int) -> Bool {
 }
 
 // Whether this touchdown may have been a scuff or a flicker. The foot needn't have landed again.
-pub fn Gait.doubts(self, touchdown: Time) -> Bool {
+fn Gait.doubts(self, touchdown: Time) -> Bool {
   @doubtful.has(touchdown)
     or (@touchdowns.last() == touchdown
       and @lifted_at is some(lifted_at)
@@ -108,8 +109,8 @@ pub fn foot_interval_ms(contacts: [Point]) -> Int {
   median(gaps) else 0
 }
 
-// Ends the trial of each stride that's old enough to judge, and returns the good ones.
-pub fn Gait.take_good_strides(edit self, balance: Balance) -> List<Span> {
+// Ends the trial of each stride that's old enough to judge, and returns those that pass.
+pub fn Gait.take_passed_strides(edit self, balance: Balance) -> List<Span> {
   // The robot didn't tip over during any of them, or in the five seconds that followed.
   claim every stride in result { balance.is_clear(stride.start, stride.end + 5_000) }
 
@@ -117,7 +118,9 @@ pub fn Gait.take_good_strides(edit self, balance: Balance) -> List<Span> {
   claim every stride: Span {
     result.has(stride)
       == ((old @on_trial).has(stride)
-        and balance.was_seen_upright(stride.start, stride.end + 5_000))
+        and balance.was_seen_upright(stride.start, stride.end + 5_000)
+        and not (old self).doubts(stride.start)
+        and not (old self).doubts(stride.end))
   }
 
   // A stride stays on trial exactly until a tilt sample is five seconds past its end.
@@ -128,7 +131,12 @@ pub fn Gait.take_good_strides(edit self, balance: Balance) -> List<Span> {
   }
 
   latest = balance.latest else return []
-  good = @on_trial.filter(stride => balance.stayed_upright(stride.start, stride.end + run_up_ms))
+  good = @on_trial.filter(stride => {
+    balance.stayed_upright(stride.start, stride.end + run_up_ms)
+      and not @doubts(stride.start)
+      and not @doubts(stride.end)
+  })
+
   @on_trial.retain(stride => stride.end + run_up_ms > latest)
   good
 }

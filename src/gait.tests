@@ -10,7 +10,7 @@ fn good_starts(touchdowns: [Int], fell_at: Int) -> List<Int> {
 
   for at in 0..fell_at + 10_000 by 100 {
     _ = balance.observe(Point { at: Time(at), value: if at == fell_at { 9_000 } else { 0 } })
-    for stride in gait.take_good_strides(balance) { starts.push(stride.start) }
+    for stride in gait.take_passed_strides(balance) { starts.push(stride.start) }
   }
 
   starts

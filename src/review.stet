@@ -200,12 +200,8 @@ fn Review.newly_good(edit self, previous: Time?) -> List<Span> {
     any stint in @modes.timeline.stints { stint.settled_at <= span.start and span.end < stint.end }
   }
 
-  var good = @gait.take_good_strides(@balance).filter(span => {
-    @modes.timeline.is_in_one_gait(span)
-      and not @gait.doubts(span.start)
-      and not @gait.doubts(span.end)
-  })
-
+  var good =
+    @gait.take_passed_strides(@balance).filter(span => @modes.timeline.is_in_one_gait(span))
   if previous is some(at)
       and @modes.timeline.second_stood(at - run_up_ms) is some(second)
       and @balance.stayed_upright(second.start, second.end + run_up_ms) {
