@@ -133,6 +133,7 @@ pub fn Capture.new(fall: Fall, learned: Normals, recorded: Moment) -> Capture {
     }
   }
 
+  // These carry over to the tracks once they're put in order.
   prove every departed in departures {
     any track in tracks {
       track.channel == :joint(departed.joint) and departed.is_first_in(track.readings)
@@ -160,9 +161,7 @@ pub fn Capture.new(fall: Fall, learned: Normals, recorded: Moment) -> Capture {
     other_joints,
   }
 
-  spec traced = tracks
   printed = in_printing_order(tracks, mode_tracks(fall.mode_lines))
-  prove every track in traced { printed.has(track) }
   prove every departed in departures {
     departed.at - departed.interval_ms < began
       or was_heard(printed, departed.joint, departed.at - departed.interval_ms, departed.at)

@@ -158,8 +158,7 @@ pub fn History.traces(self, start: Int, end: Int) -> List<Trace> {
     }
   }
 
-  var traces =
-    @channels.map((channel, _) => Trace { channel, points: @points(channel, start, end) })
+  var traces = @channels.map((channel, _) => Trace(channel, @points(channel, start, end)))
   traces.retain(trace => not trace.points.is_empty())
   traces.sort_by(trace => trace.channel.label())
   traces
