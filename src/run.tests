@@ -1,5 +1,5 @@
 // Compares a run with a plain model, which sees all of the samples at once and forgets nothing. The
-// model is written from NOTES.md, and shares no code with the run.
+// model is written from README.md and NOTES.md, and shares no code with the run.
 import random { Rng }
 import ./fall { Fall }
 import ./modes { Settle }
