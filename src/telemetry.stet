@@ -35,12 +35,21 @@ pub const foot_down = 1
 pub data Point { at: Time, value: Angle }
 pub data Sample { channel: Channel, point: Point }
 
+// Claims about order use `time` too, so it has claims of its own.
 pub Point is Timed {
-  fn time(self) -> Int { @at }
+  fn time(self) -> Int {
+    claim result == @at
+
+    @at
+  }
 }
 
 pub Sample is Timed {
-  fn time(self) -> Int { @point.at }
+  fn time(self) -> Int {
+    claim result == @point.at
+
+    @point.at
+  }
 }
 
 // Why a line wasn't recorded.
