@@ -20,7 +20,7 @@ README.md explains the words, and its Limits say where the program is known to f
 ### Samples and runs
 - Of two samples from one sensor in the same millisecond, the first to arrive is kept. Angles are rounded to 0.01°, and may be up to a million degrees either way.
 - All mode lines count as one sensor's samples, and `fall` lines as another's. A `fall` line never stands in for a tilt sample.
-- A run ends after 5 seconds with no new sample. It ends after 1 if the next is over 1 second behind the clock or 10 ahead, or has another value for a millisecond that has one. A copy of a sample, or of the latest datagram, never counts for that. Times aren't checked against the server's clock.
+- A run ends after 5 seconds with no new sample. It ends after 1 if the next is over 1 second behind the clock or 10 ahead, or has another value for a millisecond that has one. A copy of a sample, or of the latest datagram, never counts for that. The run's history, and the strides that hadn't yet proved good, are discarded. Times aren't checked against the server's clock.
 - A copy that the history doesn't hold can't be told from a new sample. So it begins a new run if it's over a second late, and comes after a second's pause.
 - A new run begins with the samples from its last 10 seconds that were refused since the old run took one. It also takes such samples from up to a second ahead, unless they're copies. They no longer count as dropped.
 - It leaves out the copies up to the last `fall` line that's among them, and makes no capture through the 1000 ms after that line.
@@ -31,6 +31,7 @@ README.md explains the words, and its Limits say where the program is known to f
 - A touchdown counts only if the foot was up for 50 ms, and a shorter time up is part of its time down. One that may be a scuff or a flicker still counts in a capture, and for the length of the stride before.
 - The stride before a good one may be in any mode. A second of standing needs no stride before it.
 - A joint is left out of a good stride if its sample just before or after the stride is needed, and is from another mode or wasn't itself followed by 5 seconds upright. One from its own mode's settling will do.
+- A robot that hangs upright is back on its feet just after its last `fall` line.
 - A gap in the tilt neither begins a walk nor drops a stride that's waiting.
 - `waiting_strides` counts those that would have taught by now but for the lead. So it leaves out a stride whose own 5 seconds, or those of the samples that fill in its ends, aren't over.
 
